@@ -1,0 +1,28 @@
+// What can be wrong with a line of a program, and how each thing is put to the user.
+
+pub type Problem =
+  | unexpected_character(byte: u8)
+  | unclosed_comment
+  | nested_comment
+  | words_after_semicolon
+  | block_skip
+  | bad_number(word: Text)
+  | number_too_large(word: Text)
+
+pub fn Problem.message(self) -> Text {
+  match self {
+    :unexpected_character(byte) => "unexpected {describe_byte(byte)}"
+    :unclosed_comment => "a comment has no closing ')'"
+    :nested_comment => "a comment has another '(' inside it"
+    :words_after_semicolon =>
+      "the words after ';' are a comment on some machines, and run on others"
+    :block_skip => "unsupported block skip '/': the path would depend on a switch at the machine"
+    :bad_number(word) => "{word} isn't a letter followed by a number"
+    :number_too_large(word) => "the number in {word} is beyond a billion"
+  }
+}
+
+// Any byte may turn up in a file, and only visible ASCII is safe to print.
+fn describe_byte(byte: u8) -> Text {
+  if byte is '!'..='~' { "character '{Char(byte)}'" } else { "byte 0x{byte.hex(2)}" }
+}
