@@ -8,6 +8,10 @@ pub type Problem =
   | block_skip
   | bad_number(word: Text)
   | number_too_large(word: Text)
+  | unsupported_code(word: Text)
+  | unsupported_word(word: Text)
+  | contradiction(word: Text)
+  | negative(word: Text)
 
 pub fn Problem.message(self) -> Text {
   match self {
@@ -19,6 +23,10 @@ pub fn Problem.message(self) -> Text {
     :block_skip => "unsupported block skip '/': the path would depend on a switch at the machine"
     :bad_number(word) => "{word} isn't a letter followed by a number"
     :number_too_large(word) => "the number in {word} is beyond a billion"
+    :unsupported_code(word) => "unsupported code {word}"
+    :unsupported_word(word) => "unsupported word {word}"
+    :contradiction(word) => "{word} contradicts an earlier word on its line"
+    :negative(word) => "{word} can't be negative"
   }
 }
 

@@ -1,0 +1,119 @@
+// Works out what the words on one line ask for. The standard calls such a line a block.
+//
+// The tables here are the supported subset: a word that they don't list is reported.
+import ./length { Number, Units }
+import ./problem { Problem }
+import ./space { PerAxis, Plane }
+import ./words { Word }
+
+pub type Motion = rapid | linear
+pub type Distance = absolute | incremental
+
+// A field is none if the line doesn't mention it. Numbers are still in the program's units, since
+// those may be set by an earlier line.
+pub data Block {
+  motion: Motion? = none,
+  plane: Plane? = none,
+  units: Units? = none,
+  distance: Distance? = none,
+  feed: Number? = none,
+  target: PerAxis<Number?> = PerAxis { x: none, y: none, z: none },
+  ends_program: Bool = false,
+}
+
+// Has every problem with the line's words, so that one unsupported code doesn't hide another.
+pub data BadBlock { problems: List<Problem> }
+
+type Code =
+  | motion(Motion)
+  | plane(Plane)
+  | units(Units)
+  | distance(Distance)
+  | end_of_program
+  | same_path  // It's understood, and has no effect on the programmed path.
+
+// Codes are looked up in tenths, so G1 is 10 and G91.1 is 911.
+table g_code(tenths: Int) -> Code? {
+  0          => :motion(:rapid)
+  10         => :motion(:linear)
+  170        => :plane(:xy)
+  180        => :plane(:zx)
+  190        => :plane(:yz)
+  200 or 700 => :units(:inch)
+  210 or 710 => :units(:mm)
+  900        => :distance(:absolute)
+  910        => :distance(:incremental)
+  400        => :same_path  // no cutter compensation
+  490        => :same_path  // no tool length offset
+  540        => :same_path  // the first work offset, in which all positions are given
+  800        => :same_path  // no canned cycle
+  940        => :same_path  // feed per minute
+  else       => none
+}
+
+table m_code(tenths: Int) -> Code? {
+  20 or 300      => :end_of_program
+  0 or 10        => :same_path  // pause
+  30 or 40 or 50 => :same_path  // spindle
+  60             => :same_path  // tool change
+  70 or 80 or 90 => :same_path  // coolant
+  else           => none
+}
+
+pub fn read_block(words: [Word]) -> Block {
+  var block = Block {}, problems = List<Problem>()
+  for word in words {
+    block.add(word) catch problem { problems.push(problem) }
+  }
+
+  if not problems.is_empty() { fail BadBlock { problems } }
+  block
+}
+
+pub fn Block.has_target(self) -> Bool {
+  @target.x is not none or @target.y is not none or @target.z is not none
+}
+
+fn Block.add(edit self, word: Word) {
+  match word.letter {
+    'G' | 'M' => @add_code(word)
+    'X' => set_once(edit @target.x, word.number, word)
+    'Y' => set_once(edit @target.y, word.number, word)
+    'Z' => set_once(edit @target.z, word.number, word)
+    'F' => {
+      refuse_negative(word)
+      set_once(edit @feed, word.number, word)
+    }
+
+    // The sequence number, program number, spindle speed and tool don't affect the path.
+    'N' | 'O' | 'S' | 'T' => refuse_negative(word)
+    else => fail Problem.unsupported_word(word.text)
+  }
+}
+
+fn Block.add_code(edit self, word: Word) {
+  match look_up_code(word) else fail Problem.unsupported_code(word.text) {
+    :motion(motion) => set_once(edit @motion, motion, word)
+    :plane(plane) => set_once(edit @plane, plane, word)
+    :units(units) => set_once(edit @units, units, word)
+    :distance(distance) => set_once(edit @distance, distance, word)
+    :end_of_program => @ends_program = true
+    :same_path => {}
+  }
+}
+
+fn look_up_code(word: Word) -> Code? {
+  tenth = length.one / 10
+  if word.number % tenth != 0 { return none }
+  if word.letter == 'G' { g_code(word.number / tenth) } else { m_code(word.number / tenth) }
+}
+
+// Machines disagree on which of two rival words wins, so neither does.
+fn set_once<T: Equal + Copy>(edit slot: T?, take value: T, word: Word) {
+  if slot is some(earlier) and earlier != value { fail Problem.contradiction(word.text) }
+  slot = value
+}
+
+fn refuse_negative(word: Word) {
+  if word.number < 0 { fail Problem.negative(word.text) }
+}

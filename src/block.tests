@@ -1,0 +1,59 @@
+import ./length { one }
+
+fn block_of(text: Str) -> Block {
+  :words(line) = words.read_line(text) else panic("the test gave a percent sign")
+  read_block(line)
+}
+
+fn problems_of(text: Str) -> List<Text> {
+  _ = block_of(text) catch BadBlock(bad) { return bad.problems.map(problem => problem.message()) }
+  []
+}
+
+test "each word lands in its field, in any order" {
+  expect block_of(each("N5 G91 G20 G18 G01 X1 Z-2 F30 M30", "M2 F30 Z-2 X1 G1 G18 G70 G91"))
+    == Block {
+      motion: :linear,
+      plane: :zx,
+      units: :inch,
+      distance: :incremental,
+      feed: 30 * one,
+      target: PerAxis { x: one, y: none, z: -2 * one },
+      ends_program: true,
+    }
+}
+
+test "words that don't affect the path ask for nothing" {
+  expect block_of("O1 N2 G40 G49 G54 G80 G94 S900 T1 M0 M1 M3 M4 M5 M6 M7 M8 M9") == Block {}
+}
+
+test "every unsupported word on a line is reported" {
+  expect problems_of("G43 H1 Z5 M98 G1.01") == [
+    "unsupported code G43",
+    "unsupported word H1",
+    "unsupported code M98",
+    "unsupported code G1.01",
+  ]
+}
+
+test "only the declared codes are supported" {
+  var supported = List<Text>()
+  for letter in ["G", "M"] {
+    for tenths in -100..10_000 {
+      code = "{letter}{F64(tenths) / 10}"
+      if problems_of(code).is_empty() { supported.push(code) }
+    }
+  }
+
+  expect supported.join(" ")
+    == "G0 G1 G17 G18 G19 G20 G21 G40 G49 G54 G70 G71 G80 G90 G91 G94 "
+      + "M0 M1 M2 M3 M4 M5 M6 M7 M8 M9 M30"
+}
+
+test "rival words are refused, and a harmless repeat isn't" {
+  expect problems_of("G0 G1") == ["G1 contradicts an earlier word on its line"]
+  expect problems_of(each("G20 G21", "G17 G19", "G90 G91", "X1 X2", "F1 F2")).size == 1
+  expect problems_of("G90 G20 G90 G70").is_empty()
+}
+
+expect problems_of("F-1 S-2") == ["F-1 can't be negative", "S-2 can't be negative"]
