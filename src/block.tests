@@ -1,9 +1,5 @@
+import ./helpers { block_of }
 import ./length { one }
-
-fn block_of(text: Str) -> Block {
-  :words(line) = words.read_line(text) else panic("the test gave a percent sign")
-  read_block(line)
-}
 
 fn problems_of(text: Str) -> List<Text> {
   _ = block_of(text) catch BadBlock(bad) { return bad.problems.map(problem => problem.message()) }

@@ -12,6 +12,8 @@ pub type Problem =
   | unsupported_word(word: Text)
   | contradiction(word: Text)
   | negative(word: Text)
+  | no_motion
+  | out_of_range
 
 pub fn Problem.message(self) -> Text {
   match self {
@@ -27,6 +29,8 @@ pub fn Problem.message(self) -> Text {
     :unsupported_word(word) => "unsupported word {word}"
     :contradiction(word) => "{word} contradicts an earlier word on its line"
     :negative(word) => "{word} can't be negative"
+    :no_motion => "a position is given, but no motion code (G0 to G3) is in force"
+    :out_of_range => "a position, distance or feed is beyond a billion millimeters"
   }
 }
 

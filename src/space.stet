@@ -1,8 +1,13 @@
 // The machine's three axes, and the planes that they span.
+import ./length { Length }
 
 pub type Axis = x | y | z
 
 pub data PerAxis<T> { x: T, y: T, z: T }
+
+pub type Point = PerAxis<Length>
+
+pub const origin: Point = PerAxis { x: 0, y: 0, z: 0 }
 
 pub fn PerAxis.on<T: Copy>(self, axis: Axis) -> T {
   match axis {

@@ -1,0 +1,47 @@
+import ./helpers { block_of, mm, point }
+
+fn segments_of(program: Str) -> List<Segment> {
+  var machine = Machine.new()
+  program.lines().filter_map(line => machine.run(block_of(line)))
+}
+
+fn ends_of(program: Str) -> List<Point> { segments_of(program).map(segment => segment.end) }
+
+test "an axis that isn't named stays where it is" {
+  expect ends_of("G0 X1 Y2 Z3\nY5\nG91 X1\nZ-1\nG90 X0")
+    == [point(1, 2, 3), point(1, 5, 3), point(2, 5, 3), point(2, 5, 2), point(0, 5, 2)]
+}
+
+test "a setting applies from its own line until it's changed" {
+  segments = segments_of("G0 X1\nX1 G1 G91 G20 G19 F10\nN3\nX1\nG21\nX1")
+  in_inches = Modes {
+    motion: :linear,
+    plane: :yz,
+    units: :inch,
+    distance: :incremental,
+    feed: mm(254),
+  }
+
+  expect segments.map(segment => segment.modes)
+    == [Modes { motion: :rapid }, in_inches, in_inches, Modes { ..in_inches, units: :mm }]
+  expect segments.map(segment => segment.end.x) == [mm(1), mm(26.4), mm(51.8), mm(52.8)]
+}
+
+test "switching units, however often, doesn't move the cutter" {
+  segments = segments_of("G0 X10 Y0.001\n{"G20\nG21\n".repeat(1000)}G20 Z1")
+  expect segments.size == 2
+  expect segments[1].start == point(10, 0.001, 0)
+  expect segments[1].end == point(10, 0.001, 25.4)
+}
+
+test "small steps in inches add up exactly" {
+  expect ends_of("G20 G91 G1\n{"X0.0001\n".repeat(10_000)}").last() == point(25.4, 0, 0)
+}
+
+expect segments_of("X1") fails Problem.no_motion
+
+test "what's out of range is refused" {
+  expect segments_of(
+    each("G0 G20 X40000000", "G0 G91 Y-1000000000\nY-0.001", "G20 F40000000")
+  ) fails Problem.out_of_range
+}
