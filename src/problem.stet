@@ -14,6 +14,7 @@ pub type Problem =
   | negative(word: Text)
   | no_motion
   | out_of_range
+  | after_the_end(last_line: Int)
 
 pub fn Problem.message(self) -> Text {
   match self {
@@ -31,6 +32,7 @@ pub fn Problem.message(self) -> Text {
     :negative(word) => "{word} can't be negative"
     :no_motion => "a position is given, but no motion code (G0 to G3) is in force"
     :out_of_range => "a position, distance or feed is beyond a billion millimeters"
+    :after_the_end(last_line) => "the program ended on line {last_line}, so this would never run"
   }
 }
 

@@ -1,0 +1,67 @@
+// Checks a program a line at a time, and decides how far its path can be trusted.
+//
+// After a line that wasn't understood, nobody knows where the cutter is, so tracing stops there.
+// The later lines are still read, for whatever is wrong with their own words.
+import ./block { BadBlock, Block }
+import ./machine { Machine, Segment }
+import ./problem { Problem }
+import ./words
+
+pub data Finding { line: Int, problem: Problem }
+
+type Stage = not_begun | running | ended(line: Int)
+
+pub type Checker {
+  machine: Machine,
+  stage: Stage = :not_begun,
+  pub readonly line: Int = 0,  // The number of the line that was read last.
+  pub readonly stopped_at: Int? = none,
+  pub readonly findings: List<Finding> = [],
+}
+
+pub fn Checker.new() -> Checker { Checker { machine: Machine.new() } }
+
+// Reads the program's next line, and returns its segment if it has one that can be trusted.
+pub fn Checker.read(edit self, text: [u8]) -> Segment? {
+  @line += 1
+  @follow(text) catch failure {
+    match failure {
+      Problem(problem) => @report(problem)
+      BadBlock(bad) => for problem in bad.problems { @report(problem) }
+    }
+
+    if @stopped_at is none { @stopped_at = @line }
+    none
+  }
+}
+
+fn Checker.follow(edit self, text: [u8]) -> Segment? {
+  match words.read_line(text) {
+    :percent_sign => {
+      @stage = match @stage {
+        :not_begun => :running
+        :running => :ended(@line)
+        :ended(line) => :ended(line)
+      }
+
+      none
+    }
+    :words(list) if list.is_empty() => none
+    :words(list) => {
+      if @stage is :not_begun { @stage = :running }
+      @run(block.read_block(list))
+    }
+  }
+}
+
+fn Checker.run(edit self, block: Block) -> Segment? {
+  if @stopped_at is not none { return none }
+  if @stage is :ended(line) { fail Problem.after_the_end(line) }
+  segment = @machine.run(block)
+  if block.ends_program { @stage = :ended(@line) }
+  segment
+}
+
+fn Checker.report(edit self, take problem: Problem) {
+  @findings.push(Finding { line: @line, problem })
+}

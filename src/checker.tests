@@ -1,0 +1,45 @@
+// The lines that gave a segment, and what was found.
+data Outcome { traced: List<Int> = [], findings: List<Text> = [], stopped_at: Int? = none }
+
+fn check(program: Str) -> Outcome {
+  var checker = Checker.new(), traced = List<Int>()
+  for line in program.lines() {
+    if checker.read(line) is not none { traced.push(checker.line) }
+  }
+
+  findings = checker.findings.map(finding => "{finding.line}: {finding.problem.message()}")
+  Outcome { traced, findings, stopped_at: checker.stopped_at }
+}
+
+test "blank lines, comments and percent signs count as lines" {
+  expect check("(job)\n%\n\nG0 X1\n(cut)\nG1 X2 M30\n%\n(done)") == Outcome { traced: [4, 6] }
+}
+
+test "tracing stops at an unsupported code, and later ones are still reported" {
+  expect check("G0 X1\nG41 D1 X2\nX3\nG28\nX(") == Outcome {
+    traced: [1],
+    findings: [
+      "2: unsupported code G41",
+      "2: unsupported word D1",
+      "4: unsupported code G28",
+      "5: X isn't a letter followed by a number",
+    ],
+    stopped_at: 2,
+  }
+}
+
+test "tracing stops at any line that can't be followed" {
+  outcome = check("G0 X1\n{each("X1.2.3", "/X2", "X1 X2", "G20 X999999999")}\nX3")
+  expect outcome.traced == [1] and outcome.stopped_at == 2 and outcome.findings.size == 1
+}
+
+test "a block after the end of the program is reported, and isn't traced" {
+  expect check("G0 X1\n{each("M2", "M30", "%")}\nX2\nX3\nM98") == Outcome {
+    traced: [1],
+    findings: [
+      "3: the program ended on line 2, so this would never run",
+      "5: unsupported code M98",
+    ],
+    stopped_at: 3,
+  }
+}
