@@ -3,7 +3,7 @@
 import ./block { Block, Distance, Motion }
 import ./length { Length, Number, Units }
 import ./problem { Problem }
-import ./space { Axis, PerAxis, Plane, Point }
+import ./space { Extent, PerAxis, Plane, Point }
 
 // The settings that stay in force until they're changed, with their values at the start.
 pub data Modes {
@@ -15,6 +15,11 @@ pub data Modes {
 }
 
 pub data Segment { motion: Motion, modes: Modes, start: Point, end: Point }
+
+// In picometers.
+pub fn Segment.length(self) -> F64 { space.distance(@start, @end) }
+
+pub fn Segment.extent(self) -> Extent { space.extent_of(@start, @end) }
 
 pub type Machine {
   pub readonly modes: Modes = Modes {},

@@ -1,4 +1,4 @@
-// The machine's three axes, and the planes that they span.
+// Points, planes and boxes in the space of the machine's three axes.
 import ./length { Length }
 
 pub type Axis = x | y | z
@@ -23,4 +23,27 @@ pub table Plane | label: Str | first: Axis | second: Axis | normal: Axis {
   xy            | "XY"       | :x          | :y           | :z
   zx            | "ZX"       | :z          | :x           | :y
   yz            | "YZ"       | :y          | :z           | :x
+}
+
+// The smallest box that holds some points. Its sides are in picometers.
+pub type Extent = PerAxis<Span>
+pub data Span { low: Int, high: Int }
+
+pub fn extent_of(a: Point, b: Point) -> Extent {
+  PerAxis { x: span_of(a.x, b.x), y: span_of(a.y, b.y), z: span_of(a.z, b.z) }
+}
+
+fn span_of(a: Int, b: Int) -> Span { Span { low: min(a, b), high: max(a, b) } }
+
+pub fn union(a: Extent, b: Extent) -> Extent {
+  PerAxis { x: a.x.union(b.x), y: a.y.union(b.y), z: a.z.union(b.z) }
+}
+
+fn Span.union(self, other: Span) -> Span {
+  Span { low: min(@low, other.low), high: max(@high, other.high) }
+}
+
+// In picometers.
+pub fn distance(a: Point, b: Point) -> F64 {
+  F64(b.x - a.x).hypot(F64(b.y - a.y)).hypot(F64(b.z - a.z))
 }
