@@ -1,0 +1,100 @@
+// Words the report: a row for each segment, the totals and a verdict.
+import ./block { Distance, Motion }
+import ./checker { Checker }
+import ./length { Units }
+import ./machine { Segment }
+import ./space { Axis, Point }
+import ./totals { Tally, Totals }
+
+// Every length in the report is in these units, whichever the program was using.
+pub data Report { units: Units }
+
+const number_width = 10
+
+table motion_name(motion: Motion) -> Str {
+  :rapid  => "rapid"
+  :linear => "line"
+}
+
+table distance_name(distance: Distance) -> Str {
+  :absolute    => "abs"
+  :incremental => "inc"
+}
+
+// Each row starts where the row above it ends, so the first gives the starting position.
+pub fn Report.heading(self) -> Text {
+  "Lengths: {@units.symbol}. Feeds: {@units.symbol}/min.\n\n"
+    + row("line", "move", "modes", ["to X", "to Y", "to Z", "length", "feed"])
+    + row("", "start", "", @coordinates(space.origin))
+}
+
+pub fn Report.segment(self, line: Int, segment: Segment) -> Text {
+  modes = segment.modes
+  var numbers = @coordinates(segment.end)
+  numbers.push(@measured(segment.length()))
+  if segment.motion is not :rapid {
+    numbers.push(if modes.feed is some(feed) { @units.format(feed, 2) } else { "unset" })
+  }
+
+  mode_names = "{modes.plane.label} {modes.units.symbol} {distance_name(modes.distance)}"
+  row("{line}", motion_name(segment.motion), mode_names, numbers)
+}
+
+pub fn Report.totals(self, totals: Totals) -> Text {
+  "\n"
+    + total_row("", ["segments", "length"])
+    + @tally("rapid", totals.rapid)
+    + @tally("cutting", totals.cutting)
+    + @tally("total", totals.all)
+    + @extent("overall extent", totals.all)
+    + @extent("cutting extent", totals.cutting)
+}
+
+pub fn verdict(checker: Checker) -> Text {
+  if checker.findings.is_empty() { return "\nOK: no problems found.\n" }
+  left_out = if checker.stopped_at is some(line) {
+    " The path and totals leave out everything from line {line} on."
+  } else {
+    ""
+  }
+
+  "\nFAILED: {checker.findings.size.with_noun("problem", "problems")}.{left_out}\n"
+}
+
+fn Report.tally(self, name: Str, tally: Tally) -> Text {
+  total_row(name, ["{tally.count}", @measured(tally.length)])
+}
+
+fn Report.extent(self, title: Str, tally: Tally) -> Text {
+  extent = tally.extent else return ""
+  var text = "\n" + total_row(title, ["min", "max", "size"])
+  for axis in Axis.all {
+    span = extent.on(axis)
+    sides = [span.low, span.high, span.high - span.low]
+    text += total_row(axis.name.upper_ascii(), sides.map(side => @exact(side)))
+  }
+
+  text
+}
+
+fn Report.coordinates(self, point: Point) -> List<Text> {
+  Axis.all.map(axis => @exact(point.on(axis)))
+}
+
+fn Report.exact(self, picometers: Int) -> Text { @units.format(picometers, @units.places) }
+
+fn Report.measured(self, picometers: F64) -> Text {
+  (picometers / F64(@units.picometers)).to_fixed(@units.places)
+}
+
+fn row(line: Str, move: Str, modes: Str, numbers: [Text]) -> Text {
+  "{line.pad_start(6)}  {move.pad_end(7)} {modes.pad_end(9)}{columns(numbers)}\n"
+}
+
+fn total_row(name: Str, numbers: [Text]) -> Text { "{name.pad_end(14)}{columns(numbers)}\n" }
+
+// Widths are fixed, so that a row can be printed before the next is known. A number that's too wide
+// pushes the rest along, and is never cut.
+fn columns(numbers: [Text]) -> Text {
+  numbers.map(number => " {number.pad_start(number_width)}").join("")
+}
