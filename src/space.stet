@@ -5,6 +5,14 @@ pub type Axis = x | y | z
 
 pub data PerAxis<T> { x: T, y: T, z: T }
 
+pub fn PerAxis.set<T>(edit self, axis: Axis, take value: T) {
+  match axis {
+    :x => @x = value
+    :y => @y = value
+    :z => @z = value
+  }
+}
+
 pub type Point = PerAxis<Length>
 
 pub const origin: Point = PerAxis { x: 0, y: 0, z: 0 }
@@ -39,7 +47,7 @@ pub fn union(a: Extent, b: Extent) -> Extent {
   PerAxis { x: a.x.union(b.x), y: a.y.union(b.y), z: a.z.union(b.z) }
 }
 
-fn Span.union(self, other: Span) -> Span {
+pub fn Span.union(self, other: Span) -> Span {
   Span { low: min(@low, other.low), high: max(@high, other.high) }
 }
 

@@ -1,0 +1,110 @@
+// Circular and helical moves: whether one can be cut, and its sweep, length and extent.
+//
+// Whether an arc is accepted, and which way round it goes, are decided in whole picometers, so that
+// neither depends on how floats round.
+import math { tau }
+import ./length { Length }
+import ./space { Extent, Plane, Point, Span }
+
+pub type Turn = clockwise | counterclockwise
+
+// What a program says of an arc, apart from its center. Moving along the plane's normal too makes
+// it a helix.
+pub data Course { plane: Plane, turn: Turn, start: Point, end: Point }
+
+// Radii are in picometers, rounded down.
+pub type Radius = Int where 0 <= it <= 3_000_000_000_000_000_000
+
+// Only this module can make one, so every Arc has passed its checks.
+pub type Arc {
+  course: Course,
+  pub readonly center: Point,  // It's level with the start.
+  pub readonly start_radius: Radius,
+  pub readonly end_radius: Radius,
+}
+
+pub type Fault =
+  | radii_differ(start_radius: Radius, end_radius: Radius, tolerance: Length)
+  | zero_radius
+
+pub fn around(course: Course, center: Point, tolerance: Length) -> Arc {
+  start_radius = between(center, course.start, course.plane).length()
+  end_radius = between(center, course.end, course.plane).length()
+  if (start_radius - end_radius).abs() > tolerance {
+    fail Fault.radii_differ(start_radius, end_radius, tolerance)
+  }
+
+  if start_radius == 0 or end_radius == 0 { fail Fault.zero_radius }
+  Arc { course, center, start_radius, end_radius }
+}
+
+// In radians: more than none, and at most a full turn.
+pub fn Arc.sweep(self) -> F64 { @angle_to(between(@center, @course.end, @course.plane)) }
+
+// In picometers. If the radii differ, the cutter is taken to spiral from one to the other.
+pub fn Arc.length(self) -> F64 {
+  normal = @course.plane.normal
+  along = @sweep() * F64(@start_radius + @end_radius) / 2
+  rise = F64(@course.end.on(normal) - @course.start.on(normal))
+  along.hypot(rise).hypot(F64(@end_radius - @start_radius))
+}
+
+// An arc reaches past its ends only where it passes straight along an axis from its center. The
+// larger radius is used there, since machines differ in how they get from one to the other.
+pub fn Arc.extent(self) -> Extent {
+  var extent = space.extent_of(@course.start, @course.end)
+  plane = @course.plane
+  radius = max(@start_radius, @end_radius)
+  sweep = @sweep()
+  for reach in [radius, -radius] {
+    for (axis, direction) in [
+      (plane.first, Offset { first: reach, second: 0 }),
+      (plane.second, Offset { first: 0, second: reach }),
+    ] {
+      if @angle_to(direction) >= sweep { continue }
+      side = @center.on(axis) + reach
+      extent.set(axis, extent.on(axis).union(Span { low: side, high: side }))
+    }
+  }
+
+  extent
+}
+
+// How far the cutter turns from its start until it next lies in this direction from the center. For
+// the direction that it starts in, that's a full turn.
+fn Arc.angle_to(self, direction: Offset) -> F64 {
+  start = between(@center, @course.start, @course.plane)
+  cross = start.cross(direction)
+  sine = if @course.turn is :counterclockwise { cross } else { -cross }
+  angle = F64(sine).atan2(F64(start.dot(direction)))
+  if angle > 0 { angle } else { angle + tau }
+}
+
+// A displacement along a plane's first and second axes.
+data Offset { first: Component, second: Component }
+type Component = Int where -3_000_000_000_000_000_000 <= it <= 3_000_000_000_000_000_000
+
+fn between(from: Point, to: Point, plane: Plane) -> Offset {
+  Offset {
+    first: to.on(plane.first) - from.on(plane.first),
+    second: to.on(plane.second) - from.on(plane.second),
+  }
+}
+
+fn Offset.dot(self, other: Offset) -> i128 {
+  i128(@first) * other.first + i128(@second) * other.second
+}
+
+fn Offset.cross(self, other: Offset) -> i128 {
+  i128(@first) * other.second - i128(@second) * other.first
+}
+
+fn Offset.length(self) -> Radius { square_root(@dot(self)) }
+
+// Rounds down. A float gets close, and the loops make it exact.
+fn square_root(square: i128) -> Radius {
+  var root = F64(square).sqrt().to_int_clamped(0, 3_000_000_000_000_000_000)
+  while i128(root) * root > square { root -= 1 }
+  while i128(root + 1) * (root + 1) <= square { root += 1 }
+  root
+}

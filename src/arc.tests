@@ -1,0 +1,81 @@
+import math { pi }
+import ./helpers { mm, point }
+
+fn flat(turn: Turn, start: Point, end: Point) -> Course { Course { plane: :xy, turn, start, end } }
+
+fn is_close(picometers: F64, millimeters: F64) -> Bool {
+  (picometers / 1e9 - millimeters).abs() < 1e-9
+}
+
+test "the same ends give a quarter one way, and three quarters the other" {
+  short = around(flat(:counterclockwise, point(6, 8, 0), point(-8, 6, 0)), space.origin, 0)
+  expect is_close(short.length(), 5 * pi)
+  expect short.extent() == space.extent_of(point(-8, 6, 0), point(6, 10, 0))
+
+  long = around(flat(:clockwise, point(6, 8, 0), point(-8, 6, 0)), space.origin, 0)
+  expect is_close(long.length(), 15 * pi)
+  expect long.extent() == space.extent_of(point(-10, -10, 0), point(10, 8, 0))
+}
+
+test "an arc that ends where it starts is a full circle" (turn: Turn) {
+  circle = around(flat(turn, point(1, 1, 0), point(1, 1, 0)), point(3, 1, 0), 0)
+  expect is_close(circle.length(), 4 * pi)
+  expect circle.extent() == space.extent_of(point(1, -1, 0), point(5, 3, 0))
+}
+
+test "an end just short of the start, or just past it, isn't a full circle" {
+  start = point(1000, 0, 0)
+  end = point(1000, 0.00000001, 0)
+  expect around(flat(:counterclockwise, start, end), space.origin, 0).sweep() < 1e-10
+  expect tau - 1e-10 < around(flat(:clockwise, start, end), space.origin, 0).sweep() < tau
+}
+
+test "a helix's length takes in its rise" {
+  helix = around(flat(:clockwise, point(0, 0, 0), point(0, 0, -3)), point(2, 0, 0), 0)
+  expect is_close(helix.length(), (16 * pi * pi + 9).sqrt())
+  expect helix.extent() == space.extent_of(point(0, -2, -3), point(4, 2, 0))
+}
+
+test "clockwise is as seen from the positive end of the third axis" {
+  // From above, with X to the right and Y up, a clockwise half circle from the left goes up.
+  xy = Course { plane: :xy, turn: :clockwise, start: point(-1, 0, 0), end: point(1, 0, 0) }
+  expect around(xy, space.origin, 0).extent() == space.extent_of(xy.start, point(1, 1, 0))
+
+  // From behind the machine, with Z up, X grows to the left. So this one starts on the right.
+  zx = Course { ..xy, plane: :zx }
+  expect around(zx, space.origin, 0).extent() == space.extent_of(zx.start, point(1, 0, -1))
+
+  // From the machine's right, with Z up, Y grows to the right.
+  yz = Course { plane: :yz, turn: :clockwise, start: point(0, -1, 0), end: point(0, 1, 0) }
+  expect around(yz, space.origin, 0).extent() == space.extent_of(yz.start, point(0, 1, 1))
+}
+
+test "radii may differ by exactly the tolerance, and no more" {
+  course = flat(:clockwise, point(0.1, 0, 0), point(0, 0.11, 0))
+  expect around(course, space.origin, mm(0.01)) succeeds
+  expect around(course, space.origin, mm(0.01) - 1) fails :radii_differ(
+    100_000_000,
+    110_000_000,
+    9_999_999,
+  )
+  expect around(
+    Course { ..course, start: course.end, end: course.start },
+    space.origin,
+    0,
+  ) fails :radii_differ(110_000_000, 100_000_000, 0)
+}
+
+test "an arc with an end on its center is rejected, whatever the tolerance" {
+  expect around(
+    flat(:clockwise, point(0, 0, 0), point(each(0, 1), 0, 0)),
+    space.origin,
+    mm(5),
+  ) fails :zero_radius
+}
+
+test "the largest arc is measured without overflow" {
+  corner = point(1e9, 1e9, 0)
+  circle = around(flat(:clockwise, corner, corner), point(-1e9, -1e9, 0), 0)
+  expect circle.start_radius == 2_828_427_124_746_190_097
+  expect circle.extent().x.low == -3_828_427_124_746_190_097
+}
