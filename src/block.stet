@@ -1,12 +1,13 @@
 // Works out what the words on one line ask for. The standard calls such a line a block.
 //
 // The tables here are the supported subset: a word that they don't list is reported.
+import ./arc { Turn }
 import ./length { Number, Units }
 import ./problem { Problem }
 import ./space { PerAxis, Plane }
 import ./words { Word }
 
-pub type Motion = rapid | linear
+pub type Motion = rapid | linear | circular(Turn)
 pub type Distance = absolute | incremental
 
 // A field is none if the line doesn't mention it. Numbers are still in the program's units, since
@@ -18,6 +19,7 @@ pub data Block {
   distance: Distance? = none,
   feed: Number? = none,
   target: PerAxis<Number?> = PerAxis { x: none, y: none, z: none },
+  center: PerAxis<Number?> = PerAxis { x: none, y: none, z: none },  // I, J and K
   ends_program: Bool = false,
 }
 
@@ -36,6 +38,8 @@ type Code =
 table g_code(tenths: Int) -> Code? {
   0          => :motion(:rapid)
   10         => :motion(:linear)
+  20         => :motion(:circular(:clockwise))
+  30         => :motion(:circular(:counterclockwise))
   170        => :plane(:xy)
   180        => :plane(:zx)
   190        => :plane(:yz)
@@ -47,6 +51,7 @@ table g_code(tenths: Int) -> Code? {
   490        => :same_path  // no tool length offset
   540        => :same_path  // the first work offset, in which all positions are given
   800        => :same_path  // no canned cycle
+  911        => :same_path  // arc centers are given from the arc's start
   940        => :same_path  // feed per minute
   else       => none
 }
@@ -70,8 +75,13 @@ pub fn read_block(words: [Word]) -> Block {
   block
 }
 
-pub fn Block.has_target(self) -> Bool {
-  @target.x is not none or @target.y is not none or @target.z is not none
+// A center alone asks for a move too, which is a full circle.
+pub fn Block.has_move(self) -> Bool { has_any(@target) or @has_center() }
+
+pub fn Block.has_center(self) -> Bool { has_any(@center) }
+
+fn has_any(numbers: PerAxis<Number?>) -> Bool {
+  numbers.x is not none or numbers.y is not none or numbers.z is not none
 }
 
 fn Block.add(edit self, word: Word) {
@@ -80,6 +90,9 @@ fn Block.add(edit self, word: Word) {
     'X' => set_once(edit @target.x, word.number, word)
     'Y' => set_once(edit @target.y, word.number, word)
     'Z' => set_once(edit @target.z, word.number, word)
+    'I' => set_once(edit @center.x, word.number, word)
+    'J' => set_once(edit @center.y, word.number, word)
+    'K' => set_once(edit @center.z, word.number, word)
     'F' => {
       refuse_negative(word)
       set_once(edit @feed, word.number, word)

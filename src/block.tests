@@ -42,7 +42,7 @@ test "only the declared codes are supported" {
   }
 
   expect supported.join(" ")
-    == "G0 G1 G17 G18 G19 G20 G21 G40 G49 G54 G70 G71 G80 G90 G91 G94 "
+    == "G0 G1 G2 G3 G17 G18 G19 G20 G21 G40 G49 G54 G70 G71 G80 G90 G91 G91.1 G94 "
       + "M0 M1 M2 M3 M4 M5 M6 M7 M8 M9 M30"
 }
 

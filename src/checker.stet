@@ -1,8 +1,10 @@
 // Checks a program a line at a time, and decides how far its path can be trusted.
 //
 // After a line that wasn't understood, nobody knows where the cutter is, so tracing stops there.
-// The later lines are still read, for whatever is wrong with their own words.
+// The later lines are still read, for whatever is wrong with their own words. A rejected arc
+// doesn't stop the tracing, since its end is known.
 import ./block { BadBlock, Block }
+import ./length { Length }
 import ./machine { Machine, Segment }
 import ./problem { Problem }
 import ./words
@@ -19,7 +21,7 @@ pub type Checker {
   pub readonly findings: List<Finding> = [],
 }
 
-pub fn Checker.new() -> Checker { Checker { machine: Machine.new() } }
+pub fn Checker.new(tolerance: Length) -> Checker { Checker { machine: Machine.new(tolerance) } }
 
 // Reads the program's next line, and returns its segment if it has one that can be trusted.
 pub fn Checker.read(edit self, text: [u8]) -> Segment? {
@@ -58,6 +60,10 @@ fn Checker.run(edit self, block: Block) -> Segment? {
   if @stopped_at is not none { return none }
   if @stage is :ended(line) { fail Problem.after_the_end(line) }
   segment = @machine.run(block)
+  if segment is some(move) and move.shape is :rejected(fault) {
+    @report(:rejected_arc(fault, move.modes.units))
+  }
+
   if block.ends_program { @stage = :ended(@line) }
   segment
 }

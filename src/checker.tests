@@ -1,8 +1,10 @@
+import ./helpers { mm }
+
 // The lines that gave a segment, and what was found.
 data Outcome { traced: List<Int> = [], findings: List<Text> = [], stopped_at: Int? = none }
 
 fn check(program: Str) -> Outcome {
-  var checker = Checker.new(), traced = List<Int>()
+  var checker = Checker.new(mm(0.01)), traced = List<Int>()
   for line in program.lines() {
     if checker.read(line) is not none { traced.push(checker.line) }
   }
@@ -42,4 +44,23 @@ test "a block after the end of the program is reported, and isn't traced" {
     ],
     stopped_at: 3,
   }
+}
+
+test "a rejected arc shows both radii in its line's units, and tracing goes on from its end" {
+  expect check("G2 X10 I4\nG20 G91 X1 I0.499\nX1 I0.5") == Outcome {
+    traced: [1, 2, 3],
+    findings: [
+      "1: arc rejected: start radius 4.0000 mm and end radius 6.0000 mm"
+        + " differ by more than the tolerance, 0.0100 mm",
+      "2: arc rejected: start radius 0.49900 in and end radius 0.50100 in"
+        + " differ by more than the tolerance, 0.00039 in",
+    ],
+  }
+}
+
+test "radii that only just disagree are shown to enough places" {
+  expect check("G2 X10.010001 I5").findings == [
+    "1: arc rejected: start radius 5.000000 mm and end radius 5.010001 mm"
+      + " differ by more than the tolerance, 0.010000 mm",
+  ]
 }

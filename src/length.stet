@@ -78,3 +78,8 @@ pub fn Units.format(self, picometers: Int, places: Places) -> Text {
   point = digits.size - places
   "{if count < 0 { "-" } else { "" }}{digits[..point]}.{digits[point..]}"
 }
+
+// Writes a length with its unit.
+pub fn Units.label(self, picometers: Int, places: Places) -> Text {
+  "{@format(picometers, places)} {@symbol}"
+}

@@ -1,5 +1,6 @@
 // Follows a program as a machine would: keeps the modal settings and the cutter's position, and
 // turns each block into the segment that it cuts.
+import ./arc { Arc, Course, Fault }
 import ./block { Block, Distance, Motion }
 import ./length { Length, Number, Units }
 import ./problem { Problem }
@@ -14,25 +15,39 @@ pub data Modes {
   feed: Length? = none,  // This is per minute, and keeps its real speed when the units change.
 }
 
-pub data Segment { motion: Motion, modes: Modes, start: Point, end: Point }
+pub data Segment { motion: Motion, modes: Modes, start: Point, end: Point, shape: Shape }
 
-// In picometers.
-pub fn Segment.length(self) -> F64 { space.distance(@start, @end) }
+// A rejected arc has no path, but its end is known, so the program can be followed on from there.
+pub type Shape = straight | arc(Arc) | rejected(Fault)
 
-pub fn Segment.extent(self) -> Extent { space.extent_of(@start, @end) }
+// `length` is in picometers.
+pub data Measures { length: F64, extent: Extent }
+
+// Returns none for a rejected arc.
+pub fn Segment.measure(self) -> Measures? {
+  match @shape {
+    :straight => Measures {
+      length: space.distance(@start, @end),
+      extent: space.extent_of(@start, @end),
+    }
+    :arc(curve) => Measures { length: curve.length(), extent: curve.extent() }
+    :rejected(_) => none
+  }
+}
 
 pub type Machine {
+  pub readonly tolerance: Length,  // How far an arc's radii may differ.
   pub readonly modes: Modes = Modes {},
   pub readonly position: Point = space.origin,
 }
 
-pub fn Machine.new() -> Machine { Machine {} }
+pub fn Machine.new(tolerance: Length) -> Machine { Machine { tolerance } }
 
 // Returns none if the block only changes settings. A block's settings apply to its own move,
 // wherever on the line they stand.
 pub fn Machine.run(edit self, block: Block) -> Segment? {
   modes = @modes.after(block)
-  segment = if block.has_target() { some(plan_segment(@position, block, modes)) } else { none }
+  segment = if block.has_move() { some(@plan_segment(block, modes)) } else { none }
   @modes = modes
   if segment is some(move) { @position = move.end }
   segment
@@ -49,22 +64,49 @@ fn Modes.after(self, block: Block) -> Modes {
   }
 }
 
-fn plan_segment(start: Point, block: Block, modes: Modes) -> Segment {
+fn Machine.plan_segment(self, block: Block, modes: Modes) -> Segment {
+  start = @position
   motion = modes.motion else fail Problem.no_motion
-  end = PerAxis {
-    x: destination(start.x, block.target.x, modes),
-    y: destination(start.y, block.target.y, modes),
-    z: destination(start.z, block.target.z, modes),
+  end = locate(start, block.target, modes.units, modes.distance)
+  shape: Shape = if motion is :circular(turn) {
+    course = Course { plane: modes.plane, turn, start, end }
+    Shape.arc(@plan_arc(course, block, modes.units)) catch Fault(fault) { :rejected(fault) }
+  } else {
+    if block.has_center() { fail Problem.center_without_arc }
+    :straight
   }
 
-  Segment { motion, modes, start, end }
+  Segment { motion, modes, start, end, shape }
 }
 
-// Where one axis ends up.
-fn destination(start: Length, word: Number?, modes: Modes) -> Length {
+fn Machine.plan_arc(self, course: Course, block: Block, units: Units) -> Arc {
+  // Some machines read this word as a helix's pitch, and make extra turns. A zero is harmless.
+  plane = course.plane
+  if block.center.on(plane.normal) is some(number) and number != 0 {
+    fail Problem.center_off_plane(plane)
+  }
+
+  if block.center.on(plane.first) is none and block.center.on(plane.second) is none {
+    fail Problem.arc_without_center(plane)
+  }
+
+  // A center is given from the arc's start, even when positions are absolute.
+  center = locate(course.start, block.center, units, :incremental)
+  arc.around(course, center, @tolerance)
+}
+
+fn locate(start: Point, numbers: PerAxis<Number?>, units: Units, distance: Distance) -> Point {
+  PerAxis {
+    x: locate_on_axis(start.x, numbers.x, units, distance),
+    y: locate_on_axis(start.y, numbers.y, units, distance),
+    z: locate_on_axis(start.z, numbers.z, units, distance),
+  }
+}
+
+fn locate_on_axis(start: Length, word: Number?, units: Units, distance: Distance) -> Length {
   number = word else return start
-  given = to_length(number, modes.units)
-  match modes.distance {
+  given = to_length(number, units)
+  match distance {
     :absolute => given
     :incremental => Length.of(start + given) else fail Problem.out_of_range
   }

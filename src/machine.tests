@@ -1,7 +1,7 @@
 import ./helpers { block_of, mm, point }
 
 fn segments_of(program: Str) -> List<Segment> {
-  var machine = Machine.new()
+  var machine = Machine.new(0)
   program.lines().filter_map(line => machine.run(block_of(line)))
 }
 
@@ -44,4 +44,21 @@ test "what's out of range is refused" {
   expect segments_of(
     each("G0 G20 X40000000", "G0 G91 Y-1000000000\nY-0.001", "G20 F40000000")
   ) fails Problem.out_of_range
+}
+
+fn last_arc(program: Str) -> Arc {
+  some(Segment { shape: :arc(curve), .. }) = segments_of(program).last() else panic("no arc")
+  curve
+}
+
+test "a center is given from the start, in the plane and units in force" {
+  expect last_arc("G0 X1 Y2 Z3\n{each("G90", "G91")} G2 I3 J4 K0").center == point(4, 6, 3)
+  expect last_arc("G0 X1 Y2 Z3 G18\nG3 K1 G20").center == point(1, 2, 28.4)
+  expect last_arc("G19 G2\nY2 J1\nY0 J-1").center == point(0, 1, 0)
+}
+
+test "an arc needs a center in its plane, and nothing else may have one" {
+  expect segments_of(each("G2 X1", "G2 X2 I1\nX4", "G2 K0")) fails Problem.arc_without_center(:xy)
+  expect segments_of("G18 G2 X2 I1 J1") fails Problem.center_off_plane(:zx)
+  expect segments_of(each("G1 X2 I1", "G0 J1")) fails Problem.center_without_arc
 }

@@ -7,6 +7,8 @@ import ./length { Units }
 import ./report { Report }
 import ./totals { Totals }
 
+const tolerance = 10_000_000  // 0.01 mm
+
 // Checks an ISO 6983 (G-code) program, and prints its toolpath. Exits with 1 if the program has
 // problems, and with 2 if it couldn't be checked.
 data Options {
@@ -19,7 +21,7 @@ Options is cli.Cli { file as "FILE", report_units as "-u --report-units" }
 fn print_report(options: Options) -> Checker {
   var input = io.reader_or_stdin(options.file.path())
   layout = Report { units: options.report_units }
-  var checker = Checker.new(), totals = Totals {}
+  var checker = Checker.new(tolerance), totals = Totals {}
   io.with_stdout(print => {
     print(layout.heading())
     while input.read_line() is some(line) {
@@ -29,7 +31,7 @@ fn print_report(options: Options) -> Checker {
     }
 
     print(layout.totals(totals))
-    print(report.verdict(checker))
+    print(report.verdict(checker, totals))
   })
 
   checker

@@ -75,3 +75,19 @@ test "a reader that goes away ends the tool with 141" with scenarios {
     expect process.wait_for_exit(1m) == 141
   })
 }
+
+test "an arc's row has its center, radius and sweep, and a rejected one is marked" with scenarios {
+  with_tool(() => {
+    result = run_command("-", input: "G2 X10.004 I5 F90\nG3 X20 I1")
+    expect result.exit_code == 1
+    expect result.stdout.lines()[4..7] == [
+      "     1  arc cw  XY mm abs    10.0040     0.0000     0.0000    15.7142      90.00",
+      "          center X5.0000 Y0.0000, radius 5.0000 to 5.0040, sweep 180.000 degrees",
+      "     2  arc ccw XY mm abs    20.0000     0.0000     0.0000   REJECTED      90.00",
+    ]
+    expect result.stdout.ends_with("FAILED: 1 problem. The totals leave out 1 rejected arc.\n")
+    expect result.stderr.starts_with(
+      "line 2: arc rejected: start radius 1.0000 mm and end radius 8.9960"
+    )
+  })
+}

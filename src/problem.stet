@@ -1,4 +1,7 @@
 // What can be wrong with a line of a program, and how each thing is put to the user.
+import ./arc { Fault }
+import ./length { Places, Units }
+import ./space { Plane }
 
 pub type Problem =
   | unexpected_character(byte: u8)
@@ -14,6 +17,10 @@ pub type Problem =
   | negative(word: Text)
   | no_motion
   | out_of_range
+  | center_without_arc
+  | arc_without_center(Plane)
+  | center_off_plane(Plane)
+  | rejected_arc(Fault, Units)
   | after_the_end(last_line: Int)
 
 pub fn Problem.message(self) -> Text {
@@ -32,8 +39,34 @@ pub fn Problem.message(self) -> Text {
     :negative(word) => "{word} can't be negative"
     :no_motion => "a position is given, but no motion code (G0 to G3) is in force"
     :out_of_range => "a position, distance or feed is beyond a billion millimeters"
+    :center_without_arc => "an arc's center is given, but neither G2 nor G3 is in force"
+    :arc_without_center(plane) => "an arc in the {plane.label} plane needs {plane.first.center_letter} or {plane.second.center_letter}"
+    :center_off_plane(plane) =>
+      "unsupported word {plane.normal.center_letter} on an arc in the {plane.label} plane"
+    :rejected_arc(fault, units) => "arc rejected: {describe_fault(fault, units)}"
     :after_the_end(last_line) => "the program ended on line {last_line}, so this would never run"
   }
+}
+
+fn describe_fault(fault: Fault, units: Units) -> Text {
+  match fault {
+    :radii_differ(start, end, tolerance) => {
+      places = places_to_show_gap(start, end, tolerance, units)
+      "start radius {units.label(start, places)} and end radius {units.label(end, places)}"
+        + " differ by more than the tolerance, {units.label(tolerance, places)}"
+    }
+    :zero_radius => "its radius is zero"
+  }
+}
+
+// Shows more places than usual if rounding would make two lengths look within the tolerance.
+fn places_to_show_gap(a: Int, b: Int, tolerance: Int, units: Units) -> Places {
+  for places in units.places..length.max_places {
+    gap = (units.rounded(a, places) - units.rounded(b, places)).abs()
+    if gap > units.rounded(tolerance, places) { return places }
+  }
+
+  length.max_places
 }
 
 // Any byte may turn up in a file, and only visible ASCII is safe to print.

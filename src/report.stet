@@ -1,9 +1,10 @@
 // Words the report: a row for each segment, the totals and a verdict.
+import ./arc { Arc }
 import ./block { Distance, Motion }
 import ./checker { Checker }
 import ./length { Units }
 import ./machine { Segment }
-import ./space { Axis, Point }
+import ./space { Axis, Plane, Point }
 import ./totals { Tally, Totals }
 
 // Every length in the report is in these units, whichever the program was using.
@@ -12,8 +13,10 @@ pub data Report { units: Units }
 const number_width = 10
 
 table motion_name(motion: Motion) -> Str {
-  :rapid  => "rapid"
-  :linear => "line"
+  :rapid                       => "rapid"
+  :linear                      => "line"
+  :circular(:clockwise)        => "arc cw"
+  :circular(:counterclockwise) => "arc ccw"
 }
 
 table distance_name(distance: Distance) -> Str {
@@ -31,13 +34,27 @@ pub fn Report.heading(self) -> Text {
 pub fn Report.segment(self, line: Int, segment: Segment) -> Text {
   modes = segment.modes
   var numbers = @coordinates(segment.end)
-  numbers.push(@measured(segment.length()))
+  numbers.push(
+    if segment.measure() is some(measures) { @measured(measures.length) } else { "REJECTED" }
+  )
   if segment.motion is not :rapid {
     numbers.push(if modes.feed is some(feed) { @units.format(feed, 2) } else { "unset" })
   }
 
   mode_names = "{modes.plane.label} {modes.units.symbol} {distance_name(modes.distance)}"
   row("{line}", motion_name(segment.motion), mode_names, numbers)
+    + if segment.shape is :arc(curve) { @arc_details(curve, modes.plane) } else { "" }
+}
+
+fn Report.arc_details(self, curve: Arc, plane: Plane) -> Text {
+  center = Axis.all
+    .filter(axis => axis != plane.normal)
+    .map(axis => "{axis.letter}{@exact(curve.center.on(axis))}")
+  start_radius = @exact(curve.start_radius)
+  end_radius = @exact(curve.end_radius)
+  radius = if start_radius == end_radius { start_radius } else { "{start_radius} to {end_radius}" }
+  degrees = curve.sweep().to_degrees().to_fixed(3)
+  "          center {center.join(" ")}, radius {radius}, sweep {degrees} degrees\n"
 }
 
 pub fn Report.totals(self, totals: Totals) -> Text {
@@ -50,15 +67,18 @@ pub fn Report.totals(self, totals: Totals) -> Text {
     + @extent("cutting extent", totals.cutting)
 }
 
-pub fn verdict(checker: Checker) -> Text {
+pub fn verdict(checker: Checker, totals: Totals) -> Text {
   if checker.findings.is_empty() { return "\nOK: no problems found.\n" }
-  left_out = if checker.stopped_at is some(line) {
-    " The path and totals leave out everything from line {line} on."
-  } else {
-    ""
+  var text = "\nFAILED: {checker.findings.size.with_noun("problem", "problems")}."
+  if totals.rejected > 0 {
+    text += " The totals leave out {totals.rejected.with_noun("rejected arc", "rejected arcs")}."
   }
 
-  "\nFAILED: {checker.findings.size.with_noun("problem", "problems")}.{left_out}\n"
+  if checker.stopped_at is some(line) {
+    text += " The path and totals leave out everything from line {line} on."
+  }
+
+  text + "\n"
 }
 
 fn Report.tally(self, name: Str, tally: Tally) -> Text {
@@ -71,7 +91,7 @@ fn Report.extent(self, title: Str, tally: Tally) -> Text {
   for axis in Axis.all {
     span = extent.on(axis)
     sides = [span.low, span.high, span.high - span.low]
-    text += total_row(axis.name.upper_ascii(), sides.map(side => @exact(side)))
+    text += total_row(axis.letter, sides.map(side => @exact(side)))
   }
 
   text

@@ -1,7 +1,12 @@
 // Points, planes and boxes in the space of the machine's three axes.
 import ./length { Length }
 
-pub type Axis = x | y | z
+// `center_letter` is the word that places an arc's center along the axis.
+pub table Axis | letter: Str | center_letter: Str {
+  x            | "X"         | "I"
+  y            | "Y"         | "J"
+  z            | "Z"         | "K"
+}
 
 pub data PerAxis<T> { x: T, y: T, z: T }
 

@@ -2,7 +2,7 @@ import ./helpers { block_of, mm, point }
 import ./machine { Machine }
 
 fn totals_of(program: Str) -> Totals {
-  var machine = Machine.new(), totals = Totals {}
+  var machine = Machine.new(0), totals = Totals {}
   for line in program.lines() {
     if machine.run(block_of(line)) is some(segment) { totals.add(segment) }
   }
@@ -19,4 +19,10 @@ test "rapid and cutting moves are added up apart, and together" {
   expect totals.all.count == 4 and totals.all.length.is_near(F64(mm(22)), 0.01)
   expect totals.cutting.extent == space.extent_of(point(-1, 4, -2), point(3, 7, 0))
   expect totals.all.extent == space.extent_of(point(-1, 0, -2), point(3, 7, 8))
+}
+
+test "an arc adds its bulge, and a rejected one is only counted" {
+  totals = totals_of("G2 X2 I1\nX50 I1")
+  expect totals.all.count == 1 and totals.rejected == 1
+  expect totals.all.extent == space.extent_of(point(0, 0, 0), point(2, 1, 0))
 }
