@@ -5,25 +5,28 @@ import io
 import ./checker { Checker }
 import ./length { Units }
 import ./report { Report }
+import ./tolerance { Tolerance }
 import ./totals { Totals }
-
-const tolerance = 10_000_000  // 0.01 mm
 
 // Checks an ISO 6983 (G-code) program, and prints its toolpath. Exits with 1 if the program has
 // problems, and with 2 if it couldn't be checked.
 data Options {
-  file: cli.FileOrDash,       // the program, or - for standard input
-  report_units: Units = :mm,  // the units of the report, which don't affect how the program is read
+  file: cli.FileOrDash,  // the program, or - for standard input
+  // how far an arc's radii may differ, as in 0.002mm or 0.0005in
+  tolerance: Tolerance = tolerance.usual,
+  report_units: Units = :mm,  // units for the report only
 }
 
-Options is cli.Cli { file as "FILE", report_units as "-u --report-units" }
+Options is cli.Cli {
+  file as "FILE", tolerance as "-t --tolerance LENGTH", report_units as "-u --report-units"
+}
 
 fn print_report(options: Options) -> Checker {
   var input = io.reader_or_stdin(options.file.path())
   layout = Report { units: options.report_units }
-  var checker = Checker.new(tolerance), totals = Totals {}
+  var checker = Checker.new(options.tolerance.length), totals = Totals {}
   io.with_stdout(print => {
-    print(layout.heading())
+    print(layout.heading(options.tolerance.length))
     while input.read_line() is some(line) {
       segment = checker.read(line) else continue
       totals.add(segment)

@@ -10,7 +10,7 @@ test "the report has each segment's line, modes, end and length, and the totals"
     result = run_command("-", input: "%\r\nG0 X3 Y4\r\nG1 Z-2\r\nG20 G91 G18 X1 F10\r\nM30")
     expect result == CommandResult {
       stdout: """
-        Lengths: mm. Feeds: mm/min.
+        Lengths: mm. Feeds: mm/min. Arc tolerance: 0.01 mm.
 
           line  move    modes           to X       to Y       to Z     length       feed
                 start                 0.0000     0.0000     0.0000
@@ -64,7 +64,7 @@ test "a program that can't be checked exits with 2" with scenarios {
   with_tool(() => {
     expect run_command("x")
       == CommandResult { exit_code: 2, stderr: "toolpath: \"x\": no such file or folder\n" }
-    expect run_command(each("", "part.nc -u cm")).exit_code == 2
+    expect run_command(each("", "part.nc -u cm", "part.nc -t -1", "part.nc -t 1cm")).exit_code == 2
   })
 }
 
@@ -89,5 +89,22 @@ test "an arc's row has its center, radius and sweep, and a rejected one is marke
     expect result.stderr.starts_with(
       "line 2: arc rejected: start radius 1.0000 mm and end radius 8.9960"
     )
+  })
+}
+
+test "the user's tolerance decides, in either unit, whatever the program's units" with scenarios {
+  with_tool(() => {
+    // The radii differ by a thousandth of an inch.
+    program = each("G2 X10.0254 I5", "G20 G2 X2.001 I1")
+    for (options, exit_code) in [
+      ("", 1),
+      ("-t 0.0254", 0),
+      ("-t 0.02539999mm", 1),
+      ("--tolerance 0.001in", 0),
+      ("--tolerance 0.00099999in", 1),
+      ("-u inch -t 0.001", 1),
+    ] {
+      expect run_command("- {options}".trim(), input: program).exit_code == u8(exit_code)
+    }
   })
 }

@@ -2,7 +2,7 @@
 import ./arc { Arc }
 import ./block { Distance, Motion }
 import ./checker { Checker }
-import ./length { Units }
+import ./length { Length, Units }
 import ./machine { Segment }
 import ./space { Axis, Plane, Point }
 import ./totals { Tally, Totals }
@@ -25,8 +25,9 @@ table distance_name(distance: Distance) -> Str {
 }
 
 // Each row starts where the row above it ends, so the first gives the starting position.
-pub fn Report.heading(self) -> Text {
-  "Lengths: {@units.symbol}. Feeds: {@units.symbol}/min.\n\n"
+pub fn Report.heading(self, tolerance: Length) -> Text {
+  "Lengths: {@units.symbol}. Feeds: {@units.symbol}/min. "
+    + "Arc tolerance: {@units.format(tolerance, 8).without_trailing_zeros()} {@units.symbol}.\n\n"
     + row("line", "move", "modes", ["to X", "to Y", "to Z", "length", "feed"])
     + row("", "start", "", @coordinates(space.origin))
 }
