@@ -4,7 +4,8 @@
 // neither depends on how floats round.
 import math { tau }
 import ./length { Length }
-import ./space { Extent, Plane, Point, Span }
+import ./problem { Problem }
+import ./space { Axis, Extent, Plane, Point, Span }
 
 pub type Turn = clockwise | counterclockwise
 
@@ -26,6 +27,8 @@ pub type Arc {
 pub type Fault =
   | radii_differ(start_radius: Radius, end_radius: Radius, tolerance: Length)
   | zero_radius
+  | radius_too_short(given: Radius, needed: Radius, tolerance: Length)
+  | full_circle_by_radius
 
 pub fn around(course: Course, center: Point, tolerance: Length) -> Arc {
   start_radius = between(center, course.start, course.plane).length()
@@ -36,6 +39,36 @@ pub fn around(course: Course, center: Point, tolerance: Length) -> Arc {
 
   if start_radius == 0 or end_radius == 0 { fail Fault.zero_radius }
   Arc { course, center, start_radius, end_radius }
+}
+
+// Two arcs of a radius join the same ends. A positive radius picks the shorter, and a negative one
+// the longer. One that's too short to reach, but within the tolerance, gives a half circle.
+pub fn of_radius(course: Course, signed_radius: Length, tolerance: Length) -> Arc {
+  plane = course.plane
+  chord = between(course.start, course.end, plane)
+  given = signed_radius.abs()
+  needed = chord.length() / 2
+  if given == 0 { fail Fault.zero_radius }
+  if chord.first == 0 and chord.second == 0 { fail Fault.full_circle_by_radius }
+  if needed - given > tolerance { fail Fault.radius_too_short(given, needed, tolerance) }
+
+  // The center is beside the chord's middle, this many chords away to the left.
+  chord_squared = chord.dot(chord)
+  slack = max(4 * i128(given) * given - chord_squared, 0)
+  is_on_left = (course.turn is :counterclockwise) == (signed_radius > 0)
+  leftward = (F64(slack) / F64(chord_squared)).sqrt() * if is_on_left { 0.5 } else { -0.5 }
+
+  var center = course.start
+  center.set(plane.first, beside_middle(course, plane.first, -leftward * F64(chord.second)))
+  center.set(plane.second, beside_middle(course, plane.second, leftward * F64(chord.first)))
+  radius = max(given, needed)
+  Arc { course, center, start_radius: radius, end_radius: radius }
+}
+
+fn beside_middle(course: Course, axis: Axis, shift: F64) -> Length {
+  middle = (course.start.on(axis) + course.end.on(axis)) / 2
+  rounded = shift.round().to_int() else panic("a center is within a radius of the chord")
+  Length.of(middle + rounded) else fail Problem.out_of_range
 }
 
 // In radians: more than none, and at most a full turn.

@@ -79,3 +79,40 @@ test "the largest arc is measured without overflow" {
   expect circle.start_radius == 2_828_427_124_746_190_097
   expect circle.extent().x.low == -3_828_427_124_746_190_097
 }
+
+test "a radius's sign and the turn pick one of four arcs" {
+  for (turn, radius, center, quarters) in [
+    (Turn.counterclockwise, 5, point(0, 5, 0), 1),
+    (Turn.counterclockwise, -5, point(5, 0, 0), 3),
+    (Turn.clockwise, 5, point(5, 0, 0), 1),
+    (Turn.clockwise, -5, point(0, 5, 0), 3),
+  ] {
+    curve = of_radius(flat(turn, space.origin, point(5, 5, 0)), mm(F64(radius)), 0)
+    expect curve.center == center and is_close(curve.length(), F64(quarters) * 2.5 * pi)
+  }
+}
+
+test "a radius that falls short by no more than the tolerance gives a half circle" {
+  course = flat(:clockwise, space.origin, point(10, 0, 0))
+  curve = of_radius(course, mm(each(5, -5, 4.99, -4.99)), mm(0.01))
+  expect curve.center == point(5, 0, 0) and is_close(curve.length(), 5 * pi)
+  expect of_radius(course, mm(4.989), mm(0.01)) fails Fault.radius_too_short(
+    4_989_000_000,
+    5_000_000_000,
+    10_000_000,
+  )
+}
+
+test "a radius that can't place a center is rejected" {
+  expect of_radius(
+    flat(:clockwise, space.origin, point(0, 0, -1)),
+    mm(5),
+    0,
+  ) fails Fault.full_circle_by_radius
+  expect of_radius(flat(:clockwise, space.origin, point(1, 0, 0)), 0, mm(5)) fails Fault.zero_radius
+  expect of_radius(
+    flat(:clockwise, point(0, -9, 0), point(1, -9, 0)),
+    mm(1e9),
+    0,
+  ) fails Problem.out_of_range
+}

@@ -20,6 +20,7 @@ pub data Block {
   feed: Number? = none,
   target: PerAxis<Number?> = PerAxis { x: none, y: none, z: none },
   center: PerAxis<Number?> = PerAxis { x: none, y: none, z: none },  // I, J and K
+  radius: Number? = none,
   ends_program: Bool = false,
 }
 
@@ -78,7 +79,8 @@ pub fn read_block(words: [Word]) -> Block {
 // A center alone asks for a move too, which is a full circle.
 pub fn Block.has_move(self) -> Bool { has_any(@target) or @has_center() }
 
-pub fn Block.has_center(self) -> Bool { has_any(@center) }
+// An R stands for a center, as I, J and K do.
+pub fn Block.has_center(self) -> Bool { has_any(@center) or @radius is not none }
 
 fn has_any(numbers: PerAxis<Number?>) -> Bool {
   numbers.x is not none or numbers.y is not none or numbers.z is not none
@@ -93,6 +95,7 @@ fn Block.add(edit self, word: Word) {
     'I' => set_once(edit @center.x, word.number, word)
     'J' => set_once(edit @center.y, word.number, word)
     'K' => set_once(edit @center.z, word.number, word)
+    'R' => set_once(edit @radius, word.number, word)
     'F' => {
       refuse_negative(word)
       set_once(edit @feed, word.number, word)

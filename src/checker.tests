@@ -64,3 +64,10 @@ test "radii that only just disagree are shown to enough places" {
       + " differ by more than the tolerance, 0.010000 mm",
   ]
 }
+
+test "an R that's too short is shown beside the radius that's needed" {
+  expect check("G2 X10 R4").findings == [
+    "1: arc rejected: radius 4.0000 mm is short of the 5.0000 mm that its ends need"
+      + " by more than the tolerance, 0.0100 mm",
+  ]
+}

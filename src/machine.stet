@@ -86,9 +86,13 @@ fn Machine.plan_arc(self, course: Course, block: Block, units: Units) -> Arc {
     fail Problem.center_off_plane(plane)
   }
 
-  if block.center.on(plane.first) is none and block.center.on(plane.second) is none {
-    fail Problem.arc_without_center(plane)
+  has_offset = block.center.on(plane.first) is not none or block.center.on(plane.second) is not none
+  if block.radius is some(radius) {
+    if has_offset { fail Problem.center_and_radius }
+    return arc.of_radius(course, to_length(radius, units), @tolerance)
   }
+
+  if not has_offset { fail Problem.arc_without_center(plane) }
 
   // A center is given from the arc's start, even when positions are absolute.
   center = locate(course.start, block.center, units, :incremental)

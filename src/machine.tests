@@ -62,3 +62,10 @@ test "an arc needs a center in its plane, and nothing else may have one" {
   expect segments_of("G18 G2 X2 I1 J1") fails Problem.center_off_plane(:zx)
   expect segments_of(each("G1 X2 I1", "G0 J1")) fails Problem.center_without_arc
 }
+
+test "an R is in the units in force, and isn't modal" {
+  expect last_arc("G20 G18 G3 Z1 X1 R1").center == point(25.4, 0, 0)
+  expect segments_of("G2 X2 R1\nX4") fails Problem.arc_without_center(:xy)
+  expect segments_of("G2 X2 R1 I1") fails Problem.center_and_radius
+  expect segments_of("G1 X2 R1") fails Problem.center_without_arc
+}

@@ -19,6 +19,7 @@ pub type Problem =
   | out_of_range
   | center_without_arc
   | arc_without_center(Plane)
+  | center_and_radius
   | center_off_plane(Plane)
   | rejected_arc(Fault, Units)
   | after_the_end(last_line: Int)
@@ -39,8 +40,11 @@ pub fn Problem.message(self) -> Text {
     :negative(word) => "{word} can't be negative"
     :no_motion => "a position is given, but no motion code (G0 to G3) is in force"
     :out_of_range => "a position, distance or feed is beyond a billion millimeters"
-    :center_without_arc => "an arc's center is given, but neither G2 nor G3 is in force"
-    :arc_without_center(plane) => "an arc in the {plane.label} plane needs {plane.first.center_letter} or {plane.second.center_letter}"
+    :center_without_arc => "I, J, K or R is given, but neither G2 nor G3 is in force"
+    :arc_without_center(plane) =>
+      "an arc in the {plane.label} plane needs {plane.first.center_letter}, "
+        + "{plane.second.center_letter} or R"
+    :center_and_radius => "an arc has both a center and an R"
     :center_off_plane(plane) =>
       "unsupported word {plane.normal.center_letter} on an arc in the {plane.label} plane"
     :rejected_arc(fault, units) => "arc rejected: {describe_fault(fault, units)}"
@@ -56,6 +60,12 @@ fn describe_fault(fault: Fault, units: Units) -> Text {
         + " differ by more than the tolerance, {units.label(tolerance, places)}"
     }
     :zero_radius => "its radius is zero"
+    :radius_too_short(given, needed, tolerance) => {
+      places = places_to_show_gap(given, needed, tolerance, units)
+      "radius {units.label(given, places)} is short of the {units.label(needed, places)} that its"
+        + " ends need by more than the tolerance, {units.label(tolerance, places)}"
+    }
+    :full_circle_by_radius => "R can't place the center of an arc that ends where it starts"
   }
 }
 
