@@ -21,6 +21,8 @@ pub data Block {
   target: PerAxis<Number?> = PerAxis { x: none, y: none, z: none },
   center: PerAxis<Number?> = PerAxis { x: none, y: none, z: none },  // I, J and K
   radius: Number? = none,
+  is_dwell: Bool = false,
+  dwell_time: Number? = none,
   ends_program: Bool = false,
 }
 
@@ -32,6 +34,7 @@ type Code =
   | plane(Plane)
   | units(Units)
   | distance(Distance)
+  | dwell
   | end_of_program
   | same_path  // It's understood, and has no effect on the programmed path.
 
@@ -41,6 +44,7 @@ table g_code(tenths: Int) -> Code? {
   10         => :motion(:linear)
   20         => :motion(:circular(:clockwise))
   30         => :motion(:circular(:counterclockwise))
+  40         => :dwell
   170        => :plane(:xy)
   180        => :plane(:zx)
   190        => :plane(:yz)
@@ -73,6 +77,7 @@ pub fn read_block(words: [Word]) -> Block {
   }
 
   if not problems.is_empty() { fail BadBlock { problems } }
+  if block.dwell_problem() is some(problem) { fail BadBlock { problems: [problem] } }
   block
 }
 
@@ -86,6 +91,15 @@ fn has_any(numbers: PerAxis<Number?>) -> Bool {
   numbers.x is not none or numbers.y is not none or numbers.z is not none
 }
 
+// Machines read a dwell's X or F as its time, and a P elsewhere as extra turns or a subprogram.
+fn Block.dwell_problem(self) -> Problem? {
+  if not @is_dwell {
+    return if @dwell_time is none { none } else { :time_without_dwell }
+  }
+
+  if @dwell_time is none or @has_move() or @feed is not none { :unsupported_dwell } else { none }
+}
+
 fn Block.add(edit self, word: Word) {
   match word.letter {
     'G' | 'M' => @add_code(word)
@@ -96,6 +110,10 @@ fn Block.add(edit self, word: Word) {
     'J' => set_once(edit @center.y, word.number, word)
     'K' => set_once(edit @center.z, word.number, word)
     'R' => set_once(edit @radius, word.number, word)
+    'P' => {
+      refuse_negative(word)
+      set_once(edit @dwell_time, word.number, word)
+    }
     'F' => {
       refuse_negative(word)
       set_once(edit @feed, word.number, word)
@@ -113,6 +131,7 @@ fn Block.add_code(edit self, word: Word) {
     :plane(plane) => set_once(edit @plane, plane, word)
     :units(units) => set_once(edit @units, units, word)
     :distance(distance) => set_once(edit @distance, distance, word)
+    :dwell => @is_dwell = true
     :end_of_program => @ends_program = true
     :same_path => {}
   }

@@ -53,3 +53,12 @@ test "rival words are refused, and a harmless repeat isn't" {
 }
 
 expect problems_of("F-1 S-2") == ["F-1 can't be negative", "S-2 can't be negative"]
+
+test "a dwell is supported only in the form that can't be taken for a move or a feed" {
+  expect not block_of("G4 P1.5").has_move()
+  expect block_of(each("G4", "G4 X1.5", "G4 F2", "G4 P1 Z-5", "G4 P1 F2")) fails BadBlock {
+    problems: [:unsupported_dwell],
+  }
+
+  expect block_of("G2 I5 P3") fails BadBlock { problems: [:time_without_dwell] }
+}

@@ -15,6 +15,8 @@ pub type Problem =
   | unsupported_word(word: Text)
   | contradiction(word: Text)
   | negative(word: Text)
+  | unsupported_dwell
+  | time_without_dwell
   | no_motion
   | out_of_range
   | center_without_arc
@@ -38,6 +40,8 @@ pub fn Problem.message(self) -> Text {
     :unsupported_word(word) => "unsupported word {word}"
     :contradiction(word) => "{word} contradicts an earlier word on its line"
     :negative(word) => "{word} can't be negative"
+    :unsupported_dwell => "unsupported form of G4: it needs a P, and no move or F on its line"
+    :time_without_dwell => "unsupported word P, on a line with no G4"
     :no_motion => "a position is given, but no motion code (G0 to G3) is in force"
     :out_of_range => "a position, distance or feed is beyond a billion millimeters"
     :center_without_arc => "I, J, K or R is given, but neither G2 nor G3 is in force"
