@@ -2,9 +2,9 @@
 // turns each block into the segment that it cuts.
 import ./arc { Arc, Course, Fault }
 import ./block { Block, Distance, Motion }
-import ./length { Length, Number, Units }
+import ./length { Length, Number, Units, exact_length }
 import ./problem { Problem }
-import ./space { Extent, PerAxis, Plane, Point }
+import ./space { Axis, Extent, PerAxis, Plane, Point }
 
 // The settings that stay in force until they're changed, with their values at the start.
 pub data Modes {
@@ -46,11 +46,58 @@ pub fn Machine.new(tolerance: Length) -> Machine { Machine { tolerance } }
 // Returns none if the block only changes settings. A block's settings apply to its own move,
 // wherever on the line they stand.
 pub fn Machine.run(edit self, block: Block) -> Segment? {
+  // A refused block changes nothing.
+  claim if fails { identical(self, old self) }
+
+  // An axis that the block doesn't name stays put, whatever happens to the units.
+  claim every axis: Axis {
+    if block.target.on(axis) is none { @position.on(axis) == (old @position).on(axis) }
+  }
+
+  // An axis that it names goes where the units and distance mode of this line say.
+  claim if succeeds {
+    every axis: Axis {
+      if block.target.on(axis) is some(number) {
+        @position.on(axis)
+          == exact_length(number, @modes.units)
+            + if @modes.distance is :incremental { (old @position).on(axis) } else { 0 }
+      }
+    }
+  }
+
+  claim if succeeds { are_in_force(@modes, old @modes, block) }
+
+  // The cutter moves only along a segment, which carries this line's settings.
+  claim if succeeds {
+    match result {
+      none => @position == old @position
+      some(segment) => segment.start == old @position
+        and segment.end == @position
+        and segment.modes == @modes
+        and @modes.motion == segment.motion
+    }
+  }
+
+  // A change of units alone is always accepted, and makes no segment.
+  claim if block == Block { units: block.units } { succeeds and result is none }
+
   modes = @modes.after(block)
   segment = if block.has_move() { some(@plan_segment(block, modes)) } else { none }
   @modes = modes
   if segment is some(move) { @position = move.end }
   segment
+}
+
+// Each setting is the block's if it gives one, and otherwise stays as it was.
+spec fn are_in_force(now: Modes, before: Modes, block: Block) -> Bool {
+  now.motion == (if block.motion is none { before.motion } else { block.motion })
+    and now.plane == (block.plane else before.plane)
+    and now.units == (block.units else before.units)
+    and now.distance == (block.distance else before.distance)
+    and match block.feed {
+      none => now.feed == before.feed
+      some(number) => now.feed is some(feed) and feed == exact_length(number, now.units)
+    }
 }
 
 fn Modes.after(self, block: Block) -> Modes {
