@@ -18,7 +18,7 @@ pub type Radius = Int where 0 <= it <= 3_000_000_000_000_000_000
 
 // Only this module can make one, so every Arc has passed its checks.
 pub type Arc {
-  course: Course,
+  pub readonly course: Course,
   pub readonly center: Point,  // It's level with the start.
   pub readonly start_radius: Radius,
   pub readonly end_radius: Radius,
@@ -30,7 +30,44 @@ pub type Fault =
   | radius_too_short(given: Radius, needed: Radius, tolerance: Length)
   | full_circle_by_radius
 
+// Says that `radius` is the distance from `center` to `point` within the plane, rounded down.
+pub spec fn is_radius(radius: Int, center: Point, point: Point, plane: Plane) -> Bool {
+  (x, y, z) = (point.x - center.x, point.y - center.y, point.z - center.z)
+  square = match plane {
+    :xy => x * x + y * y
+    :zx => z * z + x * x
+    :yz => y * y + z * z
+  }
+
+  0 <= radius and radius * radius <= square < (radius + 1) * (radius + 1)
+}
+
+pub spec fn are_radii(start: Int, end: Int, center: Point, course: Course) -> Bool {
+  is_radius(start, center, course.start, course.plane)
+    and is_radius(end, center, course.end, course.plane)
+}
+
 pub fn around(course: Course, center: Point, tolerance: Length) -> Arc {
+  // An accepted arc's true radii agree within the tolerance.
+  claim if succeeds {
+    result.course == course
+      and result.center == center
+      and are_radii(result.start_radius, result.end_radius, center, course)
+      and (result.start_radius - result.end_radius).abs() <= tolerance
+  }
+
+  // An arc is rejected only for true radii that disagree, which it reports, or for having none.
+  claim if fails Fault.radii_differ(start, end, limit) {
+    are_radii(start, end, center, course) and (start - end).abs() > tolerance and limit == tolerance
+  }
+
+  claim if fails Fault.zero_radius {
+    is_radius(0, center, course.start, course.plane)
+      or is_radius(0, center, course.end, course.plane)
+  }
+
+  claim succeeds or fails Fault.radii_differ(_, _, _) or fails Fault.zero_radius
+
   start_radius = between(center, course.start, course.plane).length()
   end_radius = between(center, course.end, course.plane).length()
   if (start_radius - end_radius).abs() > tolerance {
@@ -85,6 +122,8 @@ pub fn Arc.length(self) -> F64 {
 // An arc reaches past its ends only where it passes straight along an axis from its center. The
 // larger radius is used there, since machines differ in how they get from one to the other.
 pub fn Arc.extent(self) -> Extent {
+  claim space.holds(result, @course.start) and space.holds(result, @course.end)
+
   var extent = space.extent_of(@course.start, @course.end)
   plane = @course.plane
   radius = max(@start_radius, @end_radius)
@@ -136,8 +175,16 @@ fn Offset.length(self) -> Radius { square_root(@dot(self)) }
 
 // Rounds down. A float gets close, and the loops make it exact.
 fn square_root(square: i128) -> Radius {
+  require 0 <= square <= 8_000_000_000_000_000_000_000_000_000_000_000_000
+  claim result * result <= square < (result + 1) * (result + 1)
+
   var root = F64(square).sqrt().to_int_clamped(0, 3_000_000_000_000_000_000)
   while i128(root) * root > square { root -= 1 }
-  while i128(root + 1) * (root + 1) <= square { root += 1 }
+  while i128(root + 1) * (root + 1) <= square {
+    invariant root >= 0 and root * root <= square
+
+    root += 1
+  }
+
   root
 }

@@ -78,6 +78,25 @@ pub fn Machine.run(edit self, block: Block) -> Segment? {
     }
   }
 
+  // No arc with I, J or K gets through unless its radii agree about the center that those give.
+  claim if succeeds
+      and result is some(segment)
+      and segment.motion is :circular(turn)
+      and block.radius is none {
+    course = Course { plane: @modes.plane, turn, start: segment.start, end: segment.end }
+    match segment.shape {
+      :straight => false
+      :rejected(_) => true
+      :arc(curve) => curve.course == course
+        and arc.are_radii(curve.start_radius, curve.end_radius, curve.center, course)
+        and (curve.start_radius - curve.end_radius).abs() <= old @tolerance
+        and every axis: Axis {
+          curve.center.on(axis)
+            == segment.start.on(axis) + exact_length(block.center.on(axis) else 0, @modes.units)
+        }
+    }
+  }
+
   // A change of units alone is always accepted, and makes no segment.
   claim if block == Block { units: block.units } { succeeds and result is none }
 

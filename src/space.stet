@@ -42,6 +42,12 @@ pub table Plane | label: Str | first: Axis | second: Axis | normal: Axis {
 pub type Extent = PerAxis<Span>
 pub data Span { low: Int, high: Int }
 
+pub spec fn holds(extent: Extent, point: Point) -> Bool {
+  every axis: Axis {
+    extent.on(axis).low <= point.on(axis) <= extent.on(axis).high
+  }
+}
+
 pub fn extent_of(a: Point, b: Point) -> Extent {
   PerAxis { x: span_of(a.x, b.x), y: span_of(a.y, b.y), z: span_of(a.z, b.z) }
 }
