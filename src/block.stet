@@ -70,9 +70,58 @@ table m_code(tenths: Int) -> Code? {
   else           => none
 }
 
+// Says that the word is in the declared subset, and that the block does what it asks. It's written
+// apart from the tables above, so that a slip in either shows.
+pub spec fn obeys(block: Block, word: Word) -> Bool {
+  number = word.number
+  is_whole = number % 100_000_000 == 0
+  code = number / 100_000_000
+  match word.letter {
+    'X' => block.target.x == number
+    'Y' => block.target.y == number
+    'Z' => block.target.z == number
+    'I' => block.center.x == number
+    'J' => block.center.y == number
+    'K' => block.center.z == number
+    'R' => block.radius == number
+    'F' => block.feed == number
+    'P' => block.dwell_time == number
+    'N' | 'O' | 'S' | 'T' => true
+    'M' => is_whole and if code is 2 | 30 { block.ends_program } else { 0 <= code <= 9 }
+    'G' if not is_whole => number == 9_110_000_000
+    'G' => match code {
+      0 => block.motion == :rapid
+      1 => block.motion == :linear
+      2 => block.motion == :circular(:clockwise)
+      3 => block.motion == :circular(:counterclockwise)
+      4 => block.is_dwell
+      17 => block.plane == :xy
+      18 => block.plane == :zx
+      19 => block.plane == :yz
+      20 | 70 => block.units == :inch
+      21 | 71 => block.units == :mm
+      90 => block.distance == :absolute
+      91 => block.distance == :incremental
+      else => code is 40 | 49 | 54 | 80 | 94
+    }
+    else => false
+  }
+}
+
 pub fn read_block(words: [Word]) -> Block {
+  // No word is ever skipped, and no line is refused without a reason.
+  claim if succeeds {
+    every word in words { obeys(result, word) }
+  }
+
+  claim if fails BadBlock { problems } { problems.size > 0 }
+
   var block = Block {}, problems = List<Problem>()
-  for word in words {
+  for at, word in words {
+    invariant if problems.is_empty() {
+      every done in words[..at] { obeys(block, done) }
+    }
+
     block.add(word) catch problem { problems.push(problem) }
   }
 

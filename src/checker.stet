@@ -20,11 +20,28 @@ pub type Checker {
   pub readonly stopped_at: Int? = none,
   pub readonly findings: List<Finding> = [],
 }
+  // Tracing never stops without a problem to show for it.
+  claim if @stopped_at is not none { @findings.size > 0 }
 
 pub fn Checker.new(tolerance: Length) -> Checker { Checker { machine: Machine.new(tolerance) } }
 
 // Reads the program's next line, and returns its segment if it has one that can be trusted.
 pub fn Checker.read(edit self, text: [u8]) -> Segment? {
+  // Once tracing has stopped, it never starts again.
+  claim if old @stopped_at is not none { @stopped_at == old @stopped_at }
+  claim if @stopped_at is not none { result is none }
+
+  // A line that's passed was read in full, and has only supported words.
+  claim if @findings.size == old @findings.size { is_understood(text) }
+  claim if @stopped_at is none { is_understood(text) }
+
+  // A rejected arc is always reported on its line, and nothing that was found is lost.
+  claim if result is some(segment) and segment.shape is :rejected(fault) {
+    @findings.last() == Finding { line: @line, problem: :rejected_arc(fault, segment.modes.units) }
+  }
+
+  claim @findings.size >= old @findings.size and @findings[..old @findings.size] == old @findings
+
   @line += 1
   @follow(text) catch failure {
     match failure {
@@ -35,6 +52,14 @@ pub fn Checker.read(edit self, text: [u8]) -> Segment? {
     if @stopped_at is none { @stopped_at = @line }
     none
   }
+}
+
+spec fn is_understood(text: [u8]) -> Bool {
+  line = words.read_line(text) catch _ { return false }
+  :words(list) = line else return true
+  if list.is_empty() { return true }
+  _ = block.read_block(list) catch _ { return false }
+  true
 }
 
 fn Checker.follow(edit self, text: [u8]) -> Segment? {
