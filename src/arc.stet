@@ -104,7 +104,8 @@ pub fn of_radius(course: Course, signed_radius: Length, tolerance: Length) -> Ar
 
 fn beside_middle(course: Course, axis: Axis, shift: F64) -> Length {
   middle = (course.start.on(axis) + course.end.on(axis)) / 2
-  rounded = shift.round().to_int() else panic("a center is within a radius of the chord")
+  rounded = shift.round().to_int(-max_component, max_component)
+    else panic("a center is within a radius of the chord")
   Length.of(middle + rounded) else fail Problem.out_of_range
 }
 
@@ -128,13 +129,13 @@ pub fn Arc.extent(self) -> Extent {
   plane = @course.plane
   radius = max(@start_radius, @end_radius)
   sweep = @sweep()
-  for reach in [radius, -radius] {
+  for sign in [1, -1] {
     for (axis, direction) in [
-      (plane.first, Offset { first: reach, second: 0 }),
-      (plane.second, Offset { first: 0, second: reach }),
+      (plane.first, Offset { first: sign, second: 0 }),
+      (plane.second, Offset { first: 0, second: sign }),
     ] {
       if @angle_to(direction) >= sweep { continue }
-      side = @center.on(axis) + reach
+      side = @center.on(axis) + sign * radius
       extent.set(axis, extent.on(axis).union(Span { low: side, high: side }))
     }
   }
@@ -154,7 +155,8 @@ fn Arc.angle_to(self, direction: Offset) -> F64 {
 
 // A displacement along a plane's first and second axes.
 data Offset { first: Component, second: Component }
-type Component = Int where -3_000_000_000_000_000_000 <= it <= 3_000_000_000_000_000_000
+type Component = Int where -max_component <= it <= max_component
+const max_component = 2_000_000_000_000_000_000
 
 fn between(from: Point, to: Point, plane: Plane) -> Offset {
   Offset {

@@ -25,6 +25,11 @@ pub data Measures { length: F64, extent: Extent }
 
 // Returns none for a rejected arc.
 pub fn Segment.measure(self) -> Measures? {
+  claim (result is none) == (@shape is :rejected(_))
+  claim if @shape is :straight and result is some(measures) {
+    space.holds(measures.extent, @start) and space.holds(measures.extent, @end)
+  }
+
   match @shape {
     :straight => Measures {
       length: space.distance(@start, @end),

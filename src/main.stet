@@ -1,5 +1,7 @@
 // The `toolpath` command. It prints the report on standard output as it reads the program, and then
 // lists any problems on standard error, where a long path can't scroll them out of sight.
+must only panic explicitly
+
 import cli
 import io
 import ./checker { Checker }

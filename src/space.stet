@@ -40,7 +40,10 @@ pub table Plane | label: Str | first: Axis | second: Axis | normal: Axis {
 
 // The smallest box that holds some points. Its sides are in picometers.
 pub type Extent = PerAxis<Span>
-pub data Span { low: Int, high: Int }
+pub data Span { low: Side, high: Side }
+
+// An arc can bulge well beyond the range of its ends and its center.
+type Side = Int where -4_000_000_000_000_000_000 <= it <= 4_000_000_000_000_000_000
 
 pub spec fn holds(extent: Extent, point: Point) -> Bool {
   every axis: Axis {
@@ -52,7 +55,7 @@ pub fn extent_of(a: Point, b: Point) -> Extent {
   PerAxis { x: span_of(a.x, b.x), y: span_of(a.y, b.y), z: span_of(a.z, b.z) }
 }
 
-fn span_of(a: Int, b: Int) -> Span { Span { low: min(a, b), high: max(a, b) } }
+fn span_of(a: Length, b: Length) -> Span { Span { low: min(a, b), high: max(a, b) } }
 
 pub fn union(a: Extent, b: Extent) -> Extent {
   PerAxis { x: a.x.union(b.x), y: a.y.union(b.y), z: a.z.union(b.z) }

@@ -1,6 +1,6 @@
 // Adds up segments as they come, so that a long program's path needn't be kept.
 import ./machine { Measures, Segment }
-import ./space { Extent }
+import ./space { Axis, Extent }
 
 // `length` is in picometers, and `extent` is none until there's a segment.
 pub data Tally { count: Int = 0, length: F64 = 0, extent: Extent? = none }
@@ -13,6 +13,10 @@ pub data Totals {
 }
 
 pub fn Totals.add(edit self, segment: Segment) {
+  // The overall extent takes in the segment's, and never shrinks.
+  claim if segment.measure() is some(measures) { covers(@all.extent, measures.extent) }
+  claim if old @all.extent is some(before) { covers(@all.extent, before) }
+
   measures = segment.measure() else {
     @rejected += 1
     return
@@ -20,6 +24,12 @@ pub fn Totals.add(edit self, segment: Segment) {
 
   @all.add(measures)
   if segment.motion is :rapid { @rapid.add(measures) } else { @cutting.add(measures) }
+}
+
+spec fn covers(outer: Extent?, inner: Extent) -> Bool {
+  outer is some(box) and every axis: Axis {
+    box.on(axis).low <= inner.on(axis).low and inner.on(axis).high <= box.on(axis).high
+  }
 }
 
 fn Tally.add(edit self, measures: Measures) {
