@@ -1,5 +1,5 @@
 // These tests run the real main on a simulated machine.
-import server/scenarios { CommandResult, run_command, start_command }
+import server/scenarios { CommandResult, run_command, start_command, write_file }
 
 fn with_tool(scene: fn()) {
   scenarios.run(main, autostart: false, files: [("part.nc", "G0 X25.4\n")], scene)
@@ -106,5 +106,16 @@ test "the user's tolerance decides, in either unit, whatever the program's units
     ] {
       expect run_command("- {options}".trim(), input: program).exit_code == u8(exit_code)
     }
+  })
+}
+
+const plate: [u8] = embed "../examples/plate.nc"
+
+test "the README's example passes" with scenarios {
+  with_tool(() => {
+    write_file("plate.nc", plate)
+    result = run_command("plate.nc")
+    expect result.exit_code == 0
+    expect result.stdout.contains("total                   6   123.8159\n")
   })
 }
