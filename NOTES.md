@@ -16,3 +16,29 @@
 5. A program with a problem never looks safe: I'm shown no path past a line that wasn't understood,
    and the check fails.
 6. The extent holds the whole path, including where an arc bulges past its ends.
+
+## Other rules
+- Numbers are rounded to eight decimal places. One beyond a billion is a problem, and so is a
+  position, center or feed beyond a billion millimeters.
+- Letters may be in either case, and blanks may stand between a letter and its number, but not
+  inside the number.
+- A line's settings apply to its own move and its own F, wherever on the line they stand.
+- Two words on a line that contradict each other, such as `G0 G1` or `X1 X2`, are a problem. A plain
+  repeat isn't.
+- A feed keeps its real speed when the units change. A cut with no feed is shown as `unset`, and
+  isn't a problem, since its path is known.
+- A move to where the cutter already is gets a row, with a length of zero.
+- G80 leaves the motion code in force.
+- I, J, K and R aren't modal. An I, J or K that's left out is zero, and the one that's off the plane
+  may only be zero. An arc may not have both a center and an R.
+- An arc with I, J or K is a full circle only if it ends in exactly the direction from its center
+  that it starts in. One given by R can't be a full circle, and no arc may have a radius of zero.
+- Radii may differ by exactly the tolerance. Such an arc is measured as a spiral, and its extent
+  uses the larger radius where it bulges, so the extent is right to within that difference.
+- An R that falls short of half the distance between the ends, by no more than the tolerance, gives
+  a half circle. If it's any shorter, the arc is rejected.
+- A rejected arc's radii are shown in its line's units, to as many places as show the disagreement.
+- A block after the end of the program is a problem, since it would never run. A missing end isn't.
+  `%` begins the program if no block or `%` has come before it, and otherwise ends it.
+- After a block, `;` followed by nothing but words is a problem, since some machines would run them.
+  So are an unclosed or nested comment, and a carriage return inside a line.
