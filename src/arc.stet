@@ -182,11 +182,7 @@ fn square_root(square: i128) -> Radius {
 
   var root = F64(square).sqrt().to_int_clamped(0, 3_000_000_000_000_000_000)
   while i128(root) * root > square { root -= 1 }
-  while i128(root + 1) * (root + 1) <= square {
-    invariant root >= 0 and root * root <= square
-
-    root += 1
-  }
+  while i128(root + 1) * (root + 1) <= square { root += 1 }
 
   root
 }
