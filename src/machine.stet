@@ -51,7 +51,8 @@ pub fn Machine.new(tolerance: Length) -> Machine { Machine { tolerance } }
 // Returns none if the block only changes settings. A block's settings apply to its own move,
 // wherever on the line they stand.
 pub fn Machine.run(edit self, block: Block) -> Segment? {
-  // A refused block changes nothing.
+  // A refused block changes nothing, and no block changes the tolerance.
+  claim @tolerance == old @tolerance
   claim if fails { identical(self, old self) }
 
   // An axis that the block doesn't name stays put, whatever happens to the units.
@@ -83,7 +84,8 @@ pub fn Machine.run(edit self, block: Block) -> Segment? {
     }
   }
 
-  // No arc with I, J or K gets through unless its radii agree about the center that those give.
+  // No arc with I, J or K gets through unless its radii agree about the center that those give,
+  // and one that's rejected for its radii has the true ones.
   claim if succeeds
       and result is some(segment)
       and segment.motion is :circular(turn)
@@ -91,14 +93,18 @@ pub fn Machine.run(edit self, block: Block) -> Segment? {
     course = Course { plane: @modes.plane, turn, start: segment.start, end: segment.end }
     match segment.shape {
       :straight => false
-      :rejected(_) => true
+      :rejected(:radii_differ(first, last, limit)) => limit == old @tolerance
+        and (first - last).abs() > limit
+        and every center: Point {
+          if is_center(center, segment.start, block, @modes.units) {
+            arc.are_radii(first, last, center, course)
+          }
+        }
+      :rejected(fault) => fault is :zero_radius
       :arc(curve) => curve.course == course
         and arc.are_radii(curve.start_radius, curve.end_radius, curve.center, course)
         and (curve.start_radius - curve.end_radius).abs() <= old @tolerance
-        and every axis: Axis {
-          curve.center.on(axis)
-            == segment.start.on(axis) + exact_length(block.center.on(axis) else 0, @modes.units)
-        }
+        and is_center(curve.center, segment.start, block, @modes.units)
     }
   }
 
@@ -122,6 +128,12 @@ spec fn are_in_force(now: Modes, before: Modes, block: Block) -> Bool {
       none => now.feed == before.feed
       some(number) => now.feed is some(feed) and feed == exact_length(number, now.units)
     }
+}
+
+spec fn is_center(center: Point, start: Point, block: Block, units: Units) -> Bool {
+  every axis: Axis {
+    center.on(axis) == start.on(axis) + exact_length(block.center.on(axis) else 0, units)
+  }
 }
 
 fn Modes.after(self, block: Block) -> Modes {
