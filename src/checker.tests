@@ -1,4 +1,5 @@
 import ./helpers { mm }
+import ./length { Units }
 
 // The lines that gave a segment, and what was found.
 data Outcome { traced: List<Int> = [], findings: List<Text> = [], stopped_at: Int? = none }
@@ -70,4 +71,28 @@ test "an R that's too short is shown beside the radius that's needed" {
     "1: arc rejected: radius 4.0000 mm is short of the 5.0000 mm that its ends need"
       + " by more than the tolerance, 0.0100 mm",
   ]
+}
+
+test "radii a picometer apart are shown as different" (units: Units) {
+  message = Problem.rejected_arc(:radii_differ(2, 3, 0), units).message()
+  expect message.contains(match units {
+    :mm => "start radius 0.000000002 mm and end radius 0.000000003 mm"
+    :inch => "start radius 0.00000000008 in and end radius 0.00000000012 in"
+  })
+}
+
+fn message_for(line: Str) -> Text { check(line).findings.join("\n").trim_prefix("1: ") }
+
+test message_for {
+  "X1"           => "a position is given, but no motion code (G0 to G3) is in force"
+  "G1 X1 I1"     => "I, J, K or R is given, but neither G2 nor G3 is in force"
+  "G19 G2 Y1"    => "an arc in the YZ plane needs J, K or R"
+  "G18 G2 I1 J1" => "unsupported word J on an arc in the ZX plane"
+  "G2 X2 I1 R1"  => "an arc has both a center and an R"
+  "G2 I0"        => "arc rejected: its radius is zero"
+  "G2 R1"        => "arc rejected: R can't place the center of an arc that ends where it starts"
+  "G2 I1 P2"     => "unsupported word P, on a line with no G4"
+  "(a"           => "a comment has no closing ')'"
+  "(a (b))"      => "a comment has another '(' inside it"
+  "G0; G1"       => "the words after ';' are a comment on some machines, and run on others"
 }
