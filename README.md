@@ -96,7 +96,7 @@ machines dog-leg, and X as a plain coordinate, not a lathe's diameter.
 
 ## What's proved, and what's tested
 
-Proved, for every input, from the point where a line has been split into words:
+Proved, for any line once it has been split into words:
 - An axis that a line doesn't name stays exactly where it is, whatever happens to the units. One
   that it names goes exactly where that line's units and distance mode say.
 - Each segment has the settings in force on its line, and starts where the cutter was.
@@ -108,7 +108,7 @@ Proved, for every input, from the point where a line has been split into words:
 
 It's also proved that no index or whole-number sum in the checker's own code goes out of range.
 
-Only tested: splitting lines and reading numbers; that supported lines are accepted; arcs given by
-R; lengths, sweeps and how far an arc bulges; the end of a program; and what's printed, with the
-exit code. Generated programs are compared with a model that walks their paths a degree at a time,
-and a script runs a million lines.
+Only tested: splitting lines and reading numbers; that supported lines are accepted and handed on in
+order, with nothing added; arcs given by R; lengths, sweeps and how far an arc bulges; the end of a
+program; and the options, what's printed and the exit code. Generated programs are compared with a
+model that walks their paths a degree at a time, and a script runs a million lines.
