@@ -42,3 +42,6 @@
   `%` begins the program if no block or `%` has come before it, and otherwise ends it.
 - After a block, `;` followed by nothing but words is a problem, since some machines would run them.
   So are an unclosed or nested comment, and a carriage return inside a line.
+- On a line that's partly malformed, the malformed parts are reported first, and then each other word
+  that's wrong by itself, including those after such a `;`. An unbroken run of stray characters is
+  one problem. A comment isn't searched for codes, and an unclosed one takes the rest of its line.

@@ -130,6 +130,13 @@ pub fn read_block(words: [Word]) -> Block {
   block
 }
 
+// Returns what's wrong with the word, whatever else is on its line.
+pub fn problem_with(word: Word) -> Problem? {
+  var block = Block {}
+  block.add(word) catch problem { return problem }
+  none
+}
+
 // A center alone asks for a move too, which is a full circle.
 pub fn Block.has_move(self) -> Bool { has_any(@target) or @has_center() }
 

@@ -7,7 +7,7 @@ import ./block { BadBlock, Block }
 import ./length { Length }
 import ./machine { Machine, Segment }
 import ./problem { Problem }
-import ./words
+import ./words { BadLine }
 
 pub data Finding { line: Int, problem: Problem }
 
@@ -47,6 +47,14 @@ pub fn Checker.read(edit self, text: [u8]) -> Segment? {
     match failure {
       Problem(problem) => @report(problem)
       BadBlock(bad) => for problem in bad.problems { @report(problem) }
+      BadLine(bad) => {
+        for problem in bad.problems { @report(problem) }
+
+        // With part of the line unread, its words can't be judged together, but each can alone.
+        for word in bad.words {
+          if block.problem_with(word) is some(problem) { @report(problem) }
+        }
+      }
     }
 
     if @stopped_at is none { @stopped_at = @line }

@@ -26,9 +26,39 @@ test "tracing stops at an unsupported code, and later ones are still reported" {
       "2: unsupported word D1",
       "4: unsupported code G28",
       "5: X isn't a letter followed by a number",
+      "5: a comment has no closing ')'",
     ],
     stopped_at: 2,
   }
+}
+
+test "a malformed word doesn't hide the unsupported codes on its line" {
+  expect check("G41 D1 G1 X1.2.3").findings == [
+    "1: X1.2.3 isn't a letter followed by a number",
+    "1: unsupported code G41",
+    "1: unsupported word D1",
+  ]
+}
+
+test "nor does anything else that can't be read, before or after them" {
+  line = each(
+    "X1.2.3G41D1",
+    "X9999999999 G41 D1",
+    "G41 X D1",
+    "#1=5G41 D1",
+    "/G41 D1",
+    "% G41 D1",
+    "G41 D1 (a",
+    "(a (b)) G41 D1",
+    "G41; D1",
+    "G41\rD1",
+  )
+  findings = check("{each("G0 X1", "G28")}\n{line}").findings.filter(text => text.starts_with("2:"))
+  expect findings[1..] == ["2: unsupported code G41", "2: unsupported word D1"]
+}
+
+test "the words around a malformed one aren't blamed for it" {
+  expect check(each("G4 P1.2.3", "G0 X1; G1 X2", "G0 X1\rG1 X2", "(G41) X")).findings.size == 1
 }
 
 test "tracing stops at any line that can't be followed" {

@@ -8,53 +8,80 @@ pub data Word { letter: u8, number: Number, text: Text }
 // A blank line or a comment has no words. `%` marks the start or the end of the program.
 pub type Line = words(List<Word>) | percent_sign
 
-const blanks = ascii_set(" \t")
+// Has the words that could be read too, so that a slip of the finger doesn't hide their problems.
+pub data BadLine { problems: List<Problem>, words: List<Word> }
+
+// `read_line` reports a carriage return once, however many there are.
+const blanks = ascii_set(" \t\r")
 const number_characters = ascii_set("0123456789.+-")
 
 pub fn read_line(raw: [u8]) -> Line {
   text = raw.trim()
+  is_marker = text.starts_with("%")
+  var (words, problems, rest) = read_words(text, if is_marker { 1 } else { 0 })
 
   // Where lines end in a bare carriage return, a comment would swallow the lines after it.
-  if text.has('\r') { fail Problem.unexpected_character('\r') }
-  if text.starts_with("/") { fail Problem.block_skip }
-
-  is_marker = text.starts_with("%")
-  (words, rest) = read_words(if is_marker { text[1..] } else { text })
-  if not is_marker and words.is_empty() { return :words(words) }
+  if text.has('\r') { problems.insert(0, :unexpected_character('\r')) }
+  if is_marker and not words.is_empty() { problems.push(:unexpected_character('%')) }
 
   // Some machines end a block at a semicolon, and would run the second half of `G0 X1; G1 Z-5`.
-  if rest.split(';').any(part => reads_as_words(part)) { fail Problem.words_after_semicolon }
-  if not is_marker { return :words(words) }
-  if not words.is_empty() { fail Problem.unexpected_character('%') }
-  :percent_sign
+  if not rest.is_empty() and (is_marker or not words.is_empty()) {
+    more = rest.split(';').list().flat_map(part => words_if_nothing_else(part))
+    if not more.is_empty() { problems.push(:words_after_semicolon) }
+    words.append(more)
+  }
+
+  if not problems.is_empty() { fail BadLine { problems, words } }
+  if is_marker { :percent_sign } else { :words(words) }
 }
 
-fn reads_as_words(text: [u8]) -> Bool {
-  (words, _) = read_words(text) catch _ { return false }
-  not words.is_empty()
+fn words_if_nothing_else(text: [u8]) -> List<Word> {
+  (words, problems, _) = read_words(text, 0)
+  if problems.is_empty() { words } else { [] }
 }
 
-// Reads as far as a semicolon or the end of the line, and returns the words and what's unread.
-fn read_words(text: [u8]) -> (List<Word>, [u8]) {
-  var words = List<Word>(), rest = text
-  while rest.first() is some(byte) and byte != ';' {
+// Reads as far as a semicolon or the end of the line, going on past whatever is malformed. Returns
+// the words, the problems and what's unread.
+fn read_words(text: [u8], from: Size) -> (List<Word>, List<Problem>, [u8]) {
+  require from <= text.size
+
+  var words = List<Word>(), problems = List<Problem>(), at: Int = from
+
+  // An unbroken run of stray characters and bare letters, such as `#1=5`, is a single problem.
+  var problem_end = -1
+  while text.get(at) is some(byte) and byte != ';' {
+    invariant 0 <= at <= text.size
+
+    begins_run = at != problem_end
     if blanks.has(byte) {
-      rest = rest[1..]
+      at += 1
     } else if byte == '(' {
-      (comment, some(after)) = rest[1..].cut(')') else fail Problem.unclosed_comment
-      if comment.has('(') { fail Problem.nested_comment }
-      rest = after
+      (comment, after) = text[at + 1..].cut(')')
+      at = text.size - (after?.size else 0)
+      if after is none or comment.has('(') {
+        problems.push(if after is none { :unclosed_comment } else { :nested_comment })
+        problem_end = at
+      }
     } else if byte.is_letter() {
-      start = rest.skip(1, blanks)
-      end = rest.skip(start, number_characters)
-      words.push(read_word(byte.upper_ascii(), rest[start..end]))
-      rest = rest[end..]
+      start = text.skip(at + 1, blanks)
+      at = text.skip(start, number_characters)
+      words.push(read_word(byte.upper_ascii(), text[start..at])) catch problem {
+        if begins_run or start < at { problems.push(problem) }
+        problem_end = at
+      }
     } else {
-      fail Problem.unexpected_character(byte)
+      if begins_run {
+        problems.push(
+          if at == 0 and byte == '/' { :block_skip } else { :unexpected_character(byte) }
+        )
+      }
+
+      at += 1
+      problem_end = at
     }
   }
 
-  (words, rest)
+  (words, problems, text[at..])
 }
 
 fn read_word(letter: u8, digits: [u8]) -> Word {
