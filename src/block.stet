@@ -125,8 +125,8 @@ pub fn read_block(words: [Word]) -> Block {
     block.add(word) catch problem { problems.push(problem) }
   }
 
+  if block.dwell_problem() is some(problem) { problems.push(problem) }
   if not problems.is_empty() { fail BadBlock { problems } }
-  if block.dwell_problem() is some(problem) { fail BadBlock { problems: [problem] } }
   block
 }
 
@@ -167,8 +167,9 @@ fn Block.add(edit self, word: Word) {
     'K' => set_once(edit @center.z, word.number, word)
     'R' => set_once(edit @radius, word.number, word)
     'P' => {
-      refuse_negative(word)
+      // Even a negative time is kept, so that its G4 isn't also said to lack a P.
       set_once(edit @dwell_time, word.number, word)
+      refuse_negative(word)
     }
     'F' => {
       refuse_negative(word)

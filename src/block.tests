@@ -62,3 +62,13 @@ test "a dwell is supported only in the form that can't be taken for a move or a 
 
   expect block_of("G2 I5 P3") fails BadBlock { problems: [:time_without_dwell] }
 }
+
+test "another problem doesn't hide an unsupported P, or an unsupported form of G4" {
+  expect problems_of("M98 P100")
+    == ["unsupported code M98", "unsupported word P, on a line with no G4"]
+  expect problems_of("G41 G4 X1") == [
+    "unsupported code G41",
+    "unsupported form of G4: it needs a P, and no move or F on its line",
+  ]
+  expect problems_of("G4 P-1") == ["P-1 can't be negative"]
+}
