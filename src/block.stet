@@ -70,13 +70,33 @@ table m_code(tenths: Int) -> Code? {
   else           => none
 }
 
-// Says that the word is in the declared subset, and that the block does what it asks. It's written
-// apart from the tables above, so that a slip in either shows.
+// The declared subset. It's written apart from the tables above, so that a slip in either shows.
+pub spec fn is_supported(word: Word) -> Bool {
+  is_whole = word.number % 100_000_000 == 0
+  code = word.number / 100_000_000
+  match word.letter {
+    'G' if is_whole => code is 0..=4 | 17..=21 | 40 | 49 | 54 | 70 | 71 | 80 | 90 | 91 | 94
+    'G' => word.number == 9_110_000_000
+    'M' => is_whole and code is 0..=9 | 30
+    'X' | 'Y' | 'Z' | 'I' | 'J' | 'K' | 'R' | 'F' | 'P' | 'N' | 'O' | 'S' | 'T' => true
+    else => false
+  }
+}
+
+// The problem that names a word as unsupported.
+pub spec fn unsupported(word: Word) -> Problem {
+  if word.letter is 'G' | 'M' { :unsupported_code(word.text) } else { :unsupported_word(word.text) }
+}
+
+spec fn names_unsupported(problems: [Problem], words: [Word]) -> Bool {
+  every word in words { is_supported(word) or problems.has(unsupported(word)) }
+}
+
+// Says that the word is supported, and that the block does what it asks.
 pub spec fn obeys(block: Block, word: Word) -> Bool {
   number = word.number
-  is_whole = number % 100_000_000 == 0
   code = number / 100_000_000
-  match word.letter {
+  is_supported(word) and match word.letter {
     'X' => block.target.x == number
     'Y' => block.target.y == number
     'Z' => block.target.z == number
@@ -86,10 +106,8 @@ pub spec fn obeys(block: Block, word: Word) -> Bool {
     'R' => block.radius == number
     'F' => block.feed == number
     'P' => block.dwell_time == number
-    'N' | 'O' | 'S' | 'T' => true
-    'M' => is_whole and if code is 2 | 30 { block.ends_program } else { 0 <= code <= 9 }
-    'G' if not is_whole => number == 9_110_000_000
-    'G' => match code {
+    'M' if code is 2 | 30 => block.ends_program
+    'G' if number % 100_000_000 == 0 => match code {
       0 => block.motion == :rapid
       1 => block.motion == :linear
       2 => block.motion == :circular(:clockwise)
@@ -102,9 +120,9 @@ pub spec fn obeys(block: Block, word: Word) -> Bool {
       21 | 71 => block.units == :mm
       90 => block.distance == :absolute
       91 => block.distance == :incremental
-      else => code is 40 | 49 | 54 | 80 | 94
+      else => true
     }
-    else => false
+    else => true
   }
 }
 
@@ -116,11 +134,16 @@ pub fn read_block(words: [Word]) -> Block {
 
   claim if fails BadBlock { problems } { problems.size > 0 }
 
+  // Every unsupported word is named, whatever else is wrong.
+  claim if fails BadBlock { problems } { names_unsupported(problems, words) }
+
   var block = Block {}, problems = List<Problem>()
   for at, word in words {
     invariant if problems.is_empty() {
       every done in words[..at] { obeys(block, done) }
     }
+
+    invariant names_unsupported(problems, words[..at])
 
     block.add(word) catch problem { problems.push(problem) }
   }
@@ -130,11 +153,19 @@ pub fn read_block(words: [Word]) -> Block {
   block
 }
 
-// Returns what's wrong with the word, whatever else is on its line.
-pub fn problem_with(word: Word) -> Problem? {
-  var block = Block {}
-  block.add(word) catch problem { return problem }
-  none
+// Returns what's wrong with each word, whatever else is on its line.
+pub fn problems_with_each(words: [Word]) -> List<Problem> {
+  claim names_unsupported(result, words)
+
+  var problems = List<Problem>()
+  for at, word in words {
+    invariant names_unsupported(problems, words[..at])
+
+    var alone = Block {}
+    alone.add(word) catch problem { problems.push(problem) }
+  }
+
+  problems
 }
 
 // A center alone asks for a move too, which is a full circle.

@@ -7,7 +7,7 @@ import ./block { BadBlock, Block }
 import ./length { Length }
 import ./machine { Machine, Segment }
 import ./problem { Problem }
-import ./words { BadLine }
+import ./words { BadLine, Word }
 
 pub data Finding { line: Int, problem: Problem }
 
@@ -35,6 +35,14 @@ pub fn Checker.read(edit self, text: [u8]) -> Segment? {
   claim if @findings.size == old @findings.size { is_understood(text) }
   claim if @stopped_at is none { is_understood(text) }
 
+  // Every unsupported word is named on its line, even a malformed line, or after tracing stops.
+  claim every word in words_on(text) {
+    block.is_supported(word)
+      or @findings.has(Finding { line: @line, problem: block.unsupported(word) })
+  }
+
+  claim @line == old @line + 1
+
   // A rejected arc is always reported on its line, and nothing that was found is lost.
   claim if result is some(segment) and segment.shape is :rejected(fault) {
     @findings.last() == Finding { line: @line, problem: :rejected_arc(fault, segment.modes.units) }
@@ -46,20 +54,22 @@ pub fn Checker.read(edit self, text: [u8]) -> Segment? {
   @follow(text) catch failure {
     match failure {
       Problem(problem) => @report(problem)
-      BadBlock(bad) => for problem in bad.problems { @report(problem) }
+      BadBlock(bad) => @report_all(bad.problems)
       BadLine(bad) => {
-        for problem in bad.problems { @report(problem) }
-
         // With part of the line unread, its words can't be judged together, but each can alone.
-        for word in bad.words {
-          if block.problem_with(word) is some(problem) { @report(problem) }
-        }
+        @report_all(bad.problems + block.problems_with_each(bad.words))
       }
     }
 
     if @stopped_at is none { @stopped_at = @line }
     none
   }
+}
+
+// The words that can be read on a line, whatever else is wrong with it.
+spec fn words_on(text: [u8]) -> [Word] {
+  line = words.read_line(text) catch bad { return bad.words }
+  if line is :words(list) { list } else { [] }
 }
 
 spec fn is_understood(text: [u8]) -> Bool {
@@ -103,4 +113,12 @@ fn Checker.run(edit self, block: Block) -> Segment? {
 
 fn Checker.report(edit self, take problem: Problem) {
   @findings.push(Finding { line: @line, problem })
+}
+
+fn Checker.report_all(edit self, problems: [Problem]) {
+  claim identical(self, Checker { ..old self, findings: @findings })
+  claim @findings == old @findings + problems.map(problem => Finding { line: @line, problem })
+  claim every problem in problems { @findings.has(Finding { line: @line, problem }) }
+
+  @findings.append(problems.map(problem => Finding { line: @line, problem }))
 }
