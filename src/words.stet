@@ -16,6 +16,15 @@ const blanks = ascii_set(" \t\r")
 const number_characters = ascii_set("0123456789.+-")
 
 pub fn read_line(raw: [u8]) -> Line {
+  // No word outside a comment is missed, however malformed the rest of its line is.
+  claim if succeeds {
+    has_all_before(if result is :words(words) { words } else { [] }, raw.trim(), raw.trim().size)
+  }
+
+  claim if fails BadLine { problems, words } {
+    problems.size > 0 and has_all_before(words, raw.trim(), raw.trim().size)
+  }
+
   text = raw.trim()
   is_marker = text.starts_with("%")
   var (words, problems, rest) = read_words(text, if is_marker { 1 } else { 0 })
@@ -35,6 +44,33 @@ pub fn read_line(raw: [u8]) -> Line {
   if is_marker { :percent_sign } else { :words(words) }
 }
 
+// Says that `words` has each word that begins before `end`, and isn't in a comment.
+spec fn has_all_before(words: [Word], text: [u8], end: Int) -> Bool {
+  every at in 0..min(end, text.size) {
+    if not is_in_comment(text, at) and word_at(text, at) is some(word) { words.has(word) }
+  }
+}
+
+spec fn word_at(text: [u8], at: Int) -> Word? {
+  if not (0 <= at < text.size and text[at].is_letter()) { return none }
+  start = text.skip(at + 1, blanks)
+  read_word(text[at].upper_ascii(), text[start..text.skip(start, number_characters)]) catch _ {
+    none
+  }
+}
+
+spec fn is_in_comment(text: [u8], at: Int) -> Bool {
+  is_in_parentheses(text, at) or any before in 0..at {
+    text.get(before) == ';' and not is_in_parentheses(text, before)
+  }
+}
+
+spec fn is_in_parentheses(text: [u8], at: Int) -> Bool {
+  any open in 0..at {
+    text.get(open) == '(' and every after in open..at { text.get(after) != ')' }
+  }
+}
+
 fn words_if_nothing_else(text: [u8]) -> List<Word> {
   (words, problems, _) = read_words(text, 0)
   if problems.is_empty() { words } else { [] }
@@ -43,7 +79,8 @@ fn words_if_nothing_else(text: [u8]) -> List<Word> {
 // Reads as far as a semicolon or the end of the line, going on past whatever is malformed. Returns
 // the words, the problems and what's unread.
 fn read_words(text: [u8], from: Size) -> (List<Word>, List<Problem>, [u8]) {
-  require from <= text.size
+  require from == 0 or (from == 1 and text.starts_with("%"))
+  claim has_all_before(result.0, text, text.size)
 
   var words = List<Word>(), problems = List<Problem>(), at: Int = from
 
@@ -51,6 +88,8 @@ fn read_words(text: [u8], from: Size) -> (List<Word>, List<Problem>, [u8]) {
   var problem_end = -1
   while text.get(at) is some(byte) and byte != ';' {
     invariant 0 <= at <= text.size
+    invariant has_all_before(words, text, at)
+    invariant at == text.size or not is_in_parentheses(text, at)
 
     begins_run = at != problem_end
     if blanks.has(byte) {
@@ -79,6 +118,10 @@ fn read_words(text: [u8], from: Size) -> (List<Word>, List<Problem>, [u8]) {
       at += 1
       problem_end = at
     }
+  }
+
+  prove if at < text.size and not is_in_parentheses(text, at) {
+    every later in at + 1..text.size { is_in_comment(text, later) }
   }
 
   (words, problems, text[at..])
