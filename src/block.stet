@@ -4,7 +4,7 @@
 import ./arc { Turn }
 import ./length { Number, Units }
 import ./problem { Problem }
-import ./space { PerAxis, Plane }
+import ./space { Axis, PerAxis, Plane }
 import ./words { Word }
 
 pub type Motion = rapid | linear | circular(Turn)
@@ -126,10 +126,68 @@ pub spec fn obeys(block: Block, word: Word) -> Bool {
   }
 }
 
+// Says that the block does all that the words ask, and nothing else.
+pub spec fn is_meaning(block: Block, words: [Word]) -> Bool {
+  adds_nothing(block, words) and every word in words { obeys(block, word) }
+}
+
+spec fn adds_nothing(block: Block, words: [Word]) -> Bool {
+  (block.motion is none or has_code(words, 'G', 0, 3))
+    and (block.plane is none or has_code(words, 'G', 17, 19))
+    and (block.units is none or has_code(words, 'G', 20, 21) or has_code(words, 'G', 70, 71))
+    and (block.distance is none or has_code(words, 'G', 90, 91))
+    and (not block.is_dwell or has_code(words, 'G', 4, 4))
+    and (not block.ends_program or has_code(words, 'M', 2, 2) or has_code(words, 'M', 30, 30))
+    and (block.target.x is none or has_letter(words, 'X'))
+    and (block.target.y is none or has_letter(words, 'Y'))
+    and (block.target.z is none or has_letter(words, 'Z'))
+    and (block.center.x is none or has_letter(words, 'I'))
+    and (block.center.y is none or has_letter(words, 'J'))
+    and (block.center.z is none or has_letter(words, 'K'))
+    and (block.radius is none or has_letter(words, 'R'))
+    and (block.feed is none or has_letter(words, 'F'))
+    and (block.dwell_time is none or has_letter(words, 'P'))
+}
+
+pub spec fn has_letter(words: [Word], letter: u8) -> Bool {
+  any word in words { word.letter == letter }
+}
+
+spec fn has_code(words: [Word], letter: u8, first: Int, last: Int) -> Bool {
+  any word in words {
+    word.letter == letter and first * 100_000_000 <= word.number <= last * 100_000_000
+  }
+}
+
+// Says that the block has an X, Y, Z, I, J, K or R.
+pub spec fn asks_for_move(block: Block) -> Bool {
+  block.radius is not none or any axis: Axis {
+    block.target.on(axis) is not none or block.center.on(axis) is not none
+  }
+}
+
+spec fn has_no_stray_minus(words: [Word]) -> Bool {
+  every word in words {
+    word.number >= 0 or word.letter is 'X'..='Z' | 'I'..='K' | 'R'
+  }
+}
+
+spec fn has_no_odd_dwell(block: Block) -> Bool {
+  block.is_dwell == (block.dwell_time is not none)
+    and if block.is_dwell { block.feed is none and not asks_for_move(block) }
+}
+
 pub fn read_block(words: [Word]) -> Block {
-  // No word is ever skipped, and no line is refused without a reason.
+  // No word is ever skipped, and nothing is added.
   claim if succeeds {
-    every word in words { obeys(result, word) }
+    is_meaning(result, words) and has_no_stray_minus(words) and has_no_odd_dwell(result)
+  }
+
+  // Supported words that don't contradict each other are accepted.
+  claim every meant: Block {
+    if is_meaning(meant, words) and has_no_stray_minus(words) and has_no_odd_dwell(meant) {
+      succeeds
+    }
   }
 
   claim if fails BadBlock { problems } { problems.size > 0 }
@@ -140,7 +198,11 @@ pub fn read_block(words: [Word]) -> Block {
   var block = Block {}, problems = List<Problem>()
   for at, word in words {
     invariant if problems.is_empty() {
-      every done in words[..at] { obeys(block, done) }
+      is_meaning(block, words[..at]) and has_no_stray_minus(words[..at])
+    }
+
+    invariant every meant: Block {
+      if is_meaning(meant, words) and has_no_stray_minus(words) { problems.is_empty() }
     }
 
     invariant names_unsupported(problems, words[..at])
