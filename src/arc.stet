@@ -2,7 +2,10 @@
 //
 // Whether an arc is accepted, and which way round it goes, are decided in whole picometers, so that
 // neither depends on how floats round.
+part arc_by_radius
+
 import math { tau }
+import ./geometry { Seen, seen }
 import ./length { Length }
 import ./problem { Problem }
 import ./space { Axis, Extent, Plane, Point, Span }
@@ -78,37 +81,6 @@ pub fn around(course: Course, center: Point, tolerance: Length) -> Arc {
   Arc { course, center, start_radius, end_radius }
 }
 
-// Two arcs of a radius join the same ends. A positive radius picks the shorter, and a negative one
-// the longer. One that's too short to reach, but within the tolerance, gives a half circle.
-pub fn of_radius(course: Course, signed_radius: Length, tolerance: Length) -> Arc {
-  plane = course.plane
-  chord = between(course.start, course.end, plane)
-  given = signed_radius.abs()
-  needed = chord.length() / 2
-  if given == 0 { fail Fault.zero_radius }
-  if chord.first == 0 and chord.second == 0 { fail Fault.full_circle_by_radius }
-  if needed - given > tolerance { fail Fault.radius_too_short(given, needed, tolerance) }
-
-  // The center is beside the chord's middle, this many chords away to the left.
-  chord_squared = chord.dot(chord)
-  slack = max(4 * i128(given) * given - chord_squared, 0)
-  is_on_left = (course.turn is :counterclockwise) == (signed_radius > 0)
-  leftward = (F64(slack) / F64(chord_squared)).sqrt() * if is_on_left { 0.5 } else { -0.5 }
-
-  var center = course.start
-  center.set(plane.first, beside_middle(course, plane.first, -leftward * F64(chord.second)))
-  center.set(plane.second, beside_middle(course, plane.second, leftward * F64(chord.first)))
-  radius = max(given, needed)
-  Arc { course, center, start_radius: radius, end_radius: radius }
-}
-
-fn beside_middle(course: Course, axis: Axis, shift: F64) -> Length {
-  middle = (course.start.on(axis) + course.end.on(axis)) / 2
-  rounded = shift.round().to_int(-max_component, max_component)
-    else panic("a center is within a radius of the chord")
-  Length.of(middle + rounded) else fail Problem.out_of_range
-}
-
 // In radians: more than none, and at most a full turn.
 pub fn Arc.sweep(self) -> F64 { @angle_to(between(@center, @course.end, @course.plane)) }
 
@@ -173,7 +145,11 @@ fn Offset.cross(self, other: Offset) -> i128 {
   i128(@first) * other.second - i128(@second) * other.first
 }
 
-fn Offset.length(self) -> Radius { square_root(@dot(self)) }
+fn Offset.length(self) -> Radius {
+  claim result * result <= @first * @first + @second * @second < (result + 1) * (result + 1)
+
+  square_root(@dot(self))
+}
 
 // Rounds down. A float gets close, and the loops make it exact.
 fn square_root(square: i128) -> Radius {

@@ -116,3 +116,13 @@ test "a radius that can't place a center is rejected" {
     0,
   ) fails Problem.out_of_range
 }
+
+test "a distant center is placed exactly, however short the chord" {
+  end = point(0.00000001, 0.00000001, 0)
+  short = of_radius(flat(:counterclockwise, space.origin, end), mm(1e9), 0)
+
+  // A billion millimeters over the root of two is 707,106,781,186,547,524.4 picometers.
+  expect (short.center.x - (5 - 707_106_781_186_547_524)).abs() <= 1
+  expect (short.center.y - (5 + 707_106_781_186_547_524)).abs() <= 1
+  expect is_close(short.length(), 0.000000014142)
+}

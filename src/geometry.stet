@@ -1,0 +1,146 @@
+// The terms in which claims speak of arcs, and the facts of plane geometry that their proofs need.
+//
+// None of this is built. It doesn't use the code's own offsets or its table of planes, so that a
+// slip in those shows.
+import ./arc { Turn }
+import ./space { Plane, Point }
+
+// A displacement within a plane, as it's seen from the positive end of the third axis.
+pub spec data Seen { right: Int, up: Int }
+
+pub spec fn seen(from: Point, to: Point, plane: Plane) -> Seen {
+  (x, y, z) = (to.x - from.x, to.y - from.y, to.z - from.z)
+  match plane {
+    :xy => Seen { right: x, up: y }
+    :zx => Seen { right: z, up: x }
+    :yz => Seen { right: y, up: z }
+  }
+}
+
+pub spec fn Seen.dot(self, other: Seen) -> Int { @right * other.right + @up * other.up }
+
+// Positive if turning to `other` takes less than half a turn, and negative if it takes more.
+pub spec fn Seen.lead(self, other: Seen, turn: Turn) -> Int {
+  counterclockwise = @right * other.up - @up * other.right
+  if turn is :counterclockwise { counterclockwise } else { -counterclockwise }
+}
+
+// Says that the distance from the origin to (x, y) is from `least` to `most`.
+pub spec fn is_in_ring(x: Int, y: Int, least: Int, most: Int) -> Bool {
+  square = x * x + y * y
+  (least <= 0 or least * least <= square) and 0 <= most and square <= most * most
+}
+
+// Take a chord (x, y), and a step at right angles to it, which is the chord resized to `height`.
+// Together they span the circle's diameter. To stay in whole numbers, all three are multiplied by
+// `length`, which is that of the chord when it's `scale` times as long.
+pub proof fn spans_diameter(x: Int, y: Int, scale: Int, length: Int, height: Int, radius: Int) {
+  require scale > 0, length > 0, radius > 0, 0 <= height <= 2 * length + 1
+  require length * length <= scale * scale * (x * x + y * y) < (length + 1) * (length + 1)
+  require height * height
+    <= max(4 * radius * radius - (x * x + y * y), 0)
+    < (height + 1) * (height + 1)
+  require x * x + y * y < 4 * (radius + 1) * (radius + 1)
+
+  claim is_in_ring(
+    length * x - height * scale * y,
+    length * y + height * scale * x,
+    length * (2 * radius - 2),
+    length * (2 * radius + 5),
+  )
+
+  chord = x * x + y * y
+  scaled = scale * scale * chord
+  (right, up) = (length * x - height * scale * y, length * y + height * scale * x)
+  prove right * right + up * up == length * length * chord + height * height * scaled
+  prove height <= 2 * radius
+
+  mul_monotonic(length * length, scaled, height * height)
+  prove (2 * radius - 2) * (2 * radius - 2) <= chord + height * height
+  mul_monotonic((2 * radius - 2) * (2 * radius - 2), chord + height * height, length * length)
+
+  mul_monotonic(scaled, (length + 1) * (length + 1), height * height)
+  product_within(
+    height * (length + 1),
+    height * (length + 1),
+    length * (height + 3),
+    length * (height + 3),
+  )
+  prove chord + (height + 3) * (height + 3) <= (2 * radius + 5) * (2 * radius + 5)
+  mul_monotonic(
+    chord + (height + 3) * (height + 3),
+    (2 * radius + 5) * (2 * radius + 5),
+    length * length,
+  )
+}
+
+// Rounding a point that was multiplied by `scale` moves it by little.
+pub proof fn rounds_into_ring(
+  x: Int,
+  y: Int,
+  big_x: Int,
+  big_y: Int,
+  scale: Int,
+  least: Int,
+  most: Int,
+) {
+  require scale > 0, is_in_ring(big_x, big_y, scale * least, scale * most)
+  require (scale * x - big_x).abs() <= scale, (scale * y - big_y).abs() <= scale
+
+  claim is_in_ring(x, y, least - 2, most + 2)
+
+  nudge(big_x, big_y, scale * x - big_x, scale * y - big_y, scale * most, scale)
+  if least > 2 and x * x + y * y < (least - 2) * (least - 2) {
+    mul_monotonic(x * x + y * y + 1, (least - 2) * (least - 2), scale * scale)
+    nudge(scale * x, scale * y, big_x - scale * x, big_y - scale * y, scale * (least - 2), scale)
+  }
+
+  unscale(x, y, most + 2, scale)
+}
+
+proof fn unscale(x: Int, y: Int, most: Int, scale: Int) {
+  require scale > 0, is_in_ring(scale * x, scale * y, 0, scale * most)
+
+  claim is_in_ring(x, y, 0, most)
+}
+
+// Moving a point by up to `step` along each axis takes it at most twice that far out of a circle.
+proof fn nudge(x: Int, y: Int, dx: Int, dy: Int, radius: Int, step: Int) {
+  require is_in_ring(x, y, 0, radius), dx.abs() <= step, dy.abs() <= step
+
+  claim (x + dx) * (x + dx) + (y + dy) * (y + dy) - (x * x + y * y)
+    <= (radius + 2 * step) * (radius + 2 * step) - radius * radius
+
+  within_radius(x, y, radius)
+  product_within(x, dx, radius, step)
+  product_within(y, dy, radius, step)
+  product_within(dx, dx, step, step)
+  product_within(dy, dy, step, step)
+}
+
+pub proof fn within_radius(x: Int, y: Int, radius: Int) {
+  require is_in_ring(x, y, 0, radius)
+
+  claim x.abs() <= radius and y.abs() <= radius
+}
+
+pub proof fn sides_within_root(x: Int, y: Int, root: Int) {
+  require 0 <= root, x * x + y * y < (root + 1) * (root + 1)
+
+  claim x.abs() <= root and y.abs() <= root
+}
+
+pub proof fn half_of_root(square: Int, root: Int) {
+  require 0 <= root, root * root <= square < (root + 1) * (root + 1)
+
+  claim 4 * (root / 2) * (root / 2) <= square < 4 * (root / 2 + 1) * (root / 2 + 1)
+
+  product_within(2 * (root / 2), 2 * (root / 2), root, root)
+  product_within(root + 1, root + 1, 2 * (root / 2 + 1), 2 * (root / 2 + 1))
+}
+
+proof fn product_within(a: Int, b: Int, a_limit: Int, b_limit: Int) {
+  require a.abs() <= a_limit, b.abs() <= b_limit
+
+  claim a * b <= a_limit * b_limit
+}
