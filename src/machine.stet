@@ -1,7 +1,7 @@
 // Follows a program as a machine would: keeps the modal settings and the cutter's position, and
 // turns each block into the segment that it cuts.
 import ./arc { Arc, Course, Fault }
-import ./block { Block, Distance, Motion }
+import ./block { Block, Distance, Motion, asks_for_move }
 import ./length { Length, Number, Units, exact_length }
 import ./problem { Problem }
 import ./space { Axis, Extent, PerAxis, Plane, Point }
@@ -60,52 +60,11 @@ pub fn Machine.run(edit self, block: Block) -> Segment? {
     if block.target.on(axis) is none { @position.on(axis) == (old @position).on(axis) }
   }
 
-  // An axis that it names goes where the units and distance mode of this line say.
-  claim if succeeds {
-    every axis: Axis {
-      if block.target.on(axis) is some(number) {
-        @position.on(axis)
-          == exact_length(number, @modes.units)
-            + if @modes.distance is :incremental { (old @position).on(axis) } else { 0 }
-      }
-    }
-  }
+  claim if succeeds { is_step(old self, block, self, result) }
 
-  claim if succeeds { are_in_force(@modes, old @modes, block) }
-
-  // The cutter moves only along a segment, which carries this line's settings.
-  claim if succeeds {
-    match result {
-      none => @position == old @position
-      some(segment) => segment.start == old @position
-        and segment.end == @position
-        and segment.modes == @modes
-        and @modes.motion == segment.motion
-    }
-  }
-
-  // No arc with I, J or K gets through unless its radii agree about the center that those give,
-  // and one that's rejected for its radii has the true ones.
-  claim if succeeds
-      and result is some(segment)
-      and segment.motion is :circular(turn)
-      and block.radius is none {
-    course = Course { plane: @modes.plane, turn, start: segment.start, end: segment.end }
-    match segment.shape {
-      :straight => false
-      :rejected(:radii_differ(first, last, limit)) => limit == old @tolerance
-        and (first - last).abs() > limit
-        and every center: Point {
-          if is_center(center, segment.start, block, @modes.units) {
-            arc.are_radii(first, last, center, course)
-          }
-        }
-      :rejected(fault) => fault is :zero_radius
-      :arc(curve) => curve.course == course
-        and arc.are_radii(curve.start_radius, curve.end_radius, curve.center, course)
-        and (curve.start_radius - curve.end_radius).abs() <= old @tolerance
-        and is_center(curve.center, segment.start, block, @modes.units)
-    }
+  // A block is refused only for a move that's ill formed, or for a length that's enormous.
+  claim if fails {
+    not is_well_formed(block, old @modes) or not is_within_100_km(old self, block)
   }
 
   // A change of units alone is always accepted, and makes no segment.
@@ -116,6 +75,104 @@ pub fn Machine.run(edit self, block: Block) -> Segment? {
   @modes = modes
   if segment is some(move) { @position = move.end }
   segment
+}
+
+// Says that running the block takes the machine from `before` to `after`, and cuts `cut`.
+pub spec fn is_step(before: Machine, block: Block, after: Machine, cut: Segment?) -> Bool {
+  after.tolerance == before.tolerance
+    and is_well_formed(block, before.modes)
+    and are_in_force(after.modes, before.modes, block)
+    and is_target(after.position, before.position, block, after.modes)
+    and (cut is not none) == asks_for_move(block)  // That goes for a full circle too.
+    and if cut is some(segment) {
+      segment.start == before.position
+        and segment.end == after.position
+        and segment.modes == after.modes
+        and after.modes.motion == segment.motion
+        and has_right_shape(segment, block, before.tolerance)
+    }
+}
+
+// A move needs a motion code. An arc needs a center in its plane or else an R, and no other move
+// may have either, since they'd be ignored.
+spec fn is_well_formed(block: Block, before: Modes) -> Bool {
+  if not asks_for_move(block) { return true }
+  motion = (block.motion else before.motion) else return false
+  PerAxis { x: i, y: j, z: k } = block.center
+  if motion is not :circular(_) {
+    return i is none and j is none and k is none and block.radius is none
+  }
+
+  (has_center, off_plane) = match block.plane else before.plane {
+    :xy => (i is not none or j is not none, k)
+    :zx => (k is not none or i is not none, j)
+    :yz => (j is not none or k is not none, i)
+  }
+
+  has_center == (block.radius is none) and (off_plane else 0) == 0
+}
+
+spec fn is_within_100_km(machine: Machine, block: Block) -> Bool {
+  limit = 100_000_000_000_000_000
+  units = block.units else machine.modes.units
+  machine.tolerance <= limit
+    and exact_length(block.feed else 0, units).abs() <= limit
+    and exact_length(block.radius else 0, units).abs() <= limit
+    and every axis: Axis {
+      machine.position.on(axis).abs() <= limit
+        and exact_length(block.target.on(axis) else 0, units).abs() <= limit
+        and exact_length(block.center.on(axis) else 0, units).abs() <= limit
+    }
+}
+
+// An axis that the block names goes where the units and distance mode of its line say.
+spec fn is_target(end: Point, start: Point, block: Block, modes: Modes) -> Bool {
+  every axis: Axis {
+    end.on(axis) == match block.target.on(axis) {
+      none => start.on(axis)
+      some(number) => exact_length(number, modes.units)
+        + if modes.distance is :incremental { start.on(axis) } else { 0 }
+    }
+  }
+}
+
+// G0 and G1 are straight. G2 and G3 give the arc that the block asks for, or a true fault of it.
+spec fn has_right_shape(segment: Segment, block: Block, tolerance: Length) -> Bool {
+  :circular(turn) = segment.motion else return segment.shape is :straight
+  Modes { plane, units, .. } = segment.modes
+  course = Course { plane, turn, start: segment.start, end: segment.end }
+  if block.radius is some(number) {
+    return match segment.shape {
+      :straight => false
+      :arc(curve) => arc.is_arc_of(curve, course, exact_length(number, units), tolerance)
+      :rejected(fault) => arc.is_fault_of(fault, course, exact_length(number, units), tolerance)
+    }
+  }
+
+  match segment.shape {
+    :straight => false
+    :arc(curve) => curve.course == course
+      and is_center(curve.center, course.start, block, units)
+      and arc.are_radii(curve.start_radius, curve.end_radius, curve.center, course)
+      and min(curve.start_radius, curve.end_radius) > 0
+      and (curve.start_radius - curve.end_radius).abs() <= tolerance
+    :rejected(fault) => every center: Point {
+      if is_center(center, course.start, block, units) {
+        is_fault_around(fault, course, center, tolerance)
+      }
+    }
+  }
+}
+
+spec fn is_fault_around(fault: Fault, course: Course, center: Point, tolerance: Length) -> Bool {
+  match fault {
+    :radii_differ(first, last, limit) => arc.are_radii(first, last, center, course)
+      and (first - last).abs() > tolerance
+      and limit == tolerance
+    :zero_radius => arc.is_radius(0, center, course.start, course.plane)
+      or arc.is_radius(0, center, course.end, course.plane)
+    :radius_too_short(_, _, _) | :full_circle_by_radius => false
+  }
 }
 
 // Each setting is the block's if it gives one, and otherwise stays as it was.

@@ -57,6 +57,11 @@ test "a center is given from the start, in the plane and units in force" {
   expect last_arc("G19 G2\nY2 J1\nY0 J-1").center == point(0, 1, 0)
 }
 
+test "a center alone cuts a full circle, and a move to where the cutter is gets a segment" {
+  expect last_arc("G2 I5").center == point(5, 0, 0)
+  expect segments_of(each("G0 X0", "G1 G91 Z0")).map(segment => segment.shape) == [:straight]
+}
+
 test "an arc needs a center in its plane, and nothing else may have one" {
   expect segments_of(each("G2 X1", "G2 X2 I1\nX4", "G2 K0")) fails Problem.arc_without_center(:xy)
   expect segments_of("G18 G2 X2 I1 J1") fails Problem.center_off_plane(:zx)
