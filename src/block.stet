@@ -137,7 +137,7 @@ spec fn adds_nothing(block: Block, words: [Word]) -> Bool {
     and (block.units is none or has_code(words, 'G', 20, 21) or has_code(words, 'G', 70, 71))
     and (block.distance is none or has_code(words, 'G', 90, 91))
     and (not block.is_dwell or has_code(words, 'G', 4, 4))
-    and (not block.ends_program or has_code(words, 'M', 2, 2) or has_code(words, 'M', 30, 30))
+    and (not block.ends_program or has_end(words))
     and (block.target.x is none or has_letter(words, 'X'))
     and (block.target.y is none or has_letter(words, 'Y'))
     and (block.target.z is none or has_letter(words, 'Z'))
@@ -151,6 +151,10 @@ spec fn adds_nothing(block: Block, words: [Word]) -> Bool {
 
 pub spec fn has_letter(words: [Word], letter: u8) -> Bool {
   any word in words { word.letter == letter }
+}
+
+pub spec fn has_end(words: [Word]) -> Bool {
+  has_code(words, 'M', 2, 2) or has_code(words, 'M', 30, 30)
 }
 
 spec fn has_code(words: [Word], letter: u8, first: Int, last: Int) -> Bool {

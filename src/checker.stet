@@ -5,8 +5,9 @@
 // doesn't stop the tracing, since its end is known.
 import ./block { BadBlock, Block }
 import ./length { Length }
-import ./machine { Machine, Segment }
+import ./machine { Machine, Modes, Segment }
 import ./problem { Problem }
+import ./space
 import ./words { BadLine, Word }
 
 pub data Finding { line: Int, problem: Problem }
@@ -23,10 +24,45 @@ pub type Checker {
   // Tracing never stops without a problem to show for it.
   claim if @stopped_at is not none { @findings.size > 0 }
 
-pub fn Checker.new(tolerance: Length) -> Checker { Checker { machine: Machine.new(tolerance) } }
+pub fn Checker.new(tolerance: Length) -> Checker {
+  claim result.machine.tolerance == tolerance and result.machine.position == space.origin
+  claim result.machine.modes
+    == Modes { motion: none, plane: :xy, units: :mm, distance: :absolute, feed: none }
+  claim result.stage is :not_begun and result.stopped_at is none and result.findings.is_empty()
+  claim result.line == 0
+
+  Checker { machine: Machine.new(tolerance) }
+}
 
 // Reads the program's next line, and returns its segment if it has one that can be trusted.
 pub fn Checker.read(edit self, text: [u8]) -> Segment? {
+  // While tracing goes on, the machine and the segment do just what the line's words ask.
+  claim if @stopped_at is none {
+    any meant: Block {
+      block.is_meaning(meant, words_on(text))
+        and machine.is_step(old @machine, meant, @machine, result)
+    }
+  }
+
+  // Whatever else a line does, such as switch units, it can't move an axis that it doesn't name.
+  claim block.has_letter(words_on(text), 'X') or @machine.position.x == old @machine.position.x
+  claim block.has_letter(words_on(text), 'Y') or @machine.position.y == old @machine.position.y
+  claim block.has_letter(words_on(text), 'Z') or @machine.position.z == old @machine.position.z
+
+  // A good line is traced, and nothing is found on it but a rejected arc.
+  claim if old @stopped_at is none and old @stage is not :ended(_) and is_good(text, old @machine) {
+    @stopped_at is none
+  }
+
+  claim if @stopped_at is none and not is_rejected(result) { @findings == old @findings }
+
+  // The program ends at M2 or M30, and otherwise only at `%`. No block is traced after that.
+  claim if @stopped_at is none and words_on(text).size > 0 {
+    old @stage is not :ended(_) and (@stage is :ended(_)) == block.has_end(words_on(text))
+  }
+
+  claim if old @stage is :ended(_) { @stage is :ended(_) }
+
   // Once tracing has stopped, it never starts again.
   claim if old @stopped_at is not none { @stopped_at == old @stopped_at }
   claim if @stopped_at is not none { result is none }
@@ -78,6 +114,16 @@ spec fn is_understood(text: [u8]) -> Bool {
   if list.is_empty() { return true }
   _ = block.read_block(list) catch _ { return false }
   true
+}
+
+spec fn is_good(text: [u8], before: Machine) -> Bool {
+  _ = words.read_line(text) catch _ { return false }
+  meant = block.read_block(words_on(text)) catch _ { return false }
+  machine.is_well_formed(meant, before.modes) and machine.is_within_100_km(before, meant)
+}
+
+spec fn is_rejected(cut: Segment?) -> Bool {
+  cut is some(segment) and segment.shape is :rejected(_)
 }
 
 fn Checker.follow(edit self, text: [u8]) -> Segment? {

@@ -95,7 +95,7 @@ pub spec fn is_step(before: Machine, block: Block, after: Machine, cut: Segment?
 
 // A move needs a motion code. An arc needs a center in its plane or else an R, and no other move
 // may have either, since they'd be ignored.
-spec fn is_well_formed(block: Block, before: Modes) -> Bool {
+pub spec fn is_well_formed(block: Block, before: Modes) -> Bool {
   if not asks_for_move(block) { return true }
   motion = (block.motion else before.motion) else return false
   PerAxis { x: i, y: j, z: k } = block.center
@@ -112,7 +112,7 @@ spec fn is_well_formed(block: Block, before: Modes) -> Bool {
   has_center == (block.radius is none) and (off_plane else 0) == 0
 }
 
-spec fn is_within_100_km(machine: Machine, block: Block) -> Bool {
+pub spec fn is_within_100_km(machine: Machine, block: Block) -> Bool {
   limit = 100_000_000_000_000_000
   units = block.units else machine.modes.units
   machine.tolerance <= limit
