@@ -79,6 +79,9 @@ pub fn Checker.read(edit self, text: [u8]) -> Segment? {
 
   claim @line == old @line + 1
 
+  // Nothing can be wrong with a line unless the check fails.
+  claim is_clean(text, result) or not @findings.is_empty()
+
   // A rejected arc is always reported on its line, and nothing that was found is lost.
   claim if result is some(segment) and segment.shape is :rejected(fault) {
     @findings.last() == Finding { line: @line, problem: :rejected_arc(fault, segment.modes.units) }
@@ -100,6 +103,15 @@ pub fn Checker.read(edit self, text: [u8]) -> Segment? {
     if @stopped_at is none { @stopped_at = @line }
     none
   }
+}
+
+// Says that the line was read in full, that its words are all supported, and that it has no
+// rejected arc.
+pub spec fn is_clean(text: [u8], cut: Segment?) -> Bool {
+  opaque
+  is_understood(text)
+    and not is_rejected(cut)
+    and every word in words_on(text) { block.is_supported(word) }
 }
 
 // The words that can be read on a line, whatever else is wrong with it.

@@ -23,18 +23,26 @@ Options is cli.Cli {
   file as "FILE", tolerance as "-t --tolerance LENGTH", report_units as "-u --report-units"
 }
 
+spec fn is_all_clean() -> Bool {
+  every Checker.read(_, text) returned cut { checker.is_clean(text, cut) }
+}
+
+spec fn holds_each_segment(totals: Totals) -> Bool {
+  every Checker.read returned cut {
+    if cut is some(segment) { totals.takes_in(segment) }
+  }
+}
+
 fn print_report(options: Options) -> Checker {
+  claim if succeeds { io.Reader.read_line returned none }
+  claim if succeeds and result.findings.is_empty() { is_all_clean() }
+
   var input = io.reader_or_stdin(options.file.path())
   layout = Report { units: options.report_units }
-  var checker = Checker.new(options.tolerance.length), totals = Totals {}
+  var checker = Checker.new(options.tolerance.length)
   io.with_stdout(print => {
     print(layout.heading(options.tolerance.length))
-    while input.read_line() is some(line) {
-      segment = checker.read(line) else continue
-      totals.add(segment)
-      print(layout.segment(checker.line, segment))
-    }
-
+    totals = print_path(edit input, edit checker, layout, print)
     print(layout.totals(totals))
     print(report.verdict(checker, totals))
   })
@@ -42,7 +50,42 @@ fn print_report(options: Options) -> Checker {
   checker
 }
 
+// Prints a row for each segment, and returns their totals.
+fn print_path(
+  edit input: io.Reader,
+  edit checker: Checker,
+  layout: Report,
+  print: fn([u8]) fails io.Error,
+) -> Totals {
+  claim if succeeds { io.Reader.read_line returned none }
+  claim if succeeds and checker.findings.is_empty() { is_all_clean() }
+  claim if succeeds { holds_each_segment(result) }
+
+  var totals = Totals {}
+  while input.read_line() is some(line) {
+    invariant if checker.findings.is_empty() { is_all_clean() }
+    invariant holds_each_segment(totals)
+
+    segment = checker.read(line) else continue
+    totals.add(segment)
+    print(layout.segment(checker.line, segment))
+  }
+
+  totals
+}
+
 fn main() -> u8 {
+  // The checker is given each line as it was read, and no other.
+  claim before Checker.read(_, text) { last io.Reader.read_line returned line and line == text }
+  claim before io.Reader.read_line(_, _) {
+    Checker.read.calls.size == io.Reader.read_line.calls.size
+  }
+
+  // The check passes only if the input was read to its end, and nothing was wrong with any line.
+  claim if result == 0 and cli.report never called {
+    io.Reader.read_line returned none and is_all_clean()
+  }
+
   options = cli.read<Options>("toolpath") catch e { return cli.report(e) }
   checker = print_report(options) catch e { return io.report(2, "toolpath: {e}") }
   for finding in checker.findings {

@@ -69,6 +69,8 @@ pub fn Report.totals(self, totals: Totals) -> Text {
 }
 
 pub fn verdict(checker: Checker, totals: Totals) -> Text {
+  claim result.starts_with(if checker.findings.is_empty() { "\nOK" } else { "\nFAILED" })
+
   if checker.findings.is_empty() { return "\nOK: no problems found.\n" }
   var text = "\nFAILED: {checker.findings.size.with_noun("problem", "problems")}."
   if totals.rejected > 0 {

@@ -14,7 +14,7 @@ pub data Totals {
 
 pub fn Totals.add(edit self, segment: Segment) {
   // The overall extent takes in the segment's, and never shrinks.
-  claim if segment.measure() is some(measures) { covers(@all.extent, measures.extent) }
+  claim @takes_in(segment)
   claim if old @all.extent is some(before) { covers(@all.extent, before) }
 
   measures = segment.measure() else {
@@ -24,6 +24,10 @@ pub fn Totals.add(edit self, segment: Segment) {
 
   @all.add(measures)
   if segment.motion is :rapid { @rapid.add(measures) } else { @cutting.add(measures) }
+}
+
+pub spec fn Totals.takes_in(self, segment: Segment) -> Bool {
+  if segment.measure() is some(measures) { covers(@all.extent, measures.extent) }
 }
 
 spec fn covers(outer: Extent?, inner: Extent) -> Bool {
