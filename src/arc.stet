@@ -2,7 +2,7 @@
 //
 // Whether an arc is accepted, and which way round it goes, are decided in whole picometers, so that
 // neither depends on how floats round.
-part arc_by_radius
+part arc_by_radius, arc_extent
 
 import math { tau }
 import ./geometry { Seen, seen }
@@ -26,6 +26,8 @@ pub type Arc {
   pub readonly start_radius: Radius,
   pub readonly end_radius: Radius,
 }
+  claim is_about(@start_radius, seen(@center, @course.start, @course.plane))
+  claim is_about(@end_radius, seen(@center, @course.end, @course.plane))
 
 pub type Fault =
   | radii_differ(start_radius: Radius, end_radius: Radius, tolerance: Length)
@@ -82,7 +84,16 @@ pub fn around(course: Course, center: Point, tolerance: Length) -> Arc {
 }
 
 // In radians: more than none, and at most a full turn.
-pub fn Arc.sweep(self) -> F64 { @angle_to(between(@center, @course.end, @course.plane)) }
+pub fn Arc.sweep(self) -> F64 {
+  (start, end) = @spokes()
+  angle = F64(start.lead(end, @course.turn)).atan2(F64(start.dot(end)))
+  if angle > 0 { angle } else { angle + tau }
+}
+
+// From the center to the start, and to the end.
+fn Arc.spokes(self) -> (Offset, Offset) {
+  (between(@center, @course.start, @course.plane), between(@center, @course.end, @course.plane))
+}
 
 // In picometers. If the radii differ, the cutter is taken to spiral from one to the other.
 pub fn Arc.length(self) -> F64 {
@@ -90,39 +101,6 @@ pub fn Arc.length(self) -> F64 {
   along = @sweep() * F64(@start_radius + @end_radius) / 2
   rise = F64(@course.end.on(normal) - @course.start.on(normal))
   along.hypot(rise).hypot(F64(@end_radius - @start_radius))
-}
-
-// An arc reaches past its ends only where it passes straight along an axis from its center. The
-// larger radius is used there, since machines differ in how they get from one to the other.
-pub fn Arc.extent(self) -> Extent {
-  claim space.holds(result, @course.start) and space.holds(result, @course.end)
-
-  var extent = space.extent_of(@course.start, @course.end)
-  plane = @course.plane
-  radius = max(@start_radius, @end_radius)
-  sweep = @sweep()
-  for sign in [1, -1] {
-    for (axis, direction) in [
-      (plane.first, Offset { first: sign, second: 0 }),
-      (plane.second, Offset { first: 0, second: sign }),
-    ] {
-      if @angle_to(direction) >= sweep { continue }
-      side = @center.on(axis) + sign * radius
-      extent.set(axis, extent.on(axis).union(Span { low: side, high: side }))
-    }
-  }
-
-  extent
-}
-
-// How far the cutter turns from its start until it next lies in this direction from the center. For
-// the direction that it starts in, that's a full turn.
-fn Arc.angle_to(self, direction: Offset) -> F64 {
-  start = between(@center, @course.start, @course.plane)
-  cross = start.cross(direction)
-  sine = if @course.turn is :counterclockwise { cross } else { -cross }
-  angle = F64(sine).atan2(F64(start.dot(direction)))
-  if angle > 0 { angle } else { angle + tau }
 }
 
 // A displacement along a plane's first and second axes.
@@ -141,8 +119,10 @@ fn Offset.dot(self, other: Offset) -> i128 {
   i128(@first) * other.first + i128(@second) * other.second
 }
 
-fn Offset.cross(self, other: Offset) -> i128 {
-  i128(@first) * other.second - i128(@second) * other.first
+// Positive if turning to `other` takes less than half a turn, and negative if it takes more.
+fn Offset.lead(self, other: Offset, turn: Turn) -> i128 {
+  cross = i128(@first) * other.second - i128(@second) * other.first
+  if turn is :counterclockwise { cross } else { -cross }
 }
 
 fn Offset.length(self) -> Radius {

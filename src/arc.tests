@@ -1,4 +1,6 @@
+import arrays
 import math { pi }
+import random { Rng }
 import ./helpers { mm, point }
 
 fn flat(turn: Turn, start: Point, end: Point) -> Course { Course { plane: :xy, turn, start, end } }
@@ -125,4 +127,89 @@ test "a distant center is placed exactly, however short the chord" {
   expect (short.center.x - (5 - 707_106_781_186_547_524)).abs() <= 1
   expect (short.center.y - (5 + 707_106_781_186_547_524)).abs() <= 1
   expect is_close(short.length(), 0.000000014142)
+}
+
+// The plane's axes, in the order that's seen as right, up and toward the viewer.
+fn axes_of(plane: Plane) -> [Axis; 3] {
+  match plane {
+    :xy => [:x, :y, :z]
+    :zx => [:z, :x, :y]
+    :yz => [:y, :z, :x]
+  }
+}
+
+fn point_at(center: Point, plane: Plane, radius: F64, angle: F64) -> Point {
+  var moved = copy center
+  for at, shift in [radius * angle.cos(), radius * angle.sin()] {
+    axis = axes_of(plane)[at]
+    moved.set(axis, center.on(axis) + (shift.round().to_int() else panic("that's too far")))
+  }
+
+  moved
+}
+
+// Returns the distance and the angle.
+fn polar(center: Point, plane: Plane, point: Point) -> (F64, F64) {
+  [right, up, _] = arrays.map(axes_of(plane), axis => F64(point.on(axis) - center.on(axis)))
+  (right.hypot(up), up.atan2(right))
+}
+
+// Draws an arc with a radius from a micron to ten meters. Its ends are at any angle, and often on
+// an axis or a hair from one.
+fn draw_arc(edit rng: Rng, plane: Plane, turn: Turn) -> (Course, Point, F64) {
+  center = point(rng.normal() * 100, rng.normal() * 100, rng.normal() * 100)
+  radius = F64(10).pow(6 + 7 * rng.float())
+  start = point_at(center, plane, radius, draw_angle(edit rng))
+  end = point_at(center, plane, radius, draw_angle(edit rng))
+  (Course { plane, turn, start, end }, center, radius)
+}
+
+fn draw_angle(edit rng: Rng) -> F64 {
+  if rng.chance(0.4) { return tau * rng.float() }
+  hair = F64(rng.between(-1, 1)) * F64(10).pow(-5 * rng.float())
+  F64(rng.below(4)) * tau / 4 + hair
+}
+
+// Walks the arc in floats, stopping on each axis too. The extent has to hold every stop, and may be
+// larger only by the difference between the radii.
+fn expect_walk_to_agree(curve: Arc) {
+  Course { plane, turn, start, end } = curve.course
+  (first_radius, first) = polar(curve.center, plane, start)
+  (last_radius, last) = polar(curve.center, plane, end)
+  way = if turn is :clockwise { -1.0 } else { 1.0 }
+  turned = (way * (last - first) + 2 * tau) % tau
+  sweep = if turned < 1e-14 or turned > tau - 1e-14 { tau } else { turned }
+  expect (curve.sweep() - sweep).abs() < 1e-9
+
+  var stops = List.filled_by(201, step => sweep * F64(step) / 200)
+  for quarter in 0..4 {
+    stops.push(min((way * (F64(quarter) * tau / 4 - first) + 2 * tau) % tau, sweep))
+  }
+
+  var walked = space.extent_of(start, end)
+  for stop in stops {
+    radius = first_radius + (last_radius - first_radius) * stop / sweep
+    at = point_at(curve.center, plane, radius, first + way * stop)
+    walked = space.union(walked, space.extent_of(at, at))
+  }
+
+  rounding = 4
+  gap = (curve.start_radius - curve.end_radius).abs()
+  for axis in Axis.all {
+    (found, wanted) = (curve.extent().on(axis), walked.on(axis))
+    expect -rounding <= found.high - wanted.high <= gap + rounding
+    expect -rounding <= wanted.low - found.low <= gap + rounding
+  }
+}
+
+test "an arc's sweep and extent match a walk along it, at any angle and radius" (
+  seed: u64,
+  plane: Plane,
+  turn: Turn,
+) {
+  var rng = random.new(seed)
+  (course, center, radius) = draw_arc(edit rng, plane, turn)
+  expect_walk_to_agree(around(course, center, 2))
+  if course.start == course.end { return }
+  expect_walk_to_agree(of_radius(course, mm(each(radius, -radius) / 1e9), 2))
 }

@@ -31,6 +31,130 @@ pub spec fn is_in_ring(x: Int, y: Int, least: Int, most: Int) -> Bool {
   (least <= 0 or least * least <= square) and 0 <= most and square <= most * most
 }
 
+// Says that a turn from `first` to `last` takes in the direction of `spoke`. If those two point the
+// same way, it's a full turn.
+pub spec fn is_swept(spoke: Seen, first: Seen, last: Seen, turn: Turn) -> Bool {
+  (since_first, until_last) = (first.lead(spoke, turn), spoke.lead(last, turn))
+  if first.lead(last, turn) > 0 {
+    since_first >= 0 and until_last >= 0
+  } else {
+    since_first >= 0 or until_last >= 0
+  }
+}
+
+// The same, but leaving out the directions of the ends.
+pub spec fn is_passed(spoke: Seen, first: Seen, last: Seen, turn: Turn) -> Bool {
+  (since_first, until_last) = (first.lead(spoke, turn), spoke.lead(last, turn))
+  sweep = first.lead(last, turn)
+  if sweep > 0 { return since_first > 0 and until_last > 0 }
+  since_first > 0 or until_last > 0 or (sweep == 0 and first.dot(spoke) < 0 and last.dot(spoke) < 0)
+}
+
+spec fn Seen.is_in(self, least: Int, most: Int) -> Bool { is_in_ring(@right, @up, least, most) }
+
+// An arc within a ring gets no farther along an axis than its ends do, give or take the ring's
+// width, unless it passes that axis.
+pub proof fn stays_behind_ends(
+  spoke: Seen,
+  first: Seen,
+  last: Seen,
+  turn: Turn,
+  toward: Seen,
+  least: Int,
+  most: Int,
+) {
+  require toward.right.abs() + toward.up.abs() == 1, is_swept(spoke, first, last, turn)
+  require spoke.is_in(least, most), first.is_in(least, most), last.is_in(least, most)
+
+  claim spoke.dot(toward) <= most
+  claim is_passed(toward, first, last, turn)
+    or spoke.dot(toward) <= max(first.dot(toward), last.dot(toward)) + most - least
+
+  within_radius(spoke.right, spoke.up, most)
+  redraw(first, spoke, toward, turn)
+  redraw(spoke, last, toward, turn)
+  redraw(first, last, toward, turn)
+  redraw(last, first, toward, turn)
+  if not is_passed(toward, first, last, turn) {
+    stays_left_of_ends(
+      redrawn(spoke, toward, turn),
+      redrawn(first, toward, turn),
+      redrawn(last, toward, turn),
+      least,
+      most,
+    )
+  }
+}
+
+// Turns the picture so that `toward` points right, and flips it so that the turn is
+// counterclockwise.
+spec fn redrawn(spoke: Seen, toward: Seen, turn: Turn) -> Seen {
+  Seen { right: spoke.dot(toward), up: toward.lead(spoke, turn) }
+}
+
+proof fn redraw(a: Seen, b: Seen, toward: Seen, turn: Turn) {
+  require toward.right.abs() + toward.up.abs() == 1
+
+  spec (new_a, new_b) = (redrawn(a, toward, turn), redrawn(b, toward, turn))
+  claim new_a.lead(new_b, :counterclockwise) == a.lead(b, turn)
+  claim new_a.dot(new_a) == a.dot(a)
+}
+
+proof fn stays_left_of_ends(spoke: Seen, first: Seen, last: Seen, least: Int, most: Int) {
+  require is_swept(spoke, first, last, :counterclockwise)
+  require not is_passed(Seen { right: 1, up: 0 }, first, last, :counterclockwise)
+  require spoke.is_in(least, most), first.is_in(least, most), last.is_in(least, most)
+
+  claim spoke.right <= max(first.right, last.right) + most - least
+
+  since_first = first.lead(spoke, :counterclockwise)
+  until_last = spoke.lead(last, :counterclockwise)
+  sweep = first.lead(last, :counterclockwise)
+  prove sweep * spoke.up == since_first * last.up + until_last * first.up
+  within_radius(first.right, first.up, most)
+  if spoke.up >= 0 and first.up >= 0 and since_first >= 0 and (first.up > 0 or first.right >= 0) {
+    farther_round(spoke.right, spoke.up, first.right, first.up, least, most)
+  } else if spoke.up <= 0
+      and last.up <= 0
+      and until_last >= 0
+      and (last.up < 0 or last.right >= 0) {
+    farther_round(spoke.right, -spoke.up, last.right, -last.up, least, most)
+  }
+}
+
+// In the upper half of a ring, a point that's farther round from the right is hardly farther right.
+proof fn farther_round(x: Int, y: Int, near_x: Int, near_y: Int, least: Int, most: Int) {
+  require is_in_ring(x, y, least, most), is_in_ring(near_x, near_y, least, most)
+  require y >= 0, near_y >= 0, near_y > 0 or near_x >= 0, near_x * y >= near_y * x
+
+  claim x <= near_x + most - least
+
+  prove least <= most
+
+  if x >= 0 and near_x >= 0 {
+    steeper(x, y, near_x, near_y, least, most)
+  } else if x <= 0 and near_x <= 0 {
+    steeper(-near_x, near_y, -x, y, least, most)
+  }
+}
+
+proof fn steeper(x: Int, y: Int, flat_x: Int, flat_y: Int, least: Int, most: Int) {
+  require is_in_ring(x, y, least, most), is_in_ring(flat_x, flat_y, least, most), least <= most
+  require x >= 0, y >= 0, flat_x >= 0, flat_y >= 0, x * flat_y <= flat_x * y
+
+  claim x <= flat_x + most - least
+
+  within_radius(x, y, most)
+  if flat_x < least {
+    product_within(x * flat_y, x * flat_y, flat_x * y, flat_x * y)
+    mul_monotonic(least * least, flat_x * flat_x + flat_y * flat_y, x * x)
+    mul_monotonic(x * x + y * y, most * most, flat_x * flat_x)
+    within_radius(x * least, 0, flat_x * most)
+    mul_monotonic(flat_x, least, most - least)
+    prove x * least <= (flat_x + most - least) * least
+  }
+}
+
 // Take a chord (x, y), and a step at right angles to it, which is the chord resized to `height`.
 // Together they span the circle's diameter. To stay in whole numbers, all three are multiplied by
 // `length`, which is that of the chord when it's `scale` times as long.

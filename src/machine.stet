@@ -30,6 +30,8 @@ pub fn Segment.measure(self) -> Measures? {
     space.holds(measures.extent, @start) and space.holds(measures.extent, @end)
   }
 
+  claim if @shape is :arc(curve) and result is some(measures) { curve.fits_in(measures.extent) }
+
   match @shape {
     :straight => Measures {
       length: space.distance(@start, @end),

@@ -13,9 +13,10 @@ pub data Totals {
 }
 
 pub fn Totals.add(edit self, segment: Segment) {
-  // The overall extent takes in the segment's, and never shrinks.
+  // The extents take in the segment's, and never shrink.
   claim @takes_in(segment)
   claim if old @all.extent is some(before) { covers(@all.extent, before) }
+  claim if old @cutting.extent is some(before) { covers(@cutting.extent, before) }
 
   measures = segment.measure() else {
     @rejected += 1
@@ -27,7 +28,10 @@ pub fn Totals.add(edit self, segment: Segment) {
 }
 
 pub spec fn Totals.takes_in(self, segment: Segment) -> Bool {
-  if segment.measure() is some(measures) { covers(@all.extent, measures.extent) }
+  if segment.measure() is some(measures) {
+    covers(@all.extent, measures.extent)
+      and (segment.motion is :rapid or covers(@cutting.extent, measures.extent))
+  }
 }
 
 spec fn covers(outer: Extent?, inner: Extent) -> Bool {
