@@ -33,8 +33,8 @@
   may only be zero. An arc may not have both a center and an R.
 - An arc with I, J or K is a full circle only if it ends in exactly the direction from its center
   that it starts in. One given by R can't be a full circle, and no arc may have a radius of zero.
-- Radii may differ by exactly the tolerance. Such an arc is measured as a spiral, and its extent
-  uses the larger radius where it bulges, so the extent is right to within that difference.
+- Radii may differ by exactly the tolerance. Such an arc is measured as a spiral. Its extent holds
+  that spiral, and may be too large by up to that difference.
 - An R that falls short of half the distance between the ends, by no more than the tolerance, gives
   a half circle. If it's any shorter, the arc is rejected.
 - A rejected arc's radii are shown in its line's units, to as many places as show the disagreement.

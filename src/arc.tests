@@ -155,12 +155,12 @@ fn polar(center: Point, plane: Plane, point: Point) -> (F64, F64) {
 }
 
 // Draws an arc with a radius from a micron to ten meters. Its ends are at any angle, and often on
-// an axis or a hair from one.
-fn draw_arc(edit rng: Rng, plane: Plane, turn: Turn) -> (Course, Point, F64) {
+// an axis or a hair from one. Its end is `growth` times as far from the center as its start.
+fn draw_arc(edit rng: Rng, plane: Plane, turn: Turn, growth: F64 = 1) -> (Course, Point, F64) {
   center = point(rng.normal() * 100, rng.normal() * 100, rng.normal() * 100)
   radius = F64(10).pow(6 + 7 * rng.float())
   start = point_at(center, plane, radius, draw_angle(edit rng))
-  end = point_at(center, plane, radius, draw_angle(edit rng))
+  end = point_at(center, plane, radius * growth, draw_angle(edit rng))
   (Course { plane, turn, start, end }, center, radius)
 }
 
@@ -212,4 +212,17 @@ test "an arc's sweep and extent match a walk along it, at any angle and radius" 
   expect_walk_to_agree(around(course, center, 2))
   if course.start == course.end { return }
   expect_walk_to_agree(of_radius(course, mm(each(radius, -radius) / 1e9), 2))
+}
+
+test "so do a spiral's" (seed: u64, plane: Plane, turn: Turn) {
+  var rng = random.new(seed)
+  growth = F64(4).pow(each(1.0, -1.0) * F64(10).pow(-4 * rng.float()))
+  (course, center, _) = draw_arc(edit rng, plane, turn, growth)
+  expect_walk_to_agree(around(course, center, mm(1e6)))
+}
+
+test "a spiral bulges past its ends even where it passes no axis" {
+  // Its radius grows by a hundredth over eight degrees, which takes it out to X1.0025.
+  course = flat(:counterclockwise, point(1, 0, 0), point(1.0001, 0.141, 0))
+  expect mm(1.0025) <= around(course, space.origin, mm(0.01)).extent().x.high <= mm(1.0051)
 }

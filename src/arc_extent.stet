@@ -104,12 +104,36 @@ fn Arc.reach(self, direction: Offset) -> Reach {
     }
   }
 
+  prove passes(direction, start, end, @course.turn)
+    == geometry.is_passed(toward, first, last, @course.turn)
+
   // The larger radius is used, since machines differ in how they get from one to the other.
-  if passes(direction, start, end, @course.turn) {
-    max(at_ends, max(@start_radius, @end_radius))
+  larger = max(@start_radius, @end_radius)
+  if passes(direction, start, end, @course.turn) { return max(at_ends, larger) }
+  max(at_ends, @spiral_reach(direction) else at_ends)
+}
+
+// A spiral whose inner end is at or just past a direction goes on that way for a while, since its
+// radius grows faster than it turns away. This is at least as far as it gets by that.
+fn Arc.spiral_reach(self, direction: Offset) -> Radius? {
+  if @start_radius == @end_radius { return none }
+  (start, end) = @spokes()
+  (inner, outer) = (min(@start_radius, @end_radius), max(@start_radius, @end_radius))
+  (along, past) = if @start_radius == inner {
+    (start.dot(direction), direction.lead(start, @course.turn))
   } else {
-    at_ends
+    (end.dot(direction), end.lead(direction, @course.turn))
   }
+
+  if along <= 0 or past < 0 { return none }
+
+  // It stops gaining before it's `growth / inner` radians from the direction.
+  sweep = @sweep()
+  growth = F64(outer - inner) / sweep  // This is per radian.
+  angle = F64(past).atan2(F64(along))
+  gaining = min(growth / F64(inner) - angle, sweep)
+  if gaining <= 0 { return none }
+  (F64(along) + growth * gaining * angle.cos()).ceil().to_int_clamped(0, outer)
 }
 
 type Reach = Int where -max_component <= it <= 3_000_000_000_000_000_000
