@@ -1,12 +1,30 @@
-// Compares the printed report with a model that works the other way round. It chooses a path first,
-// walks it a degree at a time in floats, and then writes the program that should cut it. It calls
-// none of the checker's code.
+// Compares all that's printed with a model that works the other way round. It chooses a path first,
+// walks it a degree at a time in floats, and then writes the program that should cut it, and the
+// report that should come of that. It calls none of the checker's code.
 import server/scenarios { run_command }
 import ./main as command
 
 type Coordinate = Int where -200 <= it <= 200
 type Degrees = Int where 1 <= it <= 360
 type Radius = Int where 1 <= it <= 100
+type Hundredths = Int where 0 <= it <= 99
+type Feed = Int where 0 <= it <= 5000
+
+// How many times 0.003 mm farther from its center an arc ends than it starts. That's never so near
+// a tolerance that rounding could decide.
+type Stray = Int where -5 <= it <= 5
+
+table ToleranceOption | text: Str      | millimeters: F64 {
+  usual               | ""             | 0.01
+  tight               | " -t 0.005"    | 0.005
+  in_inches           | " -t 0.0005in" | 0.0127
+}
+
+// `last_place` is that of the lengths that are printed.
+table ReportUnits | label: Str | millimeters: F64 | last_place: F64 {
+  mm              | "mm"       | 1                | 0.0001
+  inch            | "in"       | 25.4             | 0.00001
+}
 
 table MotionCode | label: Str | direction: F64 {
   g0             | "rapid"    | 0
@@ -39,31 +57,43 @@ data Step {
   plane: PlaneCode?,
   units: UnitCode?,
   distance: DistanceCode?,
+  feed: Feed?,
   move: Move?,
 }
 
 // A straight move uses only `to`, in millimeters. An arc uses it only for a helix's depth.
 data Move {
   to: [Coordinate?; 3],
-  radius: Radius,
-  start_angle: Degrees,
-  sweep: Degrees,
+  radius: (Radius, Hundredths),        // The hundredths are added,
+  start_angle: (Degrees, Hundredths),  // and these are taken off.
+  sweep: (Degrees, Hundredths),
+  stray: Stray?,
   uses_r: Bool,
 }
 
-data Row { label: Text, numbers: List<F64> }
+// `stray` is the most by which an arc's radii differed, which is how much too large the box may be.
+data Walk {
+  count: Int = 0,
+  length: F64 = 0,
+  low: [F64; 3] = [F64.infinity(); 3],
+  high: [F64; 3] = [-F64.infinity(); 3],
+  stray: F64 = 0,
+}
 
 data Model {
+  tolerance: ToleranceOption,
+  shown: ReportUnits,
   motion: MotionCode = :g0,
   plane: PlaneCode = :g17,
   units: UnitCode = :g21,
   distance: DistanceCode = :g90,
+  feed: F64? = none,
   at: [F64; 3] = [0, 0, 0],
-  low: [F64; 3] = [0, 0, 0],
-  high: [F64; 3] = [0, 0, 0],
-  walked: F64 = 0,
+  rapid: Walk = Walk {},
+  cutting: Walk = Walk {},
   program: Text = "G0\n",
-  rows: List<Row> = [],
+  rows: List<Text> = [],
+  problems: List<Text> = [],
 }
 
 fn Model.take_step(edit self, line: Int, step: Step) {
@@ -87,67 +117,126 @@ fn Model.take_step(edit self, line: Int, step: Step) {
     @program += "{code.name} "
   }
 
-  if step.move is some(move) and (@motion.direction != 0 or move.to.any(to => to is not none)) {
-    walked_before = @walked
-    if @motion.direction == 0 { @go_straight(move) } else { @go_round(move) }
-    @rows.push(Row {
-      label: "{line} {@motion.label} {@plane.label} {@units.label} {@distance.label}",
-      numbers: [@at[0], @at[1], @at[2], @walked - walked_before],
-    })
+  if step.feed is some(feed) {
+    @feed = F64(feed) * @units.millimeters
+    @program += "F{feed} "
+  }
+
+  if step.move is some(move) {
+    if @motion.direction == 0 { @go_straight(line, move) } else { @go_round(line, move) }
   }
 
   @program += "\n"
 }
 
-fn Model.go_straight(edit self, move: Move) {
-  var end = copy @at
+fn Model.go_straight(edit self, line: Int, move: Move) {
+  if move.to.all(to => to is none) { return }
+  start = @at
   for axis, to in move.to {
-    end[axis] = F64(to else continue)
-    @write_position(axis, @at[axis], end[axis])
+    @at[axis] = F64(to else continue)
+    @write_position(axis, start[axis], @at[axis])
   }
 
-  @walk_to(end)
+  @add_row(line, walk_through([start, @at]))
 }
 
-fn Model.go_round(edit self, move: Move) {
+fn Model.go_round(edit self, line: Int, move: Move) {
   start = @at
   (right, up, depth) = (@plane.right, @plane.up, @plane.depth)
-  radius = F64(move.radius)
-  first = F64(move.start_angle).to_radians()
+  radius = F64(move.radius.0) + F64(move.radius.1) / 100
+  start_angle = 100 * move.start_angle.0 - move.start_angle.1
+  sweep = 100 * move.sweep.0 - move.sweep.1
+  first = (F64(start_angle) / 100).to_radians()
   rise = if move.to[depth] is some(to) { F64(to) - start[depth] } else { 0.0 }
-  for degree in 1..=move.sweep {
-    angle = first + @motion.direction * F64(degree).to_radians()
-    var next = copy start
-    next[right] += radius * (angle.cos() - first.cos())
-    next[up] += radius * (angle.sin() - first.sin())
-    next[depth] += rise * F64(degree) / F64(move.sweep)
-    @walk_to(next)
+
+  // R can't give a full circle, and near a half or a whole one, rounding moves its center too far.
+  uses_r = move.uses_r and 100 <= sweep % 18_000 <= 17_900
+  stray = if uses_r or sweep == 36_000 { 0.0 } else { 0.003 * F64(move.stray else 0) }
+  var center = copy start
+  center[right] -= radius * first.cos()
+  center[up] -= radius * first.sin()
+
+  // The walk stops at each whole degree, and so on each axis.
+  var stops: List<[F64; 3]> = [start]
+  var turned = (if @motion is :g2 { start_angle - 1 } else { -start_angle - 1 }).floor_mod(100) + 1
+  loop {
+    part = min(F64(turned) / F64(sweep), 1)
+    angle = first + @motion.direction * part * (F64(sweep) / 100).to_radians()
+    @at[right] = center[right] + (radius + part * stray) * angle.cos()
+    @at[up] = center[up] + (radius + part * stray) * angle.sin()
+    @at[depth] = start[depth] + part * rise
+    stops.push(@at)
+    if turned >= sweep { break }
+    turned += 100
   }
 
   // A full circle names neither end, since rounding one would leave a gap.
-  if move.sweep < 360 {
+  if sweep < 36_000 {
     for axis in [right, up] { @write_position(axis, start[axis], @at[axis]) }
   }
 
   if move.to[depth] is not none { @write_position(depth, start[depth], @at[depth]) }
-
-  // R can't give a full circle, and rounding moves a half circle's center too far to compare.
-  if move.uses_r and move.sweep % 180 != 0 {
-    @write('R', if move.sweep < 180 { radius } else { -radius })
+  if uses_r {
+    @write('R', if sweep < 18_000 { radius } else { -radius })
   } else {
-    @write("IJK"[right], -radius * first.cos())
-    @write("IJK"[up], -radius * first.sin())
+    for axis in [right, up] { @write("IJK"[axis], center[axis] - start[axis]) }
+  }
+
+  if stray.abs() > @tolerance.millimeters { return @reject(line, radius, radius + stray) }
+  @add_row(line, Walk { ..walk_through(stops), stray: stray.abs() })
+  letters =
+    [min(right, up), max(right, up)].map(axis => "{Char("XYZ"[axis])} {@shown.near(center[axis])}")
+  degrees = F64(sweep) / 100
+  @rows.push(
+    "center {letters.join(" ")} radius {@shown.near(radius)} to {@shown.near(radius + stray)}"
+      + " sweep {degrees - 0.005}~{degrees + 0.005} degrees"
+  )
+}
+
+fn walk_through(stops: [[F64; 3]]) -> Walk {
+  var walk = Walk { count: 1 }
+  for at, stop in stops {
+    before = stops[max(at - 1, 0)]
+    length = [0, 1, 2].sum(axis => (stop[axis] - before[axis]).powi(2)).sqrt()
+    walk.add(Walk { length, low: stop, high: stop })
+  }
+
+  walk
+}
+
+fn Walk.add(edit self, other: Walk) {
+  @count += other.count
+  @length += other.length
+  @stray = max(@stray, other.stray)
+  for axis in 0..3 {
+    @low[axis] = min(@low[axis], other.low[axis])
+    @high[axis] = max(@high[axis], other.high[axis])
   }
 }
 
-fn Model.walk_to(edit self, next: [F64; 3]) {
-  @walked += [0, 1, 2].sum(axis => (next[axis] - @at[axis]).powi(2)).sqrt()
-  for axis in 0..3 {
-    @low[axis] = min(@low[axis], next[axis])
-    @high[axis] = max(@high[axis], next[axis])
+// `walk` is none for a rejected arc.
+fn Model.add_row(edit self, line: Int, walk: Walk?) {
+  var cells: List<Text> = ["{line} {@motion.label} {@plane.label} {@units.label} {@distance.label}"]
+  cells.append(@at.map(position => @shown.near(position)))
+  cells.push(walk.map(path => @shown.near(path.length)) else "REJECTED")
+  if @motion is not :g0 {
+    cells.push(@feed.map(feed => (feed / @shown.millimeters).to_fixed(2)) else "unset")
   }
 
-  @at = next
+  @rows.push(cells.join(" "))
+  if walk is some(path) {
+    if @motion is :g0 { @rapid.add(path) } else { @cutting.add(path) }
+  }
+}
+
+fn Model.reject(edit self, line: Int, start_radius: F64, end_radius: F64) {
+  units: ReportUnits = if @units.label == "in" { :inch } else { :mm }
+  @add_row(line, none)
+  @problems.push(
+    "line {line}: arc rejected: start radius {units.near(start_radius)} {units.label}"
+      + " and end radius {units.near(end_radius)} {units.label} differ by more than the tolerance"
+      + " {units.near(@tolerance.millimeters)} {units.label}"
+  )
 }
 
 fn Model.write_position(edit self, axis: Int, from: F64, to: F64) {
@@ -158,33 +247,99 @@ fn Model.write(edit self, letter: u8, millimeters: F64) {
   @program += "{Char(letter)}{(millimeters / @units.millimeters).to_fixed(8)} "
 }
 
-// The report has four places, and a degree's chord is 13 parts in a million shorter than its arc.
-fn has_row(report: Str, label: Str, numbers: [F64]) -> Bool {
-  rows = report.lines().map(line => line.words().list().join(" "))
-  found = rows.filter_map(row => row.strip_prefix("{label} ")).first() else return false
-  printed = found.words().filter_map(word => word.to_float())
-  if printed.size != numbers.size { return false }
-  for at, number in numbers {
-    if not ((printed[at] - number).abs() <= 0.0002 + 0.000013 * number.abs()) { return false }
+fn Model.report(self) -> List<Text> {
+  unit = @shown.label
+  zero = @shown.near(0)
+  var all = copy @rapid
+  all.add(@cutting)
+  var lines: List<Text> = [
+    "Lengths: {unit}. Feeds: {unit}/min. Arc tolerance: {@shown.near(@tolerance.millimeters)} {unit}.",
+    "line move modes to X to Y to Z length feed",
+    "start {zero} {zero} {zero}",
+  ]
+  lines.extend(@rows)
+  lines.push("segments length")
+  for (name, walk) in [("rapid", @rapid), ("cutting", @cutting), ("total", all)] {
+    lines.push("{name} {walk.count} {@shown.near(walk.length)}")
   }
 
-  true
+  for (name, walk) in [("overall", all), ("cutting", @cutting)] {
+    if walk.count == 0 { continue }
+    lines.push("{name} extent min max size")
+    for axis, letter in ["X", "Y", "Z"] {
+      (low, high, stray) = (walk.low[axis], walk.high[axis], walk.stray)
+      lines.push(
+        "{letter} {@shown.range(low - stray, low)} {@shown.range(high, high + stray)}"
+          + " {@shown.range(high - low, high - low + 2 * stray)}"
+      )
+    }
+  }
+
+  lines.push(match @problems.size {
+    0 => "OK: no problems found."
+    1 => "FAILED: 1 problem. The totals leave out 1 rejected arc."
+    else =>
+      "FAILED: {@problems.size} problems. The totals leave out {@problems.size} rejected arcs."
+  })
+
+  lines
+}
+
+fn ReportUnits.near(self, millimeters: F64) -> Text { @range(millimeters, millimeters) }
+
+// Stands for a printed length in this range. The program's numbers and the report's are rounded,
+// and a degree's chord is 13 parts in a million shorter than its arc.
+fn ReportUnits.range(self, low: F64, high: F64) -> Text {
+  error = (0.00015 + 0.000013 * min(low.abs(), high.abs())) / @millimeters + @last_place / 2
+  "{low / @millimeters - error}~{high / @millimeters + error}"
+}
+
+// Compares word by word. An expected word such as `1.9~2.1` stands for any number in that range.
+fn expect_lines(printed: Str, expected: [Text]) {
+  lines = printed.lines().filter(line => not line.is_blank())
+  expect lines.size == expected.size
+  for at, line in lines {
+    (found, wanted) = (cells_of(line), expected[at].words().list())
+    expect found.size == wanted.size
+    for column, cell in wanted {
+      if cell.cut('~') is (low, some(high)) {
+        expect number_in(low) <= number_in(found[column]) <= number_in(high)
+      } else {
+        expect found[column] == cell
+      }
+    }
+  }
+}
+
+fn number_in(text: Str) -> F64 { text.to_float() else panic("expected a number") }
+
+// Parts a center's letters from its numbers, and gives both radii even if they're shown as one.
+fn cells_of(line: Str) -> List<Text> {
+  var text = line.replace(",", "")
+  if not text.contains("center") { return text.words().map(word => "{word}") }
+  for letter in ["X", "Y", "Z"] { text = text.replace(letter, "{letter} ") }
+  var cells = text.words().map(word => "{word}")
+  if cells[7] != "to" {
+    cells.insert(7, cells[6])
+    cells.insert(7, "to")
+  }
+
+  cells
 }
 
 type Steps = List<Step> where it.size <= 12
 
-test "the report matches a path that was walked step by step" (steps: Steps) with scenarios {
-  var model = Model {}
+test "the report matches a path that was walked step by step" (
+  steps: Steps,
+  tolerance: ToleranceOption,
+  shown: ReportUnits,
+) with scenarios {
+  var model = Model { tolerance, shown }
   for index, step in steps { model.take_step(index + 2, step) }
   scenarios.run(command.main, autostart: false, () => {
-    result = run_command("-", input: model.program)
-    expect result.exit_code == 0
-    for row in model.rows { expect has_row(result.stdout, row.label, row.numbers) }
-    expect has_row(result.stdout, "total {model.rows.size}", [model.walked])
-    if model.rows.is_empty() { return }
-    for axis, letter in ["X", "Y", "Z"] {
-      (low, high) = (model.low[axis], model.high[axis])
-      expect has_row(result.stdout, letter, [low, high, high - low])
-    }
+    result = run_command("- -u {shown.name}{tolerance.text}", input: model.program)
+    expect_lines(result.stdout, model.report())
+    expect_lines(result.stderr, model.problems)
+    expect result.exit_code == if model.problems.is_empty() { 0 } else { 1 }
   })
 }
