@@ -22,6 +22,7 @@ pub Tolerance is Shown, FromText {
 
 expect Tolerance.read("0.01") == usual and Tolerance.read("0.01mm") == usual
 expect Tolerance.read(".001in") == Tolerance { length: 25_400_000 }
+expect usual.text() == "0.01mm"
 expect Tolerance.read("0") == Tolerance { length: 0 }
 
 test "what isn't a length of zero or more is refused" {

@@ -51,3 +51,37 @@ test "each malformed part of a line is one problem" {
   expect words_of("HELLO WORLD") == "H isn't a letter followed by a number"
   expect words_of("X1\rX2\rX3") == "unexpected byte 0x0d"
 }
+
+// A word in one of the ways to write it, and what stands after it.
+data Written { letter: Letter, number: Number, is_small: Bool, is_spaced: Bool, then: Filler }
+type Letter = u8 where 'A' <= it <= 'Z'
+
+table Filler     | text: Str   | is_malformed: Bool {
+  nothing        | ""          | false
+  blank          | " \t"       | false
+  comment        | "(G28; X1)" | false
+  bad_number     | " X1.2.3"   | true
+  bare_letter    | " Q "       | true
+  variable       | "#1=5"      | true
+  nested_comment | "(G28 (X1)" | true
+}
+
+test "a line gives the words that were written, in order, and no others" (parts: List<Written>) {
+  var line = "", wanted = List<(u8, Number)>()
+  for Written { letter, number, is_small, is_spaced, then } in parts {
+    digits = "{number.abs() / 100_000_000}.{(number.abs() % 100_000_000).zero_pad(8)}"
+    line += "{Char(if is_small { letter.lower_ascii() } else { letter })}{if is_spaced { " " } else { "" }}"
+    line += "{if number < 0 { "-" } else { "" }}{digits.without_trailing_zeros()}{then.text}"
+    wanted.push((letter, number))
+  }
+
+  (words, problem_count) = words_and_problem_count(line + each("", "; then G28"))
+  expect words.map(word => (word.letter, word.number)) == wanted
+  expect problem_count == parts.count(part => part.then.is_malformed)
+}
+
+fn words_and_problem_count(line: Str) -> (List<Word>, Int) {
+  read = read_line(line) catch bad { return (bad.words, bad.problems.size) }
+  :words(words) = read else panic("the test gave a percent sign")
+  (words, 0)
+}
