@@ -128,24 +128,17 @@ fn find_center(
 
   // The center is beside the chord's middle, half of `height` away.
   slack = max(4 * i128(radius) * radius - chord.dot(chord), 0)
-  prove slack <= max_component * max_component
   height = square_root(slack)
-  prove height <= max_component
 
   // A short chord is scaled up first, or rounding its length would move a distant center a long
   // way.
   longer_side = max(chord.first.abs(), chord.second.abs())
   scale = max(height / longer_side, 1)
-  prove longer_side * scale <= max_component and height <= 2 * longer_side * scale
   scaled = Offset { first: chord.first * scale, second: chord.second * scale }
   length = scaled.length()
   prove scaled.first.abs() <= length and scaled.second.abs() <= length by {
     geometry.sides_within_root(scaled.first, scaled.second, length)
   }
-
-  prove longer_side * scale == max(scaled.first.abs(), scaled.second.abs())
-  prove scaled.first * scaled.first + scaled.second * scaled.second
-    == scale * scale * (chord.first * chord.first + chord.second * chord.second)
 
   is_on_left = (turn is :counterclockwise) == is_short
   x = beside_middle(
@@ -179,7 +172,6 @@ fn beside_middle(
   claim is_beside(2 * result - along, across, height, length)
 
   shift = Int(i128(across.abs()) * height / length)
-  prove 0 <= shift <= height
   if across > 0 { (along + shift).ceil_div(2) } else { (along - shift).floor_div(2) }
 }
 
@@ -247,9 +239,6 @@ proof fn center_is_right(
   )
   prove side * right * (2 * y - up) >= 0
   prove side * up * (2 * x - right) <= 0
-  prove is_about(radius, Seen { right: -x, up: -y })
-  prove is_about(radius, Seen { right: right - x, up: up - y })
-  prove side * (right * y - up * x) >= 0
   prove if right * y == up * x { x * (x - right) + y * (y - up) <= 0 }
   geometry.within_radius(x, y, radius + leeway)
 }

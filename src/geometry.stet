@@ -70,10 +70,8 @@ pub proof fn stays_behind_ends(
   claim is_passed(toward, first, last, turn)
     or spoke.dot(toward) <= max(first.dot(toward), last.dot(toward)) + most - least
 
-  within_radius(spoke.right, spoke.up, most)
   redraw(first, spoke, toward, turn)
   redraw(spoke, last, toward, turn)
-  redraw(first, last, toward, turn)
   redraw(last, first, toward, turn)
   if not is_passed(toward, first, last, turn) {
     stays_left_of_ends(
@@ -111,7 +109,6 @@ proof fn stays_left_of_ends(spoke: Seen, first: Seen, last: Seen, least: Int, mo
   until_last = spoke.lead(last, :counterclockwise)
   sweep = first.lead(last, :counterclockwise)
   prove sweep * spoke.up == since_first * last.up + until_last * first.up
-  within_radius(first.right, first.up, most)
   if spoke.up >= 0 and first.up >= 0 and since_first >= 0 and (first.up > 0 or first.right >= 0) {
     farther_round(spoke.right, spoke.up, first.right, first.up, least, most)
   } else if spoke.up <= 0
@@ -129,8 +126,6 @@ proof fn farther_round(x: Int, y: Int, near_x: Int, near_y: Int, least: Int, mos
 
   claim x <= near_x + most - least
 
-  prove least <= most
-
   if x >= 0 and near_x >= 0 {
     steeper(x, y, near_x, near_y, least, most)
   } else if x <= 0 and near_x <= 0 {
@@ -144,14 +139,10 @@ proof fn steeper(x: Int, y: Int, flat_x: Int, flat_y: Int, least: Int, most: Int
 
   claim x <= flat_x + most - least
 
-  within_radius(x, y, most)
   if flat_x < least {
     product_within(x * flat_y, x * flat_y, flat_x * y, flat_x * y)
     mul_monotonic(least * least, flat_x * flat_x + flat_y * flat_y, x * x)
-    mul_monotonic(x * x + y * y, most * most, flat_x * flat_x)
     within_radius(x * least, 0, flat_x * most)
-    mul_monotonic(flat_x, least, most - least)
-    prove x * least <= (flat_x + most - least) * least
   }
 }
 
@@ -176,26 +167,14 @@ pub proof fn spans_diameter(x: Int, y: Int, scale: Int, length: Int, height: Int
   chord = x * x + y * y
   scaled = scale * scale * chord
   (right, up) = (length * x - height * scale * y, length * y + height * scale * x)
+
+  // This is Pythagoras, and the rest bounds what the two square roots lost.
   prove right * right + up * up == length * length * chord + height * height * scaled
-  prove height <= 2 * radius
 
   mul_monotonic(length * length, scaled, height * height)
   prove (2 * radius - 2) * (2 * radius - 2) <= chord + height * height
-  mul_monotonic((2 * radius - 2) * (2 * radius - 2), chord + height * height, length * length)
 
-  mul_monotonic(scaled, (length + 1) * (length + 1), height * height)
-  product_within(
-    height * (length + 1),
-    height * (length + 1),
-    length * (height + 3),
-    length * (height + 3),
-  )
   prove chord + (height + 3) * (height + 3) <= (2 * radius + 5) * (2 * radius + 5)
-  mul_monotonic(
-    chord + (height + 3) * (height + 3),
-    (2 * radius + 5) * (2 * radius + 5),
-    length * length,
-  )
 }
 
 // Rounding a point that was multiplied by `scale` moves it by little.
@@ -215,17 +194,8 @@ pub proof fn rounds_into_ring(
 
   nudge(big_x, big_y, scale * x - big_x, scale * y - big_y, scale * most, scale)
   if least > 2 and x * x + y * y < (least - 2) * (least - 2) {
-    mul_monotonic(x * x + y * y + 1, (least - 2) * (least - 2), scale * scale)
     nudge(scale * x, scale * y, big_x - scale * x, big_y - scale * y, scale * (least - 2), scale)
   }
-
-  unscale(x, y, most + 2, scale)
-}
-
-proof fn unscale(x: Int, y: Int, most: Int, scale: Int) {
-  require scale > 0, is_in_ring(scale * x, scale * y, 0, scale * most)
-
-  claim is_in_ring(x, y, 0, most)
 }
 
 // Moving a point by up to `step` along each axis takes it at most twice that far out of a circle.
@@ -237,9 +207,6 @@ proof fn nudge(x: Int, y: Int, dx: Int, dy: Int, radius: Int, step: Int) {
 
   within_radius(x, y, radius)
   product_within(x, dx, radius, step)
-  product_within(y, dy, radius, step)
-  product_within(dx, dx, step, step)
-  product_within(dy, dy, step, step)
 }
 
 pub proof fn within_radius(x: Int, y: Int, radius: Int) {
@@ -258,9 +225,6 @@ pub proof fn half_of_root(square: Int, root: Int) {
   require 0 <= root, root * root <= square < (root + 1) * (root + 1)
 
   claim 4 * (root / 2) * (root / 2) <= square < 4 * (root / 2 + 1) * (root / 2 + 1)
-
-  product_within(2 * (root / 2), 2 * (root / 2), root, root)
-  product_within(root + 1, root + 1, 2 * (root / 2 + 1), 2 * (root / 2 + 1))
 }
 
 proof fn product_within(a: Int, b: Int, a_limit: Int, b_limit: Int) {

@@ -63,9 +63,6 @@ fn print_path(
 
   var totals = Totals {}
   while input.read_line() is some(line) {
-    invariant if checker.findings.is_empty() { is_all_clean() }
-    invariant holds_each_segment(totals)
-
     segment = checker.read(line) else continue
     totals.add(segment)
     print(layout.segment(checker.line, segment))

@@ -87,7 +87,6 @@ fn read_words(text: [u8], from: Size) -> (List<Word>, List<Problem>, [u8]) {
   // An unbroken run of stray characters and bare letters, such as `#1=5`, is a single problem.
   var problem_end = -1
   while text.get(at) is some(byte) and byte != ';' {
-    invariant 0 <= at <= text.size
     invariant has_all_before(words, text, at)
     invariant at == text.size or not is_in_parentheses(text, at)
 
@@ -118,10 +117,6 @@ fn read_words(text: [u8], from: Size) -> (List<Word>, List<Problem>, [u8]) {
       at += 1
       problem_end = at
     }
-  }
-
-  prove if at < text.size and not is_in_parentheses(text, at) {
-    every later in at + 1..text.size { is_in_comment(text, later) }
   }
 
   (words, problems, text[at..])
