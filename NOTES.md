@@ -45,3 +45,5 @@
 - On a line that's partly malformed, the malformed parts are reported first, and then each other word
   that's wrong by itself, including those after such a `;`. An unbroken run of stray characters is
   one problem. A comment isn't searched for codes, and an unclosed one takes the rest of its line.
+- Only a line that can be read in full is checked for words that contradict each other, a P with no
+  G4, or a G4 in an unsupported form.

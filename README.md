@@ -58,7 +58,8 @@ there are some, and 2 if the program couldn't be checked.
 
 A rejected arc is marked in the path and left out of the totals, and the path goes on from its end.
 After any other problem the cutter could be anywhere, so the path stops at that line. Later lines
-are still checked for unsupported and malformed words, but their arcs aren't checked.
+are still checked for unsupported and malformed words, but their arcs aren't checked. A malformed
+word doesn't hide the unsupported codes beside it.
 
 ## The supported subset
 
@@ -96,19 +97,43 @@ machines dog-leg, and X as a plain coordinate, not a lathe's diameter.
 
 ## What's proved, and what's tested
 
-Proved, for any line once it has been split into words:
-- An axis that a line doesn't name stays exactly where it is, whatever happens to the units. One
-  that it names goes exactly where that line's units and distance mode say.
-- Each segment has the settings in force on its line, and starts where the cutter was.
-- An arc with I, J or K is accepted only if its radii, measured to the picometer, agree within the
-  tolerance. If it's rejected for its radii, they do disagree, and the problem holds the true ones.
-- No word is skipped: each is in the subset and recorded with its meaning, or else a problem is
-  recorded and no more segments are given.
-- The overall extent takes in each segment's own extent, and never shrinks.
+The numbers are those of the rules in NOTES.md. These are proved for every input:
+
+1. **Units.** A line can't move an axis that it doesn't name, whatever it does to the units. One
+   that it names goes exactly where that line's units and distance mode say.
+2. **Segments.** Each line that's traced does all that its words ask, and nothing else. It gives a
+   segment if it has an X, Y, Z, I, J, K or R, even for a full circle, and otherwise none. That
+   starts where the cutter was, and has the settings in force. G0 and G1 give straight segments, and
+   G2 and G3 give arcs, which may be rejected. Until the program ends or the path stops, a line of
+   supported words that makes sense is traced, if its lengths, the cutter's position and the
+   tolerance are within 100 km.
+3. **Arcs.** One with I, J or K is accepted if its radii, measured to the picometer, agree within
+   the tolerance and aren't zero. Otherwise it's rejected, and the problem holds the true radii if
+   they disagree. One with R is rejected only if R is zero, if it ends where it starts in its plane,
+   or if R is short by more than the tolerance, and it always is then. Otherwise its center is a
+   radius from both ends, to within 0.00000001 mm, on the side that the turn and R's sign ask for.
+4. **Unsupported codes.** Every word outside a comment that has a readable number is found, and if
+   it's outside the subset, a problem names it. That holds on a malformed line too, and after the
+   path has stopped.
+5. **Failing.** No segment is given at or after a line that wasn't understood. A check exits with 0,
+   or has the verdict OK, only if no line was malformed or had an unsupported word or a rejected
+   arc. It exits with 0 only once it has read all of its input.
+6. **Extent.** The overall extent holds every segment that isn't rejected, and the cutting extent
+   every such cut. For an arc that means every point that it sweeps, at any angle and radius, to
+   within the difference between its radii plus 0.00000002 mm. That leaves out any bulge beyond a
+   billion millimeters.
 
 It's also proved that no index or whole-number sum in the checker's own code goes out of range.
 
-Only tested: splitting lines and reading numbers; that supported lines are accepted and handed on in
-order, with nothing added; arcs given by R; lengths, sweeps and how far an arc bulges; the end of a
-program; and the options, what's printed and the exit code. Generated programs are compared with a
-model that walks their paths a degree at a time, and a script runs a million lines.
+The proofs start from each word's letter and number, and end at the segments, problems and totals
+that are handed over to be printed. So these are only tested:
+- reading a number's digits, telling what's malformed, and that no word is read out of a comment
+- what `%` does, and that a stray P or a bad G4 is named beside other problems
+- lengths, sweeps and counts
+- that the extent holds a spiral without that allowance, and is no larger than it should be
+- the options, and all that's printed, including the two radii of a rejected arc
+
+Generated programs are compared, word for word of the output, with a model that walks their paths a
+degree at a time. They have feeds, spirals, rejected arcs, three tolerances and reports in both
+units. Single arcs and spirals are walked too, at any angle and with radii from a micron to ten
+meters, and a script runs a million lines. Nothing has been compared with a real controller.

@@ -56,7 +56,7 @@ pub fn Checker.read(edit self, text: [u8]) -> Segment? {
 
   claim if @stopped_at is none and not is_rejected(result) { @findings == old @findings }
 
-  // The program ends at M2 or M30, and otherwise only at `%`. No block is traced after that.
+  // A block ends the program if it has M2 or M30, and not otherwise. None is traced after the end.
   claim if @stopped_at is none and words_on(text).size > 0 {
     old @stage is not :ended(_) and (@stage is :ended(_)) == block.has_end(words_on(text))
   }
