@@ -1,4 +1,3 @@
-import arrays
 import math { pi }
 import random { Rng }
 import ./helpers { mm, point }
@@ -150,7 +149,8 @@ fn point_at(center: Point, plane: Plane, radius: F64, angle: F64) -> Point {
 
 // Returns the distance and the angle.
 fn polar(center: Point, plane: Plane, point: Point) -> (F64, F64) {
-  [right, up, _] = arrays.map(axes_of(plane), axis => F64(point.on(axis) - center.on(axis)))
+  [first, second, _] = axes_of(plane)
+  (right, up) = (F64(point.on(first) - center.on(first)), F64(point.on(second) - center.on(second)))
   (right.hypot(up), up.atan2(right))
 }
 
