@@ -83,6 +83,11 @@ fn main() -> u8 {
     io.Reader.read_line returned none and is_all_clean()
   }
 
+  // Once the report is out, it fails only if a problem was found.
+  claim every print_report returned checked {
+    result == if checked.findings.is_empty() { 0 } else { 1 }
+  }
+
   options = cli.read<Options>("toolpath") catch e { return cli.report(e) }
   checker = print_report(options) catch e { return io.report(2, "toolpath: {e}") }
   for finding in checker.findings {
