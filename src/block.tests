@@ -52,6 +52,12 @@ test "rival words are refused, and a harmless repeat isn't" {
   expect problems_of("G90 G20 G90 G70").is_empty()
 }
 
+test "words that don't affect the path can be rivals too" {
+  expect problems_of("N10 G0 Z5 N20 X50 Y50") == ["N20 contradicts an earlier word on its line"]
+  expect problems_of(each("T1 T2 M6", "S100 S9000", "O1 O2", "M3 M4", "M5 M3", "M8 M9")).size == 1
+  expect problems_of(each("N1 N01", "T1 M6 T1", "M3 M03", "M7 M8", "M5 M9 M30")).is_empty()
+}
+
 expect problems_of("F-1 S-2") == ["F-1 can't be negative", "S-2 can't be negative"]
 
 test "a dwell is supported only in the form that can't be taken for a move or a feed" {
