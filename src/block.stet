@@ -170,6 +170,22 @@ pub spec fn asks_for_move(block: Block) -> Bool {
   }
 }
 
+// Says that a machine couldn't obey both words, whether or not they affect the path.
+spec fn are_rivals(a: Word, b: Word) -> Bool {
+  (first, second) = (a.number / 100_000_000, b.number / 100_000_000)
+  a.letter == b.letter and a.number != b.number and match a.letter {
+    'G' => a.number % 100_000_000 == 0 and b.number % 100_000_000 == 0 and match first {
+      0..=3 => second is 0..=3
+      17..=19 => second is 17..=19
+      20 | 70 => second is 21 | 71
+      90 => second == 91
+      else => false
+    }
+    'M' => (first is 3..=5 and second is 3..=5) or (first is 7 | 8 and second == 9)
+    else => true
+  }
+}
+
 spec fn has_no_stray_minus(words: [Word]) -> Bool {
   every word in words {
     word.number >= 0 or word.letter is 'X'..='Z' | 'I'..='K' | 'R'
@@ -185,6 +201,13 @@ pub fn read_block(words: [Word]) -> Block {
   // No word is ever skipped, and nothing is added.
   claim if succeeds {
     is_meaning(result, words) and has_no_stray_minus(words) and has_no_odd_dwell(result)
+  }
+
+  // The checker never picks between two rival words, in either order.
+  claim if succeeds {
+    every a in words {
+      every b in words { not are_rivals(a, b) }
+    }
   }
 
   // Supported words that don't contradict each other are accepted.
