@@ -23,8 +23,9 @@
 - Letters may be in either case, and blanks may stand between a letter and its number, but not
   inside the number.
 - A line's settings apply to its own move and its own F, wherever on the line they stand.
-- Two words on a line that contradict each other, such as `G0 G1` or `X1 X2`, are a problem. A plain
-  repeat isn't.
+- Two words on a line that contradict each other, such as `G0 G1` or `X1 X2`, are a problem, even if
+  they don't affect the path, as with `N10 N20`, `T1 T2`, `M3 M5` or `M8 M9`. A plain repeat isn't,
+  and nor is `M7 M8`.
 - A feed keeps its real speed when the units change. A cut with no feed is shown as `unset`, and
   isn't a problem, since its path is known.
 - A move to where the cutter already is gets a row, with a length of zero.

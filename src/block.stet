@@ -9,6 +9,7 @@ import ./words { Word }
 
 pub type Motion = rapid | linear | circular(Turn)
 pub type Distance = absolute | incremental
+pub type Spindle = forward | reverse | stopped
 
 // A field is none if the line doesn't mention it. Numbers are still in the program's units, since
 // those may be set by an earlier line.
@@ -24,6 +25,13 @@ pub data Block {
   is_dwell: Bool = false,
   dwell_time: Number? = none,
   ends_program: Bool = false,
+  // The rest don't affect the path. They're kept so that rival words are noticed.
+  sequence_number: Number? = none,
+  program_number: Number? = none,
+  speed: Number? = none,
+  tool: Number? = none,
+  spindle: Spindle? = none,
+  is_coolant_on: Bool? = none,
 }
 
 // Has every problem with the line's words, so that one unsupported code doesn't hide another.
@@ -34,6 +42,8 @@ type Code =
   | plane(Plane)
   | units(Units)
   | distance(Distance)
+  | spindle(Spindle)
+  | coolant(is_on: Bool)
   | dwell
   | end_of_program
   | same_path  // It's understood, and has no effect on the programmed path.
@@ -62,12 +72,15 @@ table g_code(tenths: Int) -> Code? {
 }
 
 table m_code(tenths: Int) -> Code? {
-  20 or 300      => :end_of_program
-  0 or 10        => :same_path  // pause
-  30 or 40 or 50 => :same_path  // spindle
-  60             => :same_path  // tool change
-  70 or 80 or 90 => :same_path  // coolant
-  else           => none
+  20 or 300 => :end_of_program
+  30        => :spindle(:forward)
+  40        => :spindle(:reverse)
+  50        => :spindle(:stopped)
+  70 or 80  => :coolant(true)  // Mist and flood can be on together.
+  90        => :coolant(false)
+  0 or 10   => :same_path  // pause
+  60        => :same_path  // tool change
+  else      => none
 }
 
 // The declared subset. It's written apart from the tables above, so that a slip in either shows.
@@ -106,7 +119,19 @@ pub spec fn obeys(block: Block, word: Word) -> Bool {
     'R' => block.radius == number
     'F' => block.feed == number
     'P' => block.dwell_time == number
-    'M' if code is 2 | 30 => block.ends_program
+    'N' => block.sequence_number == number
+    'O' => block.program_number == number
+    'S' => block.speed == number
+    'T' => block.tool == number
+    'M' => match code {
+      2 | 30 => block.ends_program
+      3 => block.spindle == :forward
+      4 => block.spindle == :reverse
+      5 => block.spindle == :stopped
+      7 | 8 => block.is_coolant_on == true
+      9 => block.is_coolant_on == false
+      else => true
+    }
     'G' if number % 100_000_000 == 0 => match code {
       0 => block.motion == :rapid
       1 => block.motion == :linear
@@ -147,6 +172,12 @@ spec fn adds_nothing(block: Block, words: [Word]) -> Bool {
     and (block.radius is none or has_letter(words, 'R'))
     and (block.feed is none or has_letter(words, 'F'))
     and (block.dwell_time is none or has_letter(words, 'P'))
+    and (block.sequence_number is none or has_letter(words, 'N'))
+    and (block.program_number is none or has_letter(words, 'O'))
+    and (block.speed is none or has_letter(words, 'S'))
+    and (block.tool is none or has_letter(words, 'T'))
+    and (block.spindle is none or has_code(words, 'M', 3, 5))
+    and (block.is_coolant_on is none or has_code(words, 'M', 7, 9))
 }
 
 pub spec fn has_letter(words: [Word], letter: u8) -> Bool {
@@ -291,13 +322,11 @@ fn Block.add(edit self, word: Word) {
       set_once(edit @dwell_time, word.number, word)
       refuse_negative(word)
     }
-    'F' => {
-      refuse_negative(word)
-      set_once(edit @feed, word.number, word)
-    }
-
-    // The sequence number, program number, spindle speed and tool don't affect the path.
-    'N' | 'O' | 'S' | 'T' => refuse_negative(word)
+    'F' => set_unsigned(edit @feed, word)
+    'N' => set_unsigned(edit @sequence_number, word)
+    'O' => set_unsigned(edit @program_number, word)
+    'S' => set_unsigned(edit @speed, word)
+    'T' => set_unsigned(edit @tool, word)
     else => fail Problem.unsupported_word(word.text)
   }
 }
@@ -308,6 +337,8 @@ fn Block.add_code(edit self, word: Word) {
     :plane(plane) => set_once(edit @plane, plane, word)
     :units(units) => set_once(edit @units, units, word)
     :distance(distance) => set_once(edit @distance, distance, word)
+    :spindle(spindle) => set_once(edit @spindle, spindle, word)
+    :coolant(is_on) => set_once(edit @is_coolant_on, is_on, word)
     :dwell => @is_dwell = true
     :end_of_program => @ends_program = true
     :same_path => {}
@@ -324,6 +355,11 @@ fn look_up_code(word: Word) -> Code? {
 fn set_once<T: Equal + Copy>(edit slot: T?, take value: T, word: Word) {
   if slot is some(earlier) and earlier != value { fail Problem.contradiction(word.text) }
   slot = value
+}
+
+fn set_unsigned(edit slot: Number?, word: Word) {
+  refuse_negative(word)
+  set_once(edit slot, word.number, word)
 }
 
 fn refuse_negative(word: Word) {

@@ -7,7 +7,7 @@ fn problems_of(text: Str) -> List<Text> {
 }
 
 test "each word lands in its field, in any order" {
-  expect block_of(each("N5 G91 G20 G18 G01 X1 Z-2 F30 M30", "M2 F30 Z-2 X1 G1 G18 G70 G91"))
+  expect block_of(each("N5 G91 G20 G18 G01 X1 Z-2 F30 M30", "M2 F30 Z-2 X1 G1 G18 G70 G91 N5"))
     == Block {
       motion: :linear,
       plane: :zx,
@@ -16,11 +16,22 @@ test "each word lands in its field, in any order" {
       feed: 30 * one,
       target: PerAxis { x: one, y: none, z: -2 * one },
       ends_program: true,
+      sequence_number: 5 * one,
     }
 }
 
-test "words that don't affect the path ask for nothing" {
-  expect block_of("O1 N2 G40 G49 G54 G80 G94 S900 T1 M0 M1 M3 M4 M5 M6 M7 M8 M9") == Block {}
+test "words that don't affect the path ask for nothing else" {
+  (spindle_code, spindle) = each(("M3", Spindle.forward), ("M4", :reverse), ("M5", :stopped))
+  (coolant_code, is_coolant_on) = each(("M7 M8", true), ("M9", false))
+  expect block_of("O1 N2 G40 G49 G54 G80 G94 S900 T3 M0 M1 {spindle_code} M6 {coolant_code}")
+    == Block {
+      program_number: one,
+      sequence_number: 2 * one,
+      speed: 900 * one,
+      tool: 3 * one,
+      spindle,
+      is_coolant_on,
+    }
 }
 
 test "every unsupported word on a line is reported" {
