@@ -44,6 +44,15 @@ test "a comment never hides words that a machine might run" {
   expect read_line("; part 7\rG28\r") fails BadLine { problems: [:unexpected_character('\r')], .. }
 }
 
+test "a semicolon in parentheses doesn't divide what's after a block's semicolon" {
+  expect read_line(each("G0 X1; G28 (home; fast)", "G0 X1; (a;b) G1 Z-5")) fails BadLine {
+    problems: [:words_after_semicolon],
+    ..,
+  }
+
+  expect words_of("G0 X1 ; (was; G28; before)") == "G0 X1"
+}
+
 test "each malformed part of a line is one problem" {
   expect words_of("X1.2.3Y--1 #1=5")
     == "X1.2.3 isn't a letter followed by a number; Y--1 isn't a letter followed by a number; "
