@@ -94,3 +94,39 @@ fn words_and_problem_count(line: Str) -> (List<Word>, Int) {
   :words(words) = read else panic("the test gave a percent sign")
   (words, 0)
 }
+
+// What a line may have both in its comments and outside them.
+table Piece    | text: Str {
+  move         | "G1 Z-5 "
+  unsupported  | "G28"
+  semicolon    | ";"
+  prose        | "go home "
+  percent_sign | "%"
+}
+
+type Part = bare(Piece) | comment(List<Piece>)
+
+test "what's in parentheses never changes how a line is read" (parts: List<Part>) {
+  start = each("", "G0 X1;", "%;")
+  var line = "{start}", emptied = "{start}"
+  for part in parts {
+    match part {
+      :bare(piece) => {
+        line += piece.text
+        emptied += piece.text
+      }
+      :comment(pieces) => {
+        line += "({pieces.map(piece => piece.text).join("")})"
+        emptied += "()"
+      }
+    }
+  }
+
+  expect reading_of(line) == reading_of(emptied)
+}
+
+type Reading = good(Line) | bad(BadLine)
+
+fn reading_of(line: Str) -> Reading {
+  Reading.good(read_line(line)) catch bad { :bad(bad) }
+}
