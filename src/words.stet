@@ -35,7 +35,7 @@ pub fn read_line(raw: [u8]) -> Line {
 
   // Some machines end a block at a semicolon, and would run the second half of `G0 X1; G1 Z-5`.
   if not rest.is_empty() and (is_marker or not words.is_empty()) {
-    more = rest.split(';').list().flat_map(part => words_if_nothing_else(part))
+    more = words_after_semicolons(rest)
     if not more.is_empty() { problems.push(:words_after_semicolon) }
     words.append(more)
   }
@@ -71,9 +71,16 @@ spec fn is_in_parentheses(text: [u8], at: Int) -> Bool {
   }
 }
 
-fn words_if_nothing_else(text: [u8]) -> List<Word> {
-  (words, problems, _) = read_words(text, 0)
-  if problems.is_empty() { words } else { [] }
+// `text` begins with a semicolon. Returns the words of each part of it that reads as a block.
+fn words_after_semicolons(text: [u8]) -> List<Word> {
+  var found = List<Word>(), rest = text
+  while not rest.is_empty() {
+    (words, problems, unread) = read_words(rest[1..], 0)
+    if problems.is_empty() { found.append(words) }
+    rest = unread
+  }
+
+  found
 }
 
 // Reads as far as a semicolon or the end of the line, going on past whatever is malformed. Returns
