@@ -37,6 +37,15 @@ test "a helix's length takes in its rise" {
   expect helix.extent() == space.extent_of(point(0, -2, -3), point(4, 2, 0))
 }
 
+test "a spiral's length is that of the spiral, and not of a circle between its radii" {
+  // These lengths were added up from two million steps.
+  wide = around(flat(:clockwise, point(-1, 0, 0), point(2, 0, 0)), space.origin, mm(1))
+  expect is_close(wide.length(), 4.8212408432)
+
+  course = flat(:clockwise, point(-0.05, 0, 0), point(-0.06, 0, -0.3))
+  expect is_close(around(course, space.origin, mm(0.01)).length(), 0.4578907020)
+}
+
 test "clockwise is as seen from the positive end of the third axis" {
   // From above, with X to the right and Y up, a clockwise half circle from the left goes up.
   xy = Course { plane: :xy, turn: :clockwise, start: point(-1, 0, 0), end: point(1, 0, 0) }
