@@ -164,12 +164,18 @@ fn polar(center: Point, plane: Plane, point: Point) -> (F64, F64) {
 }
 
 // Draws an arc with a radius from a micron to ten meters. Its ends are at any angle, and often on
-// an axis or a hair from one. Its end is `growth` times as far from the center as its start.
+// an axis or a hair from one. Its end is `growth` times as far from the center as its start. Half
+// of them are helixes.
 fn draw_arc(edit rng: Rng, plane: Plane, turn: Turn, growth: F64 = 1) -> (Course, Point, F64) {
   center = point(rng.normal() * 100, rng.normal() * 100, rng.normal() * 100)
   radius = F64(10).pow(6 + 7 * rng.float())
   start = point_at(center, plane, radius, draw_angle(edit rng))
-  end = point_at(center, plane, radius * growth, draw_angle(edit rng))
+  var end = point_at(center, plane, radius * growth, draw_angle(edit rng))
+  if rng.chance(0.5) {
+    third = axes_of(plane)[2]
+    end.set(third, center.on(third) + mm(rng.normal() * 3 * radius / 1e9))
+  }
+
   (Course { plane, turn, start, end }, center, radius)
 }
 
@@ -177,6 +183,21 @@ fn draw_angle(edit rng: Rng) -> F64 {
   if rng.chance(0.4) { return tau * rng.float() }
   hair = F64(rng.between(-1, 1)) * F64(10).pow(-5 * rng.float())
   F64(rng.below(4)) * tau / 4 + hair
+}
+
+fn walked_length(first_radius: F64, last_radius: F64, sweep: F64, rise: F64) -> F64 {
+  steps = 4000
+  var length = 0.0, right = first_radius, up = 0.0
+  for step in 1..=steps {
+    part = F64(step) / F64(steps)
+    radius = first_radius + (last_radius - first_radius) * part
+    (next_right, next_up) = (radius * (sweep * part).cos(), radius * (sweep * part).sin())
+    length += (next_right - right).hypot(next_up - up).hypot(rise / F64(steps))
+    right = next_right
+    up = next_up
+  }
+
+  length
 }
 
 // Walks the arc in floats, stopping on each axis too. The extent has to hold every stop, and may be
@@ -189,6 +210,12 @@ fn expect_walk_to_agree(curve: Arc) {
   turned = (way * (last - first) + 2 * tau) % tau
   sweep = if turned < 1e-14 or turned > tau - 1e-14 { tau } else { turned }
   expect (curve.sweep() - sweep).abs() < 1e-9
+
+  third = axes_of(plane)[2]
+  length = walked_length(first_radius, last_radius, sweep, F64(end.on(third) - start.on(third)))
+
+  // Radii are whole picometers, and the walk's chords fall short by a part in ten million.
+  expect (curve.length() - length).abs() <= 20 + 2e-7 * length
 
   var stops = List.filled_by(201, step => sweep * F64(step) / 200)
   for quarter in 0..4 {
@@ -211,7 +238,7 @@ fn expect_walk_to_agree(curve: Arc) {
   }
 }
 
-test "an arc's sweep and extent match a walk along it, at any angle and radius" (
+test "an arc's sweep, length and extent match a walk along it, at any angle and radius" (
   seed: u64,
   plane: Plane,
   turn: Turn,
@@ -219,7 +246,7 @@ test "an arc's sweep and extent match a walk along it, at any angle and radius" 
   var rng = random.new(seed)
   (course, center, radius) = draw_arc(edit rng, plane, turn)
   expect_walk_to_agree(around(course, center, 2))
-  if course.start == course.end { return }
+  if polar(course.start, plane, course.end).0 == 0 { return }  // R can't give a full circle.
   expect_walk_to_agree(of_radius(course, mm(each(radius, -radius) / 1e9), 2))
 }
 
