@@ -98,9 +98,23 @@ fn Arc.spokes(self) -> (Offset, Offset) {
 // In picometers. If the radii differ, the cutter is taken to spiral from one to the other.
 pub fn Arc.length(self) -> F64 {
   normal = @course.plane.normal
-  along = @sweep() * F64(@start_radius + @end_radius) / 2
   rise = F64(@course.end.on(normal) - @course.start.on(normal))
-  along.hypot(rise).hypot(F64(@end_radius - @start_radius))
+  growth = F64(@end_radius - @start_radius)
+  sweep = @sweep()
+
+  // The cutter goes outward and up at a steady rate, and round at one that grows with the radius.
+  mean_hypot(sweep * F64(@start_radius), sweep * growth, growth.hypot(rise))
+}
+
+// The mean of `x.hypot(y)` as x goes from `first` to `first + change`, both of which are positive.
+// It's the usual integral, rearranged so that no two nearly equal numbers are subtracted.
+fn mean_hypot(first: F64, change: F64, y: F64) -> F64 {
+  if change == 0 { return first.hypot(y) }
+  last = first + change
+  (at_first, at_last) = (first.hypot(y), last.hypot(y))
+  root_term = at_last + first * (first + last) / (at_first + at_last)
+  log_term = (change * (first + last) / (last * at_first + first * at_last)).asinh() / change
+  (root_term + y * y * log_term) / 2
 }
 
 // A displacement along a plane's first and second axes.
