@@ -48,6 +48,15 @@ test "the report's units don't change how the program is read" with scenarios {
   })
 }
 
+test "a length that's halfway between two last places rounds as a position does" with scenarios {
+  with_tool(() => {
+    // A thirty-second of an inch is 0.79375 mm.
+    result = run_command("-", input: "G20 G0 X0.03125")
+    expect result.stdout.contains("XY in abs     0.7938     0.0000     0.0000     0.7938\n")
+    expect result.stdout.contains("total                   1     0.7938\n")
+  })
+}
+
 test "an unsupported code fails the check, and the report says what's left out" with scenarios {
   with_tool(() => {
     result = run_command("-", input: "G0 X1\nG28 Z0\nX77\nM98\n")
