@@ -106,8 +106,11 @@ fn Report.coordinates(self, point: Point) -> List<Text> {
 
 fn Report.exact(self, picometers: Int) -> Text { @units.format(picometers, @units.places) }
 
+// It's rounded as a count of last places, since a float holds a tie exactly only in that form.
 fn Report.measured(self, picometers: F64) -> Text {
-  (picometers / F64(@units.picometers)).to_fixed(@units.places)
+  places_per_unit = F64(10.pow(@units.places))
+  last_place = F64(@units.picometers) / places_per_unit
+  ((picometers / last_place).round() / places_per_unit).to_fixed(@units.places)
 }
 
 fn row(line: Str, move: Str, modes: Str, numbers: [Text]) -> Text {
