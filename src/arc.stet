@@ -36,7 +36,7 @@ pub type Fault =
   | full_circle_by_radius
 
 // Says that `radius` is the distance from `center` to `point` within the plane, rounded down.
-pub spec fn is_radius(radius: Int, center: Point, point: Point, plane: Plane) -> Bool {
+spec fn is_radius(radius: Int, center: Point, point: Point, plane: Plane) -> Bool {
   (x, y, z) = (point.x - center.x, point.y - center.y, point.z - center.z)
   square = match plane {
     :xy => x * x + y * y
@@ -50,6 +50,14 @@ pub spec fn is_radius(radius: Int, center: Point, point: Point, plane: Plane) ->
 pub spec fn are_radii(start: Int, end: Int, center: Point, course: Course) -> Bool {
   is_radius(start, center, course.start, course.plane)
     and is_radius(end, center, course.end, course.plane)
+}
+
+// Says that one radius is zero, and that the other agrees with it within the tolerance.
+pub spec fn has_no_radius(center: Point, course: Course, tolerance: Int) -> Bool {
+  any other: Radius {
+    other <= tolerance
+      and (are_radii(0, other, center, course) or are_radii(other, 0, center, course))
+  }
 }
 
 pub fn around(course: Course, center: Point, tolerance: Length) -> Arc {
@@ -66,11 +74,7 @@ pub fn around(course: Course, center: Point, tolerance: Length) -> Arc {
     are_radii(start, end, center, course) and (start - end).abs() > tolerance and limit == tolerance
   }
 
-  claim if fails Fault.zero_radius {
-    is_radius(0, center, course.start, course.plane)
-      or is_radius(0, center, course.end, course.plane)
-  }
-
+  claim if fails Fault.zero_radius { has_no_radius(center, course, tolerance) }
   claim succeeds or fails Fault.radii_differ(_, _, _) or fails Fault.zero_radius
 
   start_radius = between(center, course.start, course.plane).length()

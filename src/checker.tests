@@ -89,6 +89,13 @@ test "a rejected arc shows both radii in its line's units, and tracing goes on f
   }
 }
 
+test "both radii are shown even if one is zero" {
+  expect check("G2 X10 I0 J0").findings == [
+    "1: arc rejected: start radius 0.0000 mm and end radius 10.0000 mm"
+      + " differ by more than the tolerance, 0.0100 mm",
+  ]
+}
+
 test "radii that only just disagree are shown to enough places" {
   expect check("G2 X10.010001 I5").findings == [
     "1: arc rejected: start radius 5.000000 mm and end radius 5.010001 mm"

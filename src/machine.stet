@@ -171,8 +171,7 @@ spec fn is_fault_around(fault: Fault, course: Course, center: Point, tolerance: 
     :radii_differ(first, last, limit) => arc.are_radii(first, last, center, course)
       and (first - last).abs() > tolerance
       and limit == tolerance
-    :zero_radius => arc.is_radius(0, center, course.start, course.plane)
-      or arc.is_radius(0, center, course.end, course.plane)
+    :zero_radius => arc.has_no_radius(center, course, tolerance)
     :radius_too_short(_, _, _) | :full_circle_by_radius => false
   }
 }
