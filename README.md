@@ -50,7 +50,8 @@ force on that line. The numbers are all in the report's units, whichever the pro
 ## When something is wrong
 
 Problems are listed on standard error, after the report. The exit code is 0 if there are none, 1 if
-there are some, and 2 if the program couldn't be checked.
+there are some, and 2 if the program couldn't be checked. If the report's reader quits early, as
+`head` does, the check stops there with 141, and lists no problems.
 
     $ printf 'G2 X10 I4\nG41\nG1 X20\n' | tmp/toolpath - > /dev/null
     line 1: arc rejected: start radius 4.0000 mm and end radius 6.0000 mm differ by more than the tolerance, 0.0100 mm
@@ -106,7 +107,7 @@ The numbers are those of the rules in NOTES.md. These are proved for every input
    starts where the cutter was, and has the settings in force. G0 and G1 give straight segments, and
    G2 and G3 give arcs, which may be rejected. Until the program ends or the path stops, a line of
    supported words that makes sense is traced, if its lengths, the cutter's position and the
-   tolerance are within 100 km.
+   tolerance are within 100 km. One with two rival words, such as `G0 G1` or `T1 T2`, never is.
 3. **Arcs.** One with I, J or K is accepted if its radii, measured to the picometer, agree within
    the tolerance and aren't zero. Otherwise it's rejected, and the problem holds the true radii if
    they disagree. One with R is rejected only if R is zero, if it ends where it starts in its plane,
@@ -128,6 +129,7 @@ It's also proved that no index or whole-number sum in the checker's own code goe
 The proofs start from each word's letter and number, and end at the segments, problems and totals
 that are handed over to be printed. So these are only tested:
 - reading a number's digits, telling what's malformed, and that no word is read out of a comment
+- that words after a block's `;` are reported
 - what `%` does, and that a stray P or a bad G4 is named beside other problems
 - lengths, sweeps and counts
 - that the extent holds a spiral without that allowance, and is no larger than it should be
@@ -135,5 +137,6 @@ that are handed over to be printed. So these are only tested:
 
 Generated programs are compared, word for word of the output, with a model that walks their paths a
 degree at a time. They have feeds, spirals, rejected arcs, three tolerances and reports in both
-units. Single arcs and spirals are walked too, at any angle and with radii from a micron to ten
-meters, and a script runs a million lines. Nothing has been compared with a real controller.
+units. Single arcs, helixes and spirals are walked for their length and extent too, at any angle and
+with radii from a micron to ten meters, and a script runs a million lines. Nothing has been compared
+with a real controller.
