@@ -1,26 +1,7 @@
 # Notes
 
 ## Open questions
-- **What does `X100` mean, with no decimal point?** ISO 6983-1 leaves that to each machine, and some
-  read it as 0.100 mm. Here it's 100 whole units.
-- **Where does the cutter start?** The program can't say. Here it's at X0 Y0 Z0, so the first move's
-  length, and the overall extent, rest on that.
-- **Is an arc that ends a hair from its start a full circle?** Here it's one only if it ends in
-  exactly the same direction from its center. So after `G0 X10 Y10`, the line
-  `G20 G3 X0.3937 Y0.3937 I0.5` has a length of 0.0000 and passes, though a machine that works to
-  0.001 mm may cut a whole 25.4 mm circle, outside the extent. It could be reported as ambiguous
-  when its ends are within the tolerance, but that would also fail real arcs as short as that.
-- **Should a program with no end fail?** Here it passes, so an empty file is OK, and so is one that
-  was cut off in the middle of `X125`, even if it began with `%`. Requiring M2, M30 or a closing `%`
-  would catch those, and would fail fragments.
-- **Does your machine run what follows a `;`?** Here that's a problem only if it follows a block and
-  is nothing but words. So `; G28`, `(note); G28`, `G0 X1;/G28` and `G0 X1; G1 Z-#1` pass as
-  comments. Failing the first two would also fail lines that were commented out on purpose.
-- **Should a cut with no feed, or with F0, fail?** Here it passes, since its path is known, though
-  most machines would stop there.
-- **Should arcs be checked after an unsupported code?** Here they aren't, so a G28 or G43 near the
-  top leaves the rest with no path and no arc checks, and the check fails. Tracing could start again
-  once X, Y and Z have all been given, but the code may have changed what those mean.
+None.
 
 ## Rules that must always hold
 1. Switching between inches and millimeters never moves the cutter.
@@ -32,6 +13,9 @@
 5. A program with a problem never looks safe: I'm shown no path past a line that wasn't understood,
    and the check fails.
 6. The extent holds the whole path, including where an arc bulges past its ends.
+7. An arc too short for a machine to tell from a full circle never passes.
+8. A program that opens with `%` and never ends, or a file with no block, never passes.
+9. A program that cuts with no feed, or a feed of zero, never passes, and I still see its whole path.
 
 ## Other rules
 - Numbers are rounded to eight decimal places, and a code goes by its value, so `G1.000000001` is G1
@@ -45,12 +29,19 @@
   they don't affect the path, as with `N10 N20`, `T1 T2`, `M3 M5` or `M8 M9`. A plain repeat isn't,
   and nor is `M7 M8`.
 - A feed keeps its real speed when the units change. A cut with no feed is shown as `unset`.
+- Each straight or circular cut with no feed in force, or a feed of zero, is one problem on its line,
+  "no feed", even if its length is zero. It still counts in the totals and extents. A rejected arc is
+  reported only for its rejection. A rapid needs no feed, and nor does a line that gives no row.
 - A move to where the cutter already is gets a row, with a length of zero.
 - G80 leaves the motion code in force.
 - I, J, K and R aren't modal. An I, J or K that's left out is zero, and the one that's off the plane
   may only be zero. An arc may not have both a center and an R.
 - An arc with I, J or K is a full circle only if it ends in exactly the direction from its center
   that it starts in. One given by R can't be a full circle, and no arc may have a radius of zero.
+- A step is 0.001 mm on a line in millimeters and 0.0001 inch on a line in inches, whatever the
+  tolerance. An arc or helix with I, J or K "may be a full circle", and is rejected, if it would sweep
+  less than half a turn and ends less than a step from its start along both axes of its plane. If its
+  radii disagree or one is zero, it's rejected for that instead. This doesn't apply to an R.
 - Radii may differ by exactly the tolerance. Such an arc is measured as a spiral. Its extent holds
   that spiral, and may be too large by up to that difference.
 - An R that falls short of half the distance between the ends, by no more than the tolerance, gives
@@ -58,6 +49,10 @@
 - A rejected arc's radii are shown in its line's units, to as many places as show the disagreement.
 - A block after the end of the program is a problem, since it would never run. `%` begins the
   program if no block or `%` has come before it, and otherwise ends it.
+- A program that `%` begins is "cut off" if the file runs out with no M2, M30 or closing `%`. A file
+  has "no blocks" if no line has a word outside comments, and then isn't also said to be cut off.
+  Either is listed last, on the file's last line, or on line 1 if it has none. Neither stops the path,
+  and neither is added if the path has already stopped.
 - After a block, `;` followed by nothing but words is a problem, since some machines would run them.
   So are an unclosed or nested comment, and a carriage return inside a line. A `;` in
   parentheses is just part of that comment.

@@ -96,6 +96,16 @@ The path is that of the programmed point. The checker knows nothing of the tool'
 the machine's travel or the moves of a tool change. It takes a rapid as straight, though some
 machines dog-leg, and X as a plain coordinate, not a lathe's diameter.
 
+Some limits could matter on your machine:
+- `X100` is 100 whole units, though some machines read a number with no decimal point as 0.100 mm.
+- The cutter is taken to start at X0 Y0 Z0. The first move's length and the overall extent rest on
+  that.
+- What follows a `;` is a problem only if it follows a block and is nothing but words. So `; G28`,
+  `(note); G28`, `G0 X1;/G28` and `G0 X1; G1 Z-#1` pass as comments, though a machine may run them.
+- No arc is checked after an unsupported code, so a G28 or G43 near the top fails the check and
+  leaves the rest with no path.
+- `T1 T2 M6` fails, as any two rival words do, even if your machine accepts it.
+
 ## What's proved, and what's tested
 
 The numbers are those of the rules in NOTES.md. These are proved for every input:
