@@ -15,7 +15,8 @@ None.
 6. The extent holds the whole path, including where an arc bulges past its ends.
 7. An arc too short for a machine to tell from a full circle never passes.
 8. A program that opens with `%` and never ends, or a file with no block, never passes.
-9. A program that cuts with no feed, or a feed of zero, never passes, and I still see its whole path.
+9. A program that cuts with no feed, or a feed of zero, never passes, and I still see its whole
+   path.
 
 ## Other rules
 - Numbers are rounded to eight decimal places, and a code goes by its value, so `G1.000000001` is G1
@@ -29,9 +30,10 @@ None.
   they don't affect the path, as with `N10 N20`, `T1 T2`, `M3 M5` or `M8 M9`. A plain repeat isn't,
   and nor is `M7 M8`.
 - A feed keeps its real speed when the units change. A cut with no feed is shown as `unset`.
-- Each straight or circular cut with no feed in force, or a feed of zero, is one problem on its line,
-  "no feed", even if its length is zero. It still counts in the totals and extents. A rejected arc is
-  reported only for its rejection. A rapid needs no feed, and nor does a line that gives no row.
+- Each straight or circular cut with no feed in force, or a feed of zero, is one problem on its
+  line, "no feed", even if its length is zero. It still counts in the totals and extents. A rejected
+  arc is reported only for its rejection. A rapid needs no feed, and nor does a line that gives no
+  row.
 - A move to where the cutter already is gets a row, with a length of zero.
 - G80 leaves the motion code in force.
 - I, J, K and R aren't modal. An I, J or K that's left out is zero, and the one that's off the plane
@@ -39,9 +41,9 @@ None.
 - An arc with I, J or K is a full circle only if it ends in exactly the direction from its center
   that it starts in. One given by R can't be a full circle, and no arc may have a radius of zero.
 - A step is 0.001 mm on a line in millimeters and 0.0001 inch on a line in inches, whatever the
-  tolerance. An arc or helix with I, J or K "may be a full circle", and is rejected, if it would sweep
-  less than half a turn and ends less than a step from its start along both axes of its plane. If its
-  radii disagree or one is zero, it's rejected for that instead. This doesn't apply to an R.
+  tolerance. An arc or helix with I, J or K "may be a full circle", and is rejected, if it would
+  sweep less than half a turn and ends less than a step from its start along both axes of its plane.
+  If its radii disagree or one is zero, it's rejected for that instead. This doesn't apply to an R.
 - Radii may differ by exactly the tolerance. Such an arc is measured as a spiral. Its extent holds
   that spiral, and may be too large by up to that difference.
 - An R that falls short of half the distance between the ends, by no more than the tolerance, gives
@@ -51,13 +53,14 @@ None.
   program if no block or `%` has come before it, and otherwise ends it.
 - A program that `%` begins is "cut off" if the file runs out with no M2, M30 or closing `%`. A file
   has "no blocks" if no line has a word outside comments, and then isn't also said to be cut off.
-  Either is listed last, on the file's last line, or on line 1 if it has none. Neither stops the path,
-  and neither is added if the path has already stopped.
+  Either is listed last, on the file's last line, or on line 1 if it has none. Neither stops the
+  path, and neither is added if the path has already stopped.
 - After a block, `;` followed by nothing but words is a problem, since some machines would run them.
   So are an unclosed or nested comment, and a carriage return inside a line. A `;` in
   parentheses is just part of that comment.
-- On a line that's partly malformed, the malformed parts are reported first, and then each other word
-  that's wrong by itself, including those after such a `;`. An unbroken run of stray characters is
-  one problem. A comment isn't searched for codes, and an unclosed one takes the rest of its line.
+- On a line that's partly malformed, the malformed parts are reported first, and then each other
+  word that's wrong by itself, including those after such a `;`. An unbroken run of stray characters
+  is one problem. A comment isn't searched for codes, and an unclosed one takes the rest of its
+  line.
 - Only a line that can be read in full is checked for words that contradict each other, a P with no
   G4, or a G4 in an unsupported form.

@@ -2,7 +2,8 @@
 
 Checks an ISO 6983-1 (G-code) milling program before it touches metal. It prints each straight and
 circular segment with its source line and length, then the totals and the extent. It rejects arcs
-whose radii disagree, and reports every code that it doesn't support.
+whose radii disagree or that a machine may take for a full circle, and reports every code that it
+doesn't support.
 
     stet build -o tmp/toolpath
     tmp/toolpath examples/plate.nc
@@ -56,6 +57,10 @@ there are some, and 2 if the program couldn't be checked. If the report's reader
     $ printf 'G2 X10 I4\nG41\nG1 X20\n' | tmp/toolpath - > /dev/null
     line 1: arc rejected: start radius 4.0000 mm and end radius 6.0000 mm differ by more than the tolerance, 0.0100 mm
     line 2: unsupported code G41
+
+An arc with I, J or K is also rejected if it would sweep less than half a turn, and ends less than a
+step from its start along both axes of its plane, since a machine may cut a full circle there. A
+step is 0.001 mm, or 0.0001 inch on a line in inches.
 
 A rejected arc is marked in the path and left out of the totals, and the path goes on from its end.
 After any other problem the cutter could be anywhere, so the path stops at that line. Later lines

@@ -32,6 +32,7 @@ pub type Arc {
 pub type Fault =
   | radii_differ(start_radius: Radius, end_radius: Radius, tolerance: Length)
   | zero_radius
+  | may_be_full_circle
   | radius_too_short(given: Radius, needed: Radius, tolerance: Length)
   | full_circle_by_radius
 
@@ -60,7 +61,28 @@ pub spec fn has_no_radius(center: Point, course: Course, tolerance: Int) -> Bool
   }
 }
 
-pub fn around(course: Course, center: Point, tolerance: Length) -> Arc {
+// Says that the arc sweeps less than half a turn, and ends less than a step from its start along
+// both axes of its plane.
+pub spec fn is_too_short(course: Course, center: Point, step: Int) -> Bool {
+  Course { plane, turn, start, end } = course
+  chord = seen(start, end, plane)
+  seen(center, start, plane).lead(seen(center, end, plane), turn) > 0
+    and max(chord.right.abs(), chord.up.abs()) < step
+}
+
+// Says that neither radius is zero, and that they agree within the tolerance.
+pub spec fn has_good_radii(center: Point, course: Course, tolerance: Int) -> Bool {
+  any start: Radius {
+    any end: Radius {
+      are_radii(start, end, center, course)
+        and min(start, end) > 0
+        and (start - end).abs() <= tolerance
+    }
+  }
+}
+
+// A machine may not tell apart two ends that are less than `step` apart.
+pub fn around(course: Course, center: Point, tolerance: Length, step: Length) -> Arc {
   // An accepted arc's true radii agree within the tolerance.
   claim if succeeds {
     result.course == course
@@ -69,21 +91,41 @@ pub fn around(course: Course, center: Point, tolerance: Length) -> Arc {
       and (result.start_radius - result.end_radius).abs() <= tolerance
   }
 
-  // An arc is rejected only for true radii that disagree, which it reports, or for having none.
+  claim if succeeds { not is_too_short(course, center, step) }
+
+  // An arc is rejected only for true radii that disagree, which it reports, for having none, or
+  // else for being too short to tell from a full circle.
   claim if fails Fault.radii_differ(start, end, limit) {
     are_radii(start, end, center, course) and (start - end).abs() > tolerance and limit == tolerance
   }
 
   claim if fails Fault.zero_radius { has_no_radius(center, course, tolerance) }
-  claim succeeds or fails Fault.radii_differ(_, _, _) or fails Fault.zero_radius
+  claim if fails Fault.may_be_full_circle {
+    is_too_short(course, center, step) and has_good_radii(center, course, tolerance)
+  }
 
-  start_radius = between(center, course.start, course.plane).length()
-  end_radius = between(center, course.end, course.plane).length()
+  claim succeeds
+    or fails Fault.radii_differ(_, _, _)
+    or fails Fault.zero_radius
+    or fails Fault.may_be_full_circle
+
+  to_start = between(center, course.start, course.plane)
+  to_end = between(center, course.end, course.plane)
+  (start_radius, end_radius) = (to_start.length(), to_end.length())
   if (start_radius - end_radius).abs() > tolerance {
     fail Fault.radii_differ(start_radius, end_radius, tolerance)
   }
 
   if start_radius == 0 or end_radius == 0 { fail Fault.zero_radius }
+
+  // A machine that rounds both ends to the same place would go all the way round.
+  chord = between(course.start, course.end, course.plane)
+  if chord.first.abs() < step
+      and chord.second.abs() < step
+      and to_start.lead(to_end, course.turn) > 0 {
+    fail Fault.may_be_full_circle
+  }
+
   Arc { course, center, start_radius, end_radius }
 }
 

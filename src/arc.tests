@@ -2,6 +2,8 @@ import math { pi }
 import random { Rng }
 import ./helpers { mm, point }
 
+const micron = 1_000_000  // This is a step on a line in millimeters.
+
 fn flat(turn: Turn, start: Point, end: Point) -> Course { Course { plane: :xy, turn, start, end } }
 
 fn is_close(picometers: F64, millimeters: F64) -> Bool {
@@ -9,17 +11,17 @@ fn is_close(picometers: F64, millimeters: F64) -> Bool {
 }
 
 test "the same ends give a quarter one way, and three quarters the other" {
-  short = around(flat(:counterclockwise, point(6, 8, 0), point(-8, 6, 0)), space.origin, 0)
+  short = around(flat(:counterclockwise, point(6, 8, 0), point(-8, 6, 0)), space.origin, 0, micron)
   expect is_close(short.length(), 5 * pi)
   expect short.extent() == space.extent_of(point(-8, 6, 0), point(6, 10, 0))
 
-  long = around(flat(:clockwise, point(6, 8, 0), point(-8, 6, 0)), space.origin, 0)
+  long = around(flat(:clockwise, point(6, 8, 0), point(-8, 6, 0)), space.origin, 0, micron)
   expect is_close(long.length(), 15 * pi)
   expect long.extent() == space.extent_of(point(-10, -10, 0), point(10, 8, 0))
 }
 
 test "an arc that ends where it starts is a full circle" (turn: Turn) {
-  circle = around(flat(turn, point(1, 1, 0), point(1, 1, 0)), point(3, 1, 0), 0)
+  circle = around(flat(turn, point(1, 1, 0), point(1, 1, 0)), point(3, 1, 0), 0, micron)
   expect is_close(circle.length(), 4 * pi)
   expect circle.extent() == space.extent_of(point(1, -1, 0), point(5, 3, 0))
 }
@@ -27,43 +29,49 @@ test "an arc that ends where it starts is a full circle" (turn: Turn) {
 test "an end just short of the start, or just past it, isn't a full circle" {
   start = point(1000, 0, 0)
   end = point(1000, 0.00000001, 0)
-  expect around(flat(:counterclockwise, start, end), space.origin, 0).sweep() < 1e-10
-  expect tau - 1e-10 < around(flat(:clockwise, start, end), space.origin, 0).sweep() < tau
+  expect around(flat(:counterclockwise, start, end), space.origin, 0, step: 0).sweep() < 1e-10
+  expect around(
+    flat(:counterclockwise, start, end),
+    space.origin,
+    0,
+    micron,
+  ) fails :may_be_full_circle
+  expect tau - 1e-10 < around(flat(:clockwise, start, end), space.origin, 0, micron).sweep() < tau
 }
 
 test "a helix's length takes in its rise" {
-  helix = around(flat(:clockwise, point(0, 0, 0), point(0, 0, -3)), point(2, 0, 0), 0)
+  helix = around(flat(:clockwise, point(0, 0, 0), point(0, 0, -3)), point(2, 0, 0), 0, micron)
   expect is_close(helix.length(), (16 * pi * pi + 9).sqrt())
   expect helix.extent() == space.extent_of(point(0, -2, -3), point(4, 2, 0))
 }
 
 test "a spiral's length is that of the spiral, and not of a circle between its radii" {
   // These lengths were added up from two million steps.
-  wide = around(flat(:clockwise, point(-1, 0, 0), point(2, 0, 0)), space.origin, mm(1))
+  wide = around(flat(:clockwise, point(-1, 0, 0), point(2, 0, 0)), space.origin, mm(1), micron)
   expect is_close(wide.length(), 4.8212408432)
 
   course = flat(:clockwise, point(-0.05, 0, 0), point(-0.06, 0, -0.3))
-  expect is_close(around(course, space.origin, mm(0.01)).length(), 0.4578907020)
+  expect is_close(around(course, space.origin, mm(0.01), micron).length(), 0.4578907020)
 }
 
 test "clockwise is as seen from the positive end of the third axis" {
   // From above, with X to the right and Y up, a clockwise half circle from the left goes up.
   xy = Course { plane: :xy, turn: :clockwise, start: point(-1, 0, 0), end: point(1, 0, 0) }
-  expect around(xy, space.origin, 0).extent() == space.extent_of(xy.start, point(1, 1, 0))
+  expect around(xy, space.origin, 0, micron).extent() == space.extent_of(xy.start, point(1, 1, 0))
 
   // From behind the machine, with Z up, X grows to the left. So this one starts on the right.
   zx = Course { ..xy, plane: :zx }
-  expect around(zx, space.origin, 0).extent() == space.extent_of(zx.start, point(1, 0, -1))
+  expect around(zx, space.origin, 0, micron).extent() == space.extent_of(zx.start, point(1, 0, -1))
 
   // From the machine's right, with Z up, Y grows to the right.
   yz = Course { plane: :yz, turn: :clockwise, start: point(0, -1, 0), end: point(0, 1, 0) }
-  expect around(yz, space.origin, 0).extent() == space.extent_of(yz.start, point(0, 1, 1))
+  expect around(yz, space.origin, 0, micron).extent() == space.extent_of(yz.start, point(0, 1, 1))
 }
 
 test "radii may differ by exactly the tolerance, and no more" {
   course = flat(:clockwise, point(0.1, 0, 0), point(0, 0.11, 0))
-  expect around(course, space.origin, mm(0.01)) succeeds
-  expect around(course, space.origin, mm(0.01) - 1) fails :radii_differ(
+  expect around(course, space.origin, mm(0.01), micron) succeeds
+  expect around(course, space.origin, mm(0.01) - 1, micron) fails :radii_differ(
     100_000_000,
     110_000_000,
     9_999_999,
@@ -72,6 +80,7 @@ test "radii may differ by exactly the tolerance, and no more" {
     Course { ..course, start: course.end, end: course.start },
     space.origin,
     0,
+    micron,
   ) fails :radii_differ(110_000_000, 100_000_000, 0)
 }
 
@@ -80,12 +89,13 @@ test "an arc with an end on its center is rejected, whatever the tolerance" {
     flat(:clockwise, point(0, 0, 0), point(each(0, 1), 0, 0)),
     space.origin,
     mm(5),
+    micron,
   ) fails :zero_radius
 }
 
 test "the largest arc is measured without overflow" {
   corner = point(1e9, 1e9, 0)
-  circle = around(flat(:clockwise, corner, corner), point(-1e9, -1e9, 0), 0)
+  circle = around(flat(:clockwise, corner, corner), point(-1e9, -1e9, 0), 0, micron)
   expect circle.start_radius == 2_828_427_124_746_190_097
   expect circle.extent().x.low == -3_828_427_124_746_190_097
 }
@@ -238,6 +248,7 @@ fn expect_walk_to_agree(curve: Arc) {
   }
 }
 
+// With a step of zero, even the shortest arcs are measured.
 test "an arc's sweep, length and extent match a walk along it, at any angle and radius" (
   seed: u64,
   plane: Plane,
@@ -245,7 +256,7 @@ test "an arc's sweep, length and extent match a walk along it, at any angle and 
 ) {
   var rng = random.new(seed)
   (course, center, radius) = draw_arc(edit rng, plane, turn)
-  expect_walk_to_agree(around(course, center, 2))
+  expect_walk_to_agree(around(course, center, 2, step: 0))
   if polar(course.start, plane, course.end).0 == 0 { return }  // R can't give a full circle.
   expect_walk_to_agree(of_radius(course, mm(each(radius, -radius) / 1e9), 2))
 }
@@ -254,11 +265,11 @@ test "so do a spiral's" (seed: u64, plane: Plane, turn: Turn) {
   var rng = random.new(seed)
   growth = F64(4).pow(each(1.0, -1.0) * F64(10).pow(-4 * rng.float()))
   (course, center, _) = draw_arc(edit rng, plane, turn, growth)
-  expect_walk_to_agree(around(course, center, mm(1e6)))
+  expect_walk_to_agree(around(course, center, mm(1e6), step: 0))
 }
 
 test "a spiral bulges past its ends even where it passes no axis" {
   // Its radius grows by a hundredth over eight degrees, which takes it out to X1.0025.
   course = flat(:counterclockwise, point(1, 0, 0), point(1.0001, 0.141, 0))
-  expect mm(1.0025) <= around(course, space.origin, mm(0.01)).extent().x.high <= mm(1.0051)
+  expect mm(1.0025) <= around(course, space.origin, mm(0.01), micron).extent().x.high <= mm(1.0051)
 }

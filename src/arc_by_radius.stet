@@ -60,7 +60,7 @@ pub spec fn is_fault_of(fault: Fault, course: Course, signed_radius: Int, tolera
       and is_least_radius(needed, course)
       and needed - given > tolerance
       and limit == tolerance
-    :radii_differ(_, _, _) => false
+    :radii_differ(_, _, _) | :may_be_full_circle => false
   }
 }
 

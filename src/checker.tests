@@ -133,3 +133,60 @@ test message_for {
   "(a (b))"      => "a comment has another '(' inside it"
   "G0; G1"       => "the words after ';' are a comment on some machines, and run on others"
 }
+
+test "an arc that may be a full circle is rejected, and tracing goes on from its end" {
+  expect check("G3 X0.0009 J5 F9\nG20 X0.0001 J1\nG0 Z1") == Outcome {
+    traced: [1, 2, 3],
+    findings: [
+      "1: arc rejected: it may be a full circle to a machine, since it ends less than 0.0010 mm"
+        + " from its start along both axes of its plane",
+      "2: arc rejected: it may be a full circle to a machine, since it ends less than 0.00010 in"
+        + " from its start along both axes of its plane",
+    ],
+  }
+}
+
+// Goes by the start of the message, since the rest is tested above.
+fn verdict_on(arc: Str) -> Text {
+  finding = check("F9 {arc}").findings.first() else return "passes"
+  finding.trim_prefix("1: arc rejected: ").words().list().first_items(6).join(" ")
+}
+
+test verdict_on {
+  "G3 X0.00099999 J5"             => "it may be a full circle"
+  "G3 X0.001 J5"                  => "passes"
+  "G20 G3 X0.00009999 J1"         => "it may be a full circle"
+  "G20 G3 X0.0001 J1"             => "passes"
+  "G2 X-0.0009 Y0.0009 I5 J5"     => "it may be a full circle"
+  "G2 X-0.0009 Y0.001 I5 J5"      => "passes"
+  "G3 X0.0005 Z-20 J5"            => "it may be a full circle"
+  "G2 X0.0005 J5"                 => "passes"
+  "G3 Y0.0005 J5"                 => "passes"
+  "G3 X0.0008 I0.0004"            => "passes"
+  "G3 X0.0008 I0.0004 J0.0000001" => "it may be a full circle"
+  "G3 X0.0005 R5"                 => "passes"
+  "G3 X0.0005 I0.0005"            => "its radius is zero"
+}
+
+// In tenths of a step.
+type Nudge = Int where -12 <= it <= 12
+
+test "in any plane and units, only the short way round to an end within a step is rejected" (
+  right: Nudge,
+  up: Nudge,
+  is_helix: Bool,
+  is_clockwise: Bool,
+) {
+  (plane, letters) = each(("G17", "XYZJ"), ("G18", "ZXYI"), ("G19", "YZXK"))
+  (units, tenth) = each(("G21", 0.0001), ("G20", 0.00001))
+
+  // The center is straight up from the start, so a counterclockwise arc sets off to the right.
+  var line = "{plane} {units} {if is_clockwise { "G2" } else { "G3" }}"
+  for at, number in [F64(right) * tenth, F64(up) * tenth, if is_helix { 3.0 } else { 0.0 }, 1.0] {
+    line += " {Char(letters[at])}{number.to_fixed(5)}"
+  }
+
+  is_short_way = if is_clockwise { right < 0 } else { right > 0 }
+  is_rejected = is_short_way and right.abs() < 10 and up.abs() < 10
+  expect verdict_on(line) == if is_rejected { "it may be a full circle" } else { "passes" }
+}

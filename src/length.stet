@@ -14,10 +14,11 @@ const number_places = 8
 // Int, and for its square in an i128.
 pub type Length = Int where -1_000_000_000_000_000_000 <= it <= 1_000_000_000_000_000_000
 
-// `places` is how many decimal places a report usually shows.
-pub table Units | symbol: Str | picometers: Int | places: Places {
-  mm            | "mm"        | 1_000_000_000   | 4
-  inch          | "in"        | 25_400_000_000  | 5
+// `places` is how many decimal places a report usually shows. `step` is the least distance that a
+// machine is sure to notice: 0.001 mm, or 0.0001 inch.
+pub table Units | symbol: Str | picometers: Int | places: Places | step: Length {
+  mm            | "mm"        | 1_000_000_000   | 4              | 1_000_000
+  inch          | "in"        | 25_400_000_000  | 5              | 2_540_000
 }
 
 // Eleven places tell any two lengths apart, in either unit.

@@ -158,20 +158,34 @@ spec fn has_right_shape(segment: Segment, block: Block, tolerance: Length) -> Bo
       and arc.are_radii(curve.start_radius, curve.end_radius, curve.center, course)
       and min(curve.start_radius, curve.end_radius) > 0
       and (curve.start_radius - curve.end_radius).abs() <= tolerance
+      and not arc.is_too_short(course, curve.center, step_in(units))
     :rejected(fault) => every center: Point {
       if is_center(center, course.start, block, units) {
-        is_fault_around(fault, course, center, tolerance)
+        is_fault_around(fault, course, center, tolerance, step_in(units))
       }
     }
   }
 }
 
-spec fn is_fault_around(fault: Fault, course: Course, center: Point, tolerance: Length) -> Bool {
+// A step is 0.001 mm, or 0.0001 inch.
+spec fn step_in(units: Units) -> Int {
+  exact_length(if units is :mm { length.one / 1000 } else { length.one / 10_000 }, units)
+}
+
+spec fn is_fault_around(
+  fault: Fault,
+  course: Course,
+  center: Point,
+  tolerance: Length,
+  step: Int,
+) -> Bool {
   match fault {
     :radii_differ(first, last, limit) => arc.are_radii(first, last, center, course)
       and (first - last).abs() > tolerance
       and limit == tolerance
     :zero_radius => arc.has_no_radius(center, course, tolerance)
+    :may_be_full_circle =>
+      arc.is_too_short(course, center, step) and arc.has_good_radii(center, course, tolerance)
     :radius_too_short(_, _, _) | :full_circle_by_radius => false
   }
 }
@@ -237,7 +251,7 @@ fn Machine.plan_arc(self, course: Course, block: Block, units: Units) -> Arc {
 
   // A center is given from the arc's start, even when positions are absolute.
   center = locate(course.start, block.center, units, :incremental)
-  arc.around(course, center, @tolerance)
+  arc.around(course, center, @tolerance, units.step)
 }
 
 fn locate(start: Point, numbers: PerAxis<Number?>, units: Units, distance: Distance) -> Point {

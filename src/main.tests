@@ -128,3 +128,17 @@ test "the README's example passes" with scenarios {
     expect result.stdout.contains("total                   6   123.8159\n")
   })
 }
+
+test "the tolerance doesn't change a step, and radii that disagree come first" with scenarios {
+  with_tool(() => {
+    for (tolerance, program, message) in [
+      ("5", "G3 X0.0005 Y0.0005 J5 F9", "line 1: arc rejected: it may be a full circle"),
+      ("0.0001", "G3 X0.0005 J5 F9", "line 1: arc rejected: it may be a full circle"),
+      ("0.0001", "G3 X0.0005 Y0.0005 J5 F9", "line 1: arc rejected: start radius 5.0000 mm"),
+    ] {
+      expect run_command("- -t {tolerance}", input: program).stderr.starts_with(message)
+    }
+
+    expect run_command("- -t 5", input: "G3 X0.001 J5 F9").exit_code == 0
+  })
+}

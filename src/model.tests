@@ -40,11 +40,12 @@ table PlaneCode | label: Str | right: Int | up: Int | depth: Int {
   g19           | "YZ"       | 1          | 2       | 0
 }
 
-table UnitCode | label: Str | millimeters: F64 {
-  g21          | "mm"       | 1
-  g20          | "in"       | 25.4
-  g71          | "mm"       | 1
-  g70          | "in"       | 25.4
+// `step` is in millimeters too.
+table UnitCode | label: Str | millimeters: F64 | step: F64 {
+  g21          | "mm"       | 1                | 0.001
+  g20          | "in"       | 25.4             | 0.00254
+  g71          | "mm"       | 1                | 0.001
+  g70          | "in"       | 25.4             | 0.00254
 }
 
 table DistanceCode | label: Str {
@@ -94,6 +95,7 @@ data Model {
   program: Text = "G0\n",
   rows: List<Text> = [],
   problems: List<Text> = [],
+  rejected: Int = 0,
 }
 
 fn Model.take_step(edit self, line: Int, step: Step) {
@@ -182,7 +184,18 @@ fn Model.go_round(edit self, line: Int, move: Move) {
     for axis in [right, up] { @write("IJK"[axis], center[axis] - start[axis]) }
   }
 
-  if stray.abs() > @tolerance.millimeters { return @reject(line, radius, radius + stray) }
+  if stray.abs() > @tolerance.millimeters { return @reject_radii(line, radius, radius + stray) }
+  if not uses_r
+      and sweep < 18_000
+      and [right, up].all(axis => (@at[axis] - start[axis]).abs() < @units.step) {
+    step = if @units.label == "in" { "0.00010 in" } else { "0.0010 mm" }
+    return @reject(
+      line,
+      "it may be a full circle to a machine since it ends less than {step} from its start"
+        + " along both axes of its plane",
+    )
+  }
+
   @add_row(line, Walk { ..walk_through(stops), stray: stray.abs() })
   letters =
     [min(right, up), max(right, up)].map(axis => "{Char("XYZ"[axis])} {@shown.near(center[axis])}")
@@ -229,14 +242,20 @@ fn Model.add_row(edit self, line: Int, walk: Walk?) {
   }
 }
 
-fn Model.reject(edit self, line: Int, start_radius: F64, end_radius: F64) {
+fn Model.reject_radii(edit self, line: Int, start_radius: F64, end_radius: F64) {
   units: ReportUnits = if @units.label == "in" { :inch } else { :mm }
-  @add_row(line, none)
-  @problems.push(
-    "line {line}: arc rejected: start radius {units.near(start_radius)} {units.label}"
+  @reject(
+    line,
+    "start radius {units.near(start_radius)} {units.label}"
       + " and end radius {units.near(end_radius)} {units.label} differ by more than the tolerance"
-      + " {units.near(@tolerance.millimeters)} {units.label}"
+      + " {units.near(@tolerance.millimeters)} {units.label}",
   )
+}
+
+fn Model.reject(edit self, line: Int, reason: Str) {
+  @add_row(line, none)
+  @rejected += 1
+  @problems.push("line {line}: arc rejected: {reason}")
 }
 
 fn Model.write_position(edit self, axis: Int, from: F64, to: F64) {
@@ -275,12 +294,19 @@ fn Model.report(self) -> List<Text> {
     }
   }
 
-  lines.push(match @problems.size {
+  verdict = match @problems.size {
     0 => "OK: no problems found."
-    1 => "FAILED: 1 problem. The totals leave out 1 rejected arc."
-    else =>
-      "FAILED: {@problems.size} problems. The totals leave out {@problems.size} rejected arcs."
-  })
+    1 => "FAILED: 1 problem."
+    else => "FAILED: {@problems.size} problems."
+  }
+
+  lines.push(
+    verdict + match @rejected {
+      0 => ""
+      1 => " The totals leave out 1 rejected arc."
+      else => " The totals leave out {@rejected} rejected arcs."
+    }
+  )
 
   lines
 }

@@ -64,6 +64,8 @@ fn describe_fault(fault: Fault, units: Units) -> Text {
         + " differ by more than the tolerance, {units.label(tolerance, places)}"
     }
     :zero_radius => "its radius is zero"
+    :may_be_full_circle => "it may be a full circle to a machine, since it ends less than"
+      + " {units.label(units.step, units.places)} from its start along both axes of its plane"
     :radius_too_short(given, needed, tolerance) => {
       places = places_to_show_gap(given, needed, tolerance, units)
       "radius {units.label(given, places)} is short of the {units.label(needed, places)} that its"

@@ -1,0 +1,122 @@
+// All that's printed for programs that look sound but aren't safe to run, and for some that come
+// close.
+import server/scenarios { CommandResult, run_command }
+import ./main as command
+
+fn expect_result(program: Str, expected: CommandResult) {
+  scenarios.run(command.main, autostart: false, () => {
+    expect run_command("-", input: program) == expected
+  })
+}
+
+test "an arc that may be a full circle is left out of the totals" with scenarios {
+  program = "G0 X10 Y10\nG20 G3 X0.3937 Y0.3937 I0.5 F10\nG21 G0 Z5\nM30\n"
+  expect_result(program, CommandResult {
+    exit_code: 1,
+    stderr: "line 2: arc rejected: it may be a full circle to a machine, since it ends less than"
+      + " 0.00010 in from its start along both axes of its plane\n",
+    stdout: """
+      Lengths: mm. Feeds: mm/min. Arc tolerance: 0.01 mm.
+
+        line  move    modes           to X       to Y       to Z     length       feed
+              start                 0.0000     0.0000     0.0000
+           1  rapid   XY mm abs    10.0000    10.0000     0.0000    14.1421
+           2  arc ccw XY in abs    10.0000    10.0000     0.0000   REJECTED     254.00
+           3  rapid   XY mm abs    10.0000    10.0000     5.0000     5.0000
+
+                       segments     length
+      rapid                   2    19.1421
+      cutting                 0     0.0000
+      total                   2    19.1421
+
+      overall extent        min        max       size
+      X                  0.0000    10.0000    10.0000
+      Y                  0.0000    10.0000    10.0000
+      Z                  0.0000     5.0000     5.0000
+
+      FAILED: 1 problem. The totals leave out 1 rejected arc.
+
+      """,
+  })
+}
+
+test "ends a step apart, nearly full and full circles, and arcs with an R all pass" with scenarios {
+  program =
+    "G0 X10\nG3 X10 Y0.001 I-10 F100\nG0 Y0\nG2 X10 Y0.0005 I-10\nG0 Y0\nG3 I-10\nG3 Y0.0006 R10\n"
+  expect_result(program, CommandResult {
+    stdout: """
+      Lengths: mm. Feeds: mm/min. Arc tolerance: 0.01 mm.
+
+        line  move    modes           to X       to Y       to Z     length       feed
+              start                 0.0000     0.0000     0.0000
+           1  rapid   XY mm abs    10.0000     0.0000     0.0000    10.0000
+           2  arc ccw XY mm abs    10.0000     0.0010     0.0000     0.0010     100.00
+                center X0.0000 Y0.0000, radius 10.0000, sweep 0.006 degrees
+           3  rapid   XY mm abs    10.0000     0.0000     0.0000     0.0010
+           4  arc cw  XY mm abs    10.0000     0.0005     0.0000    62.8314     100.00
+                center X0.0000 Y0.0000, radius 10.0000, sweep 359.997 degrees
+           5  rapid   XY mm abs    10.0000     0.0000     0.0000     0.0005
+           6  arc ccw XY mm abs    10.0000     0.0000     0.0000    62.8319     100.00
+                center X0.0000 Y0.0000, radius 10.0000, sweep 360.000 degrees
+           7  arc ccw XY mm abs    10.0000     0.0006     0.0000     0.0006     100.00
+                center X0.0000 Y0.0003, radius 10.0000, sweep 0.003 degrees
+
+                       segments     length
+      rapid                   3    10.0015
+      cutting                 4   125.6648
+      total                   7   135.6663
+
+      overall extent        min        max       size
+      X                -10.0000    10.0000    20.0000
+      Y                -10.0000    10.0000    20.0000
+      Z                  0.0000     0.0000     0.0000
+
+      cutting extent        min        max       size
+      X                -10.0000    10.0000    20.0000
+      Y                -10.0000    10.0000    20.0000
+      Z                  0.0000     0.0000     0.0000
+
+      OK: no problems found.
+
+      """,
+  })
+}
+
+test "a helix may be a full circle too, by the step of its line's units" with scenarios {
+  program =
+    "G18 G0 X25.402\nG20 G3 X1 Y-0.1 Z0 K0.5 F10\nG21 G0 X25.402 Y0\nG3 X25.4 Y-2.54 Z0 K12.7\n"
+  expect_result(program, CommandResult {
+    exit_code: 1,
+    stderr: "line 2: arc rejected: it may be a full circle to a machine, since it ends less than"
+      + " 0.00010 in from its start along both axes of its plane\n",
+    stdout: """
+      Lengths: mm. Feeds: mm/min. Arc tolerance: 0.01 mm.
+
+        line  move    modes           to X       to Y       to Z     length       feed
+              start                 0.0000     0.0000     0.0000
+           1  rapid   ZX mm abs    25.4020     0.0000     0.0000    25.4020
+           2  arc ccw ZX in abs    25.4000    -2.5400     0.0000   REJECTED     254.00
+           3  rapid   ZX mm abs    25.4020     0.0000     0.0000     2.5400
+           4  arc ccw ZX mm abs    25.4000    -2.5400     0.0000     2.5400     254.00
+                center X25.4020 Z12.7000, radius 12.7000, sweep 0.009 degrees
+
+                       segments     length
+      rapid                   2    27.9420
+      cutting                 1     2.5400
+      total                   3    30.4820
+
+      overall extent        min        max       size
+      X                  0.0000    25.4020    25.4020
+      Y                 -2.5400     0.0000     2.5400
+      Z                  0.0000     0.0000     0.0000
+
+      cutting extent        min        max       size
+      X                 25.4000    25.4020     0.0020
+      Y                 -2.5400     0.0000     2.5400
+      Z                  0.0000     0.0000     0.0000
+
+      FAILED: 1 problem. The totals leave out 1 rejected arc.
+
+      """,
+  })
+}
