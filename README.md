@@ -63,9 +63,10 @@ step from its start along both axes of its plane, since a machine may cut a full
 step is 0.001 mm, or 0.0001 inch on a line in inches.
 
 A rejected arc is marked in the path and left out of the totals, and the path goes on from its end.
-After any other problem the cutter could be anywhere, so the path stops at that line. Later lines
-are still checked for unsupported and malformed words, but their arcs aren't checked. A malformed
-word doesn't hide the unsupported codes beside it.
+A cut with no feed in force, or a feed of zero, is a problem too, but it's shown and counted as
+usual. After any other problem the cutter could be anywhere, so the path stops at that line. Later
+lines are still checked for unsupported and malformed words, but their arcs aren't checked. A
+malformed word doesn't hide the unsupported codes beside it.
 
 ## The supported subset
 

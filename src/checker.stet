@@ -1,8 +1,8 @@
 // Checks a program a line at a time, and decides how far its path can be trusted.
 //
 // After a line that wasn't understood, nobody knows where the cutter is, so tracing stops there.
-// The later lines are still read, for whatever is wrong with their own words. A rejected arc
-// doesn't stop the tracing, since its end is known.
+// The later lines are still read, for whatever is wrong with their own words. A rejected arc or
+// a cut with no feed doesn't stop the tracing, since its end is known.
 import ./block { BadBlock, Block }
 import ./length { Length }
 import ./machine { Machine, Modes, Segment }
@@ -49,12 +49,20 @@ pub fn Checker.read(edit self, text: [u8]) -> Segment? {
   claim block.has_letter(words_on(text), 'Y') or @machine.position.y == old @machine.position.y
   claim block.has_letter(words_on(text), 'Z') or @machine.position.z == old @machine.position.z
 
-  // A good line is traced, and nothing is found on it but a rejected arc.
+  // A good line is traced, and nothing is found on it but a rejected arc or a cut with no feed.
   claim if old @stopped_at is none and old @stage is not :ended(_) and is_good(text, old @machine) {
     @stopped_at is none
   }
 
-  claim if @stopped_at is none and not is_rejected(result) { @findings == old @findings }
+  claim if @stopped_at is none and not is_rejected(result) and not has_no_feed(result) {
+    @findings == old @findings
+  }
+
+  // Either is the only problem on its line.
+  claim if is_rejected(result) or has_no_feed(result) { @findings.size == old @findings.size + 1 }
+  claim if has_no_feed(result) and not is_rejected(result) {
+    @findings.last() == Finding { line: @line, problem: :no_feed }
+  }
 
   // A block ends the program if it has M2 or M30, and not otherwise. None is traced after the end.
   claim if @stopped_at is none and words_on(text).size > 0 {
@@ -106,11 +114,12 @@ pub fn Checker.read(edit self, text: [u8]) -> Segment? {
 }
 
 // Says that the line was read in full, that its words are all supported, and that it has no
-// rejected arc.
+// rejected arc, and no cut without a feed.
 pub spec fn is_clean(text: [u8], cut: Segment?) -> Bool {
   opaque
   is_understood(text)
     and not is_rejected(cut)
+    and not has_no_feed(cut)
     and every word in words_on(text) { block.is_supported(word) }
 }
 
@@ -138,6 +147,13 @@ spec fn is_rejected(cut: Segment?) -> Bool {
   cut is some(segment) and segment.shape is :rejected(_)
 }
 
+// Says that there's a move other than a rapid, and that no feed above zero is in force for it.
+spec fn has_no_feed(cut: Segment?) -> Bool {
+  cut is some(segment)
+    and segment.motion is :linear | :circular(_)
+    and not (segment.modes.feed is some(feed) and feed > 0)
+}
+
 fn Checker.follow(edit self, text: [u8]) -> Segment? {
   match words.read_line(text) {
     :percent_sign => {
@@ -161,12 +177,15 @@ fn Checker.run(edit self, block: Block) -> Segment? {
   if @stopped_at is not none { return none }
   if @stage is :ended(line) { fail Problem.after_the_end(line) }
   segment = @machine.run(block)
-  if segment is some(move) and move.shape is :rejected(fault) {
-    @report(:rejected_arc(fault, move.modes.units))
-  }
-
+  if segment is some(move) and problem_with(move) is some(problem) { @report(problem) }
   if block.ends_program { @stage = :ended(@line) }
   segment
+}
+
+fn problem_with(segment: Segment) -> Problem? {
+  if segment.shape is :rejected(fault) { return :rejected_arc(fault, segment.modes.units) }
+  if segment.motion is :rapid { return none }
+  if segment.modes.feed is some(feed) and feed > 0 { none } else { :no_feed }
 }
 
 fn Checker.report(edit self, take problem: Problem) {

@@ -15,7 +15,7 @@ fn check(program: Str) -> Outcome {
 }
 
 test "blank lines, comments and percent signs count as lines" {
-  expect check("(job)\n%\n\nG0 X1\n(cut)\nG1 X2 M30\n%\n(done)") == Outcome { traced: [4, 6] }
+  expect check("(job)\n%\n\nG0 X1\n(cut)\nG1 X2 F9 M30\n%\n(done)") == Outcome { traced: [4, 6] }
 }
 
 test "tracing stops at an unsupported code, and later ones are still reported" {
@@ -78,7 +78,7 @@ test "a block after the end of the program is reported, and isn't traced" {
 }
 
 test "a rejected arc shows both radii in its line's units, and tracing goes on from its end" {
-  expect check("G2 X10 I4\nG20 G91 X1 I0.499\nX1 I0.5") == Outcome {
+  expect check("G2 X10 I4 F9\nG20 G91 X1 I0.499\nX1 I0.5") == Outcome {
     traced: [1, 2, 3],
     findings: [
       "1: arc rejected: start radius 4.0000 mm and end radius 6.0000 mm"
@@ -189,4 +189,30 @@ test "in any plane and units, only the short way round to an end within a step i
   is_short_way = if is_clockwise { right < 0 } else { right > 0 }
   is_rejected = is_short_way and right.abs() < 10 and up.abs() < 10
   expect verdict_on(line) == if is_rejected { "it may be a full circle" } else { "passes" }
+}
+
+const no_feed = "a cut has no feed: it needs an F above zero, on this line or an earlier one"
+
+test "each cut with no feed is one problem, even if it goes nowhere, and tracing goes on" {
+  feed = each("", "F0", "F9\nF0", "F-0", "F0.000000004").lines()
+  cut = each("G1 X1", "G1 X0", "G2 I1", "G3 X2 R1", "G91 G2 I1 Z-1")
+  (first, second) = (feed.size + 1, feed.size + 3)
+  expect check("{feed.map(line => "{line}\n").join("")}{cut}\nG90 G0 X0\n{cut}") == Outcome {
+    traced: [first, first + 1, second],
+    findings: ["{first}: {no_feed}", "{second}: {no_feed}"],
+  }
+}
+
+test "a feed counts from its own line on, however small it is" {
+  expect check("G1 X1\nX2 F0.00000001\nG20 X3\nX4 F0\nF5\nG0 X5\nG1 X6").findings
+    == ["1: {no_feed}", "4: {no_feed}"]
+}
+
+test "a rapid needs no feed, and nor does a line that gives no row" {
+  expect check("{each("N1", "F0")}\nG0 X1\nG1\nG2\nG4 P1\nM30") == Outcome { traced: [2] }
+}
+
+test "a rejected arc, or a cut after the path has stopped, isn't also said to have no feed" {
+  findings = check(each("G2 X10 I4", "G3 X0.0005 J5", "G2 R1", "G28\nG1 X1", "M2\nG1 X1")).findings
+  expect findings.size == 1 and not findings[0].contains("no feed")
 }

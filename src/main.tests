@@ -7,7 +7,7 @@ fn with_tool(scene: fn()) {
 
 test "the report has each segment's line, modes, end and length, and the totals" with scenarios {
   with_tool(() => {
-    result = run_command("-", input: "%\r\nG0 X3 Y4\r\nG1 Z-2\r\nG20 G91 G18 X1 F10\r\nM30")
+    result = run_command("-", input: "%\r\nG0 X3 Y4\r\nG1 Z-2 F50\r\nG20 G91 G18 X1 F10\r\nM30")
     expect result == CommandResult {
       stdout: """
         Lengths: mm. Feeds: mm/min. Arc tolerance: 0.01 mm.
@@ -15,7 +15,7 @@ test "the report has each segment's line, modes, end and length, and the totals"
           line  move    modes           to X       to Y       to Z     length       feed
                 start                 0.0000     0.0000     0.0000
              2  rapid   XY mm abs     3.0000     4.0000     0.0000     5.0000
-             3  line    XY mm abs     3.0000     4.0000    -2.0000     2.0000      unset
+             3  line    XY mm abs     3.0000     4.0000    -2.0000     2.0000      50.00
              4  line    ZX in inc    28.4000     4.0000    -2.0000    25.4000     254.00
 
                          segments     length
@@ -104,7 +104,7 @@ test "an arc's row has its center, radius and sweep, and a rejected one is marke
 test "the user's tolerance decides, in either unit, whatever the program's units" with scenarios {
   with_tool(() => {
     // The radii differ by a thousandth of an inch.
-    program = each("G2 X10.0254 I5", "G20 G2 X2.001 I1")
+    program = each("G2 X10.0254 I5 F9", "G20 G2 X2.001 I1 F9")
     for (options, exit_code) in [
       ("", 1),
       ("-t 0.0254", 0),

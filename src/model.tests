@@ -238,7 +238,13 @@ fn Model.add_row(edit self, line: Int, walk: Walk?) {
 
   @rows.push(cells.join(" "))
   if walk is some(path) {
-    if @motion is :g0 { @rapid.add(path) } else { @cutting.add(path) }
+    if @motion is :g0 { return @rapid.add(path) }
+    @cutting.add(path)
+    if (@feed else 0) == 0 {
+      @problems.push(
+        "line {line}: a cut has no feed: it needs an F above zero on this line or an earlier one"
+      )
+    }
   }
 }
 

@@ -24,6 +24,7 @@ pub type Problem =
   | center_and_radius
   | center_off_plane(Plane)
   | rejected_arc(Fault, Units)
+  | no_feed
   | after_the_end(last_line: Int)
 
 pub fn Problem.message(self) -> Text {
@@ -52,6 +53,7 @@ pub fn Problem.message(self) -> Text {
     :center_off_plane(plane) =>
       "unsupported word {plane.normal.center_letter} on an arc in the {plane.label} plane"
     :rejected_arc(fault, units) => "arc rejected: {describe_fault(fault, units)}"
+    :no_feed => "a cut has no feed: it needs an F above zero, on this line or an earlier one"
     :after_the_end(last_line) => "the program ended on line {last_line}, so this would never run"
   }
 }

@@ -120,3 +120,45 @@ test "a helix may be a full circle too, by the step of its line's units" with sc
       """,
   })
 }
+
+test "cuts with no feed fail the check, and their whole path is shown" with scenarios {
+  program = "G0 X5\nG1\nX10\nY10 F200\nF0\nG3 X20 I5\nG2 X30 I4\nG0 Z5\n"
+  expect_result(program, CommandResult {
+    exit_code: 1,
+    stderr: "line 3: a cut has no feed: it needs an F above zero, on this line or an earlier one\n"
+      + "line 6: a cut has no feed: it needs an F above zero, on this line or an earlier one\n"
+      + "line 7: arc rejected: start radius 4.0000 mm and end radius 6.0000 mm"
+      + " differ by more than the tolerance, 0.0100 mm\n",
+    stdout: """
+      Lengths: mm. Feeds: mm/min. Arc tolerance: 0.01 mm.
+
+        line  move    modes           to X       to Y       to Z     length       feed
+              start                 0.0000     0.0000     0.0000
+           1  rapid   XY mm abs     5.0000     0.0000     0.0000     5.0000
+           3  line    XY mm abs    10.0000     0.0000     0.0000     5.0000      unset
+           4  line    XY mm abs    10.0000    10.0000     0.0000    10.0000     200.00
+           6  arc ccw XY mm abs    20.0000    10.0000     0.0000    15.7080       0.00
+                center X15.0000 Y10.0000, radius 5.0000, sweep 180.000 degrees
+           7  arc cw  XY mm abs    30.0000    10.0000     0.0000   REJECTED       0.00
+           8  rapid   XY mm abs    30.0000    10.0000     5.0000     5.0000
+
+                       segments     length
+      rapid                   2    10.0000
+      cutting                 3    30.7080
+      total                   5    40.7080
+
+      overall extent        min        max       size
+      X                  0.0000    30.0000    30.0000
+      Y                  0.0000    10.0000    10.0000
+      Z                  0.0000     5.0000     5.0000
+
+      cutting extent        min        max       size
+      X                  5.0000    20.0000    15.0000
+      Y                  0.0000    10.0000    10.0000
+      Z                  0.0000     0.0000     0.0000
+
+      FAILED: 3 problems. The totals leave out 1 rejected arc.
+
+      """,
+  })
+}

@@ -18,11 +18,11 @@ expect_text() {
   grep -qF -- "$2" "$1" || { echo "expected '$2' in $1, but got: $(cat "$1")"; exit 1; }
 }
 
-printf 'G1 X3 Y4\n' > good.nc
+printf 'G1 X3 Y4 F100\n' > good.nc
 expect_exit 0 "$PROGRAM" good.nc
 expect_text out 'OK: no problems found.'
 
-printf 'G1 X3 Y4\nG28\n' > bad.nc
+printf 'G1 X3 Y4 F100\nG28\n' > bad.nc
 expect_exit 1 "$PROGRAM" - < bad.nc
 expect_text err 'line 2: unsupported code G28'
 
