@@ -64,9 +64,13 @@ step is 0.001 mm, or 0.0001 inch on a line in inches.
 
 A rejected arc is marked in the path and left out of the totals, and the path goes on from its end.
 A cut with no feed in force, or a feed of zero, is a problem too, but it's shown and counted as
-usual. After any other problem the cutter could be anywhere, so the path stops at that line. Later
-lines are still checked for unsupported and malformed words, but their arcs aren't checked. A
-malformed word doesn't hide the unsupported codes beside it.
+usual. After any other problem on a line the cutter could be anywhere, so the path stops at that
+line. Later lines are still checked for unsupported and malformed words, but their arcs aren't
+checked. A malformed word doesn't hide the unsupported codes beside it.
+
+A file with no blocks fails, and so does a program that opens with `%` and runs out with no M2, M30
+or closing `%`, since it may have been cut off. Either is listed last, unless the path has already
+stopped, and the whole path is still shown.
 
 ## The supported subset
 
@@ -103,6 +107,7 @@ the machine's travel or the moves of a tool change. It takes a rapid as straight
 machines dog-leg, and X as a plain coordinate, not a lathe's diameter.
 
 Some limits could matter on your machine:
+- A fragment with no opening `%` needs no end, so such a file can be cut off unnoticed.
 - `X100` is 100 whole units, though some machines read a number with no decimal point as 0.100 mm.
 - The cutter is taken to start at X0 Y0 Z0. The first move's length and the overall extent rest on
   that.

@@ -12,11 +12,13 @@ import ./words { BadLine, Word }
 
 pub data Finding { line: Int, problem: Problem }
 
-type Stage = not_begun | running | ended(line: Int)
+// A program that `%` opens needs an end, and a fragment doesn't.
+type Stage = not_begun | running(needs_end: Bool) | ended(line: Int)
 
 pub type Checker {
   machine: Machine,
   stage: Stage = :not_begun,
+  has_block: Bool = false,
   pub readonly line: Int = 0,  // The number of the line that was read last.
   pub readonly stopped_at: Int? = none,
   pub readonly findings: List<Finding> = [],
@@ -29,7 +31,7 @@ pub fn Checker.new(tolerance: Length) -> Checker {
   claim result.machine.modes
     == Modes { motion: none, plane: :xy, units: :mm, distance: :absolute, feed: none }
   claim result.stage is :not_begun and result.stopped_at is none and result.findings.is_empty()
-  claim result.line == 0
+  claim result.line == 0 and not result.has_block
 
   Checker { machine: Machine.new(tolerance) }
 }
@@ -70,6 +72,12 @@ pub fn Checker.read(edit self, text: [u8]) -> Segment? {
   }
 
   claim if old @stage is :ended(_) { @stage is :ended(_) }
+
+  // Only a line with words counts as a block, and only a `%` before any block calls for an end.
+  claim if @stopped_at is none {
+    @has_block == (old @has_block or words_on(text).size > 0)
+      and @stage == stage_after(old @stage, text, @line)
+  }
 
   // Once tracing has stopped, it never starts again.
   claim if old @stopped_at is not none { @stopped_at == old @stopped_at }
@@ -113,6 +121,31 @@ pub fn Checker.read(edit self, text: [u8]) -> Segment? {
   }
 }
 
+// Looks for what's missing from the whole file, once its last line has been read.
+pub fn Checker.finish(edit self) {
+  claim identical(self, Checker { ..old self, findings: @findings })
+
+  spec last_line = max(old @line, 1)
+  claim @findings
+    == old @findings
+      + if @stopped_at is not none {
+        []
+      } else if not @has_block {
+        [Finding { line: last_line, problem: :no_blocks }]
+      } else if @stage is :running(true) {
+        [Finding { line: last_line, problem: :cut_off }]
+      } else {
+        []
+      }
+
+  if @stopped_at is not none { return }
+  if not @has_block {
+    @findings.push(Finding { line: max(@line, 1), problem: :no_blocks })
+  } else if @stage is :running(true) {
+    @report(:cut_off)
+  }
+}
+
 // Says that the line was read in full, that its words are all supported, and that it has no
 // rejected arc, and no cut without a feed.
 pub spec fn is_clean(text: [u8], cut: Segment?) -> Bool {
@@ -127,6 +160,21 @@ pub spec fn is_clean(text: [u8], cut: Segment?) -> Bool {
 spec fn words_on(text: [u8]) -> [Word] {
   line = words.read_line(text) catch bad { return bad.words }
   if line is :words(list) { list } else { [] }
+}
+
+spec fn is_percent_sign(text: [u8]) -> Bool {
+  line = words.read_line(text) catch _ { return false }
+  line is :percent_sign
+}
+
+spec fn stage_after(before: Stage, text: [u8], line: Int) -> Stage {
+  match before {
+    :ended(_) => before
+    _ if block.has_end(words_on(text)) => :ended(line)
+    :running(_) => if is_percent_sign(text) { :ended(line) } else { before }
+    :not_begun if is_percent_sign(text) => :running(true)
+    :not_begun => if words_on(text).size > 0 { :running(false) } else { before }
+  }
 }
 
 spec fn is_understood(text: [u8]) -> Bool {
@@ -158,8 +206,8 @@ fn Checker.follow(edit self, text: [u8]) -> Segment? {
   match words.read_line(text) {
     :percent_sign => {
       @stage = match @stage {
-        :not_begun => :running
-        :running => :ended(@line)
+        :not_begun => :running(needs_end: true)
+        :running(_) => :ended(@line)
         :ended(line) => :ended(line)
       }
 
@@ -167,7 +215,8 @@ fn Checker.follow(edit self, text: [u8]) -> Segment? {
     }
     :words(list) if list.is_empty() => none
     :words(list) => {
-      if @stage is :not_begun { @stage = :running }
+      @has_block = true
+      if @stage is :not_begun { @stage = :running(needs_end: false) }
       @run(block.read_block(list))
     }
   }

@@ -10,6 +10,7 @@ fn check(program: Str) -> Outcome {
     if checker.read(line) is not none { traced.push(checker.line) }
   }
 
+  checker.finish()
   findings = checker.findings.map(finding => "{finding.line}: {finding.problem.message()}")
   Outcome { traced, findings, stopped_at: checker.stopped_at }
 }
@@ -215,4 +216,62 @@ test "a rapid needs no feed, and nor does a line that gives no row" {
 test "a rejected arc, or a cut after the path has stopped, isn't also said to have no feed" {
   findings = check(each("G2 X10 I4", "G3 X0.0005 J5", "G2 R1", "G28\nG1 X1", "M2\nG1 X1")).findings
   expect findings.size == 1 and not findings[0].contains("no feed")
+}
+
+const cut_off = "the file may be cut off: it opens with '%', but has no M2, M30 or closing '%'"
+const no_blocks = "the file has no blocks, so there's no program to check"
+
+test "a program that % opens is reported wherever it breaks off, until it has its end" {
+  program = "%\nG0 Z5\nG1 X125 F100\n{each("M2", "M30", "%")}"
+  expect check(program) == Outcome { traced: [2, 3] }
+  for size in 0..program.size { expect not check(program[..size]).findings.is_empty() }
+}
+
+test "a missing end is listed last, on the last line, and doesn't stop the path" {
+  expect check("(job)\n%\nG1 X1\n\n(M30)")
+    == Outcome { traced: [3], findings: ["3: {no_feed}", "5: {cut_off}"] }
+}
+
+test "a file with no block has only that problem" {
+  (program, line) = each(("", 1), ("\n", 1), ("%", 1), ("%\n%", 2), ("(G0 X1)\n \n; G0 X1", 3))
+  expect check(program) == Outcome { findings: ["{line}: {no_blocks}"] }
+}
+
+test "any word makes a block, and a fragment needs no end" {
+  expect check(each("N1", "M30", "%\nO1\n%", "G21\n%")) == Outcome {}
+}
+
+test "nothing is said of the whole file once the path has stopped" {
+  outcome = check(each("%\nG28", "%\nN1\nG0 X", "%\n(a", "#", "%\n%\nN1"))
+  expect outcome.findings.size == 1 and outcome.stopped_at is not none
+}
+
+table LineKind | text: Str   | is_block: Bool | is_end: Bool {
+  blank        | ""          | false          | false
+  comment      | "(M30)"     | false          | false
+  percent_sign | "% (job)"   | false          | true
+  move         | "G0 X1"     | true           | false
+  pause        | "M0"        | true           | false
+  end          | "M2"        | true           | true
+  move_and_end | "G0 X2 M30" | true           | true
+}
+
+type LineKinds = List<LineKind> where it.size <= 6
+
+test "a file's first line that isn't blank decides whether it needs an end" (lines: LineKinds) {
+  outcome = check(lines.map(line => "{line.text}\n").join(""))
+  filled = lines.filter(line => line.is_block or line.is_end)
+  is_opened = filled.first() == :percent_sign
+  body = if is_opened { filled[1..] } else { filled[..] }
+  end = body.find_where(line => line.is_end)
+  last_line = max(lines.size, 1)
+  if end is some(at) and body[at + 1..].any(line => line.is_block) {
+    expect outcome.findings.size == 1 and outcome.findings[0].ends_with("would never run")
+  } else if not body.any(line => line.is_block) {
+    expect outcome.findings == ["{last_line}: {no_blocks}"]
+  } else if is_opened and end is none {
+    expect outcome.findings == ["{last_line}: {cut_off}"]
+  } else {
+    expect outcome.findings.is_empty()
+  }
 }

@@ -43,6 +43,7 @@ fn print_report(options: Options) -> Checker {
   io.with_stdout(print => {
     print(layout.heading(options.tolerance.length))
     totals = print_path(edit input, edit checker, layout, print)
+    checker.finish()
     print(layout.totals(totals))
     print(report.verdict(checker, totals))
   })

@@ -142,3 +142,13 @@ test "the tolerance doesn't change a step, and radii that disagree come first" w
     expect run_command("- -t 5", input: "G3 X0.001 J5 F9").exit_code == 0
   })
 }
+
+test "an empty file fails on line 1, and a final line break doesn't add a line" with scenarios {
+  with_tool(() => {
+    (text, line) = each(("", 1), ("\u{feff}", 1), ("\n", 1), ("%\r\n\r\n", 2), ("%\n\n ", 3))
+    write_file("empty.nc", text)
+    result = run_command("empty.nc")
+    expect result.exit_code == 1 and result.stdout.ends_with("FAILED: 1 problem.\n")
+    expect result.stderr == "line {line}: the file has no blocks, so there's no program to check\n"
+  })
+}

@@ -92,7 +92,7 @@ data Model {
   at: [F64; 3] = [0, 0, 0],
   rapid: Walk = Walk {},
   cutting: Walk = Walk {},
-  program: Text = "G0\n",
+  program: Text,
   rows: List<Text> = [],
   problems: List<Text> = [],
   rejected: Int = 0,
@@ -359,15 +359,31 @@ fn cells_of(line: Str) -> List<Text> {
   cells
 }
 
+table Ending   | text: Str {
+  missing      | ""
+  m2           | "M2"
+  m30          | "M30\n"
+  percent_sign | "%\n"
+}
+
 type Steps = List<Step> where it.size <= 12
 
 test "the report matches a path that was walked step by step" (
   steps: Steps,
   tolerance: ToleranceOption,
   shown: ReportUnits,
+  is_opened: Bool,
+  ending: Ending,
 ) with scenarios {
-  var model = Model { tolerance, shown }
-  for index, step in steps { model.take_step(index + 2, step) }
+  var model = Model { tolerance, shown, program: if is_opened { "%\nG0\n" } else { "\nG0\n" } }
+  for index, step in steps { model.take_step(index + 3, step) }
+  model.program += ending.text
+  if is_opened and ending is :missing {
+    model.problems.push(
+      "line {steps.size + 2}: the file may be cut off: it opens with '%' but has no M2 M30 or closing '%'"
+    )
+  }
+
   scenarios.run(command.main, autostart: false, () => {
     result = run_command("- -u {shown.name}{tolerance.text}", input: model.program)
     expect_lines(result.stdout, model.report())

@@ -26,6 +26,8 @@ pub type Problem =
   | rejected_arc(Fault, Units)
   | no_feed
   | after_the_end(last_line: Int)
+  | cut_off
+  | no_blocks
 
 pub fn Problem.message(self) -> Text {
   match self {
@@ -55,6 +57,8 @@ pub fn Problem.message(self) -> Text {
     :rejected_arc(fault, units) => "arc rejected: {describe_fault(fault, units)}"
     :no_feed => "a cut has no feed: it needs an F above zero, on this line or an earlier one"
     :after_the_end(last_line) => "the program ended on line {last_line}, so this would never run"
+    :cut_off => "the file may be cut off: it opens with '%', but has no M2, M30 or closing '%'"
+    :no_blocks => "the file has no blocks, so there's no program to check"
   }
 }
 

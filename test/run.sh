@@ -26,6 +26,9 @@ printf 'G1 X3 Y4 F100\nG28\n' > bad.nc
 expect_exit 1 "$PROGRAM" - < bad.nc
 expect_text err 'line 2: unsupported code G28'
 
+expect_exit 1 "$PROGRAM" - < /dev/null
+expect_text err 'line 1: the file has no blocks'
+
 expect_exit 2 "$PROGRAM" missing
 expect_text err 'no such file or folder'
 
