@@ -123,6 +123,7 @@ pub fn around(course: Course, center: Point, tolerance: Length, step: Length) ->
   if chord.first.abs() < step
       and chord.second.abs() < step
       and to_start.lead(to_end, course.turn) > 0 {
+    prove are_radii(start_radius, end_radius, center, course)
     fail Fault.may_be_full_circle
   }
 

@@ -18,7 +18,7 @@ type Stage = not_begun | running(needs_end: Bool) | ended(line: Int)
 pub type Checker {
   machine: Machine,
   stage: Stage = :not_begun,
-  has_block: Bool = false,
+  pub readonly has_block: Bool = false,
   pub readonly line: Int = 0,  // The number of the line that was read last.
   pub readonly stopped_at: Int? = none,
   pub readonly findings: List<Finding> = [],
@@ -75,7 +75,7 @@ pub fn Checker.read(edit self, text: [u8]) -> Segment? {
 
   // Only a line with words counts as a block, and only a `%` before any block calls for an end.
   claim if @stopped_at is none {
-    @has_block == (old @has_block or words_on(text).size > 0)
+    @has_block == (old @has_block or is_block(text))
       and @stage == stage_after(old @stage, text, @line)
   }
 
@@ -125,6 +125,9 @@ pub fn Checker.read(edit self, text: [u8]) -> Segment? {
 pub fn Checker.finish(edit self) {
   claim identical(self, Checker { ..old self, findings: @findings })
 
+  // No file passes with no block, or while its end is still due.
+  claim if @findings.is_empty() { @has_block and not @awaits_end() }
+
   spec last_line = max(old @line, 1)
   claim @findings
     == old @findings
@@ -139,12 +142,23 @@ pub fn Checker.finish(edit self) {
       }
 
   if @stopped_at is not none { return }
+  line = max(@line, 1)
   if not @has_block {
-    @findings.push(Finding { line: max(@line, 1), problem: :no_blocks })
+    @findings.push(Finding { line, problem: :no_blocks })
   } else if @stage is :running(true) {
-    @report(:cut_off)
+    @findings.push(Finding { line, problem: :cut_off })
   }
 }
+
+pub spec fn Checker.has_begun(self) -> Bool { @stage is not :not_begun }
+pub spec fn Checker.awaits_end(self) -> Bool { @stage is :running(true) }
+
+// Says that the line has M2 or M30, or a `%` that comes after the program's start.
+pub spec fn Checker.is_ended_by(self, text: [u8]) -> Bool {
+  block.has_end(words_on(text)) or (is_percent_sign(text) and @has_begun())
+}
+
+pub spec fn is_block(text: [u8]) -> Bool { words_on(text).size > 0 }
 
 // Says that the line was read in full, that its words are all supported, and that it has no
 // rejected arc, and no cut without a feed.
@@ -162,7 +176,7 @@ spec fn words_on(text: [u8]) -> [Word] {
   if line is :words(list) { list } else { [] }
 }
 
-spec fn is_percent_sign(text: [u8]) -> Bool {
+pub spec fn is_percent_sign(text: [u8]) -> Bool {
   line = words.read_line(text) catch _ { return false }
   line is :percent_sign
 }
@@ -173,7 +187,7 @@ spec fn stage_after(before: Stage, text: [u8], line: Int) -> Stage {
     _ if block.has_end(words_on(text)) => :ended(line)
     :running(_) => if is_percent_sign(text) { :ended(line) } else { before }
     :not_begun if is_percent_sign(text) => :running(true)
-    :not_begun => if words_on(text).size > 0 { :running(false) } else { before }
+    :not_begun => if is_block(text) { :running(false) } else { before }
   }
 }
 

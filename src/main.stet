@@ -27,6 +27,19 @@ spec fn is_all_clean() -> Bool {
   every Checker.read(_, text) returned cut { checker.is_clean(text, cut) }
 }
 
+// Says that a block was read, and that if a `%` was, so was the program's end.
+spec fn is_whole() -> Bool { has_read_block() and not is_left_open() }
+
+spec fn has_read_block() -> Bool {
+  any Checker.read(_, text) returned _ { checker.is_block(text) }
+}
+
+spec fn is_left_open() -> Bool {
+  has_percent_sign = any Checker.read(_, text) returned _ { checker.is_percent_sign(text) }
+  has_end = any Checker.read(before, text) returned _ { before.is_ended_by(text) }
+  has_percent_sign and not has_end
+}
+
 spec fn holds_each_segment(totals: Totals) -> Bool {
   every Checker.read returned cut {
     if cut is some(segment) { totals.takes_in(segment) }
@@ -35,7 +48,7 @@ spec fn holds_each_segment(totals: Totals) -> Bool {
 
 fn print_report(options: Options) -> Checker {
   claim if succeeds { io.Reader.read_line returned none }
-  claim if succeeds and result.findings.is_empty() { is_all_clean() }
+  claim if succeeds and result.findings.is_empty() { is_all_clean() and is_whole() }
 
   var input = io.reader_or_stdin(options.file.path())
   layout = Report { units: options.report_units }
@@ -58,9 +71,14 @@ fn print_path(
   layout: Report,
   print: fn([u8]) fails io.Error,
 ) -> Totals {
+  proved require not checker.has_block and not checker.has_begun()
+
   claim if succeeds { io.Reader.read_line returned none }
   claim if succeeds and checker.findings.is_empty() { is_all_clean() }
   claim if succeeds { holds_each_segment(result) }
+  claim if succeeds and checker.findings.is_empty() {
+    checker.has_block == has_read_block() and (checker.awaits_end() or not is_left_open())
+  }
 
   var totals = Totals {}
   while input.read_line() is some(line) {
@@ -83,6 +101,9 @@ fn main() -> u8 {
   claim if result == 0 and cli.report never called {
     io.Reader.read_line returned none and is_all_clean()
   }
+
+  // Nor does it pass unless the program was all there.
+  claim result != 0 or cli.report called or is_whole()
 
   // Once the report is out, it fails only if a problem was found.
   claim every print_report returned checked {
