@@ -130,20 +130,30 @@ The numbers are those of the rules in NOTES.md. These are proved for every input
    supported words that makes sense is traced, if its lengths, the cutter's position and the
    tolerance are within 100 km. One with two rival words, such as `G0 G1` or `T1 T2`, never is.
 3. **Arcs.** One with I, J or K is accepted if its radii, measured to the picometer, agree within
-   the tolerance and aren't zero. Otherwise it's rejected, and the problem holds the true radii if
-   they disagree. One with R is rejected only if R is zero, if it ends where it starts in its plane,
-   or if R is short by more than the tolerance, and it always is then. Otherwise its center is a
-   radius from both ends, to within 0.00000001 mm, on the side that the turn and R's sign ask for.
+   the tolerance and aren't zero, unless rule 7 applies. Otherwise it's rejected, and the problem
+   holds the true radii if they disagree. One with R is rejected only if R is zero, if it ends where
+   it starts in its plane, or if R is short by more than the tolerance, and it always is then.
+   Otherwise its center is a radius from both ends, to within 0.00000001 mm, on the side that the
+   turn and R's sign ask for.
 4. **Unsupported codes.** Every word outside a comment that has a readable number is found, and if
    it's outside the subset, a problem names it. That holds on a malformed line too, and after the
    path has stopped.
 5. **Failing.** No segment is given at or after a line that wasn't understood. A check exits with 0,
-   or has the verdict OK, only if no line was malformed or had an unsupported word or a rejected
-   arc. It exits with 0 only once it has read all of its input.
+   or has the verdict OK, only if no line was malformed or had an unsupported word, a rejected
+   arc or a cut with no feed. It exits with 0 only once it has read all of its input.
 6. **Extent.** The overall extent holds every segment that isn't rejected, and the cutting extent
    every such cut. For an arc that means every point that it sweeps, at any angle and radius, to
    within the difference between its radii plus 0.00000002 mm. That leaves out any bulge beyond a
    billion millimeters.
+7. **Short arcs.** One with I, J or K that would sweep less than half a turn, and ends less than a
+   step from its start along both axes of its plane, is always rejected. No other is said to be a
+   possible full circle, and nor is one whose radii disagree or are zero.
+8. **Whole files.** A check exits with 0 only if it read a block, and if a `%` opened the program,
+   an M2, M30 or closing `%` too. Unless the path has stopped, a file that lacks either gets one
+   more problem, listed last, and nothing else changes. No other file gets one.
+9. **Feeds.** Each cut that's traced with no feed, or a feed of zero, is one problem on its line,
+   unless it's a rejected arc. No other traced line has that problem. Rules 2 and 6 hold whatever
+   the feed, so the path goes on and the extents take in such a cut.
 
 It's also proved that no index or whole-number sum in the checker's own code goes out of range.
 
@@ -151,13 +161,13 @@ The proofs start from each word's letter and number, and end at the segments, pr
 that are handed over to be printed. So these are only tested:
 - reading a number's digits, telling what's malformed, and that no word is read out of a comment
 - that words after a block's `;` are reported
-- what `%` does, and that a stray P or a bad G4 is named beside other problems
+- telling which lines are a `%`, and that a stray P or a bad G4 is named beside other problems
 - lengths, sweeps and counts
 - that the extent holds a spiral without that allowance, and is no larger than it should be
 - the options, and all that's printed, including the two radii of a rejected arc
 
 Generated programs are compared, word for word of the output, with a model that walks their paths a
-degree at a time. They have feeds, spirals, rejected arcs, three tolerances and reports in both
-units. Single arcs, helixes and spirals are walked for their length and extent too, at any angle and
-with radii from a micron to ten meters, and a script runs a million lines. Nothing has been compared
-with a real controller.
+degree at a time. They have feeds or none, spirals, rejected arcs, missing ends, three tolerances
+and reports in both units. Single arcs, helixes and spirals are walked for their length and extent
+too, at any angle and with radii from a micron to ten meters, and a script runs a million lines.
+Nothing has been compared with a real controller.
