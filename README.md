@@ -150,7 +150,7 @@ The numbers are those of the rules in NOTES.md. These are proved for every input
    possible full circle, and nor is one whose radii disagree or are zero.
 8. **Whole files.** A check exits with 0 only if it read a block, and if a `%` opened the program,
    an M2, M30 or closing `%` too. Unless the path has stopped, a file that lacks either gets one
-   more problem, listed last, and nothing else changes. No other file gets one.
+   more problem, listed last, and nothing else changes. Any other file gets none at its end.
 9. **Feeds.** Each cut that's traced with no feed, or a feed of zero, is one problem on its line,
    unless it's a rejected arc. No other traced line has that problem. Rules 2 and 6 hold whatever
    the feed, so the path goes on and the extents take in such a cut.

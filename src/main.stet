@@ -50,6 +50,10 @@ fn print_report(options: Options) -> Checker {
   claim if succeeds { io.Reader.read_line returned none }
   claim if succeeds and result.findings.is_empty() { is_all_clean() and is_whole() }
 
+  // What's missing from the whole file is looked for once, after the last line, whatever was found.
+  claim if succeeds { Checker.finish.calls.size == 1 }
+  claim before Checker.finish(_) { io.Reader.read_line returned none }
+
   var input = io.reader_or_stdin(options.file.path())
   layout = Report { units: options.report_units }
   var checker = Checker.new(options.tolerance.length)
