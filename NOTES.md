@@ -6,7 +6,8 @@ None.
 ## Rules that must always hold
 1. Switching between inches and millimeters never moves the cutter.
 2. Every segment follows the motion, plane, units, distance mode and feed in force on its line, and
-   starts where the one before it ended.
+   starts where the one before it ended. G28 and holes have their own kinds of move, whatever the
+   motion code.
 3. An arc whose radii differ by more than my tolerance is rejected, and I'm shown both. One that's
    within my tolerance isn't rejected for its radii.
 4. A code that the checker doesn't support is reported, and never skipped.
@@ -17,6 +18,9 @@ None.
 8. A program that opens with `%` and never ends, or a file with no block, never passes.
 9. A program that cuts with no feed, or a feed of zero, never passes, and I still see its whole
    path.
+10. Every hole is cut straight down to the depth in force, and a cycle never moves sideways, or
+    rapids downward, below R.
+11. No path is shown past a move that needs a missing home or a cancelled tool length.
 
 ## Other rules
 - Numbers are rounded to eight decimal places, and a code goes by its value, so `G1.000000001` is G1
@@ -29,15 +33,26 @@ None.
 - Two words on a line that contradict each other, such as `G0 G1` or `X1 X2`, are a problem, even if
   they don't affect the path, as with `N10 N20`, `T1 T2`, `M3 M5` or `M8 M9`. A plain repeat isn't,
   and nor is `M7 M8`.
+- These contradict each other too: G28 and G53, G43 and G49, G98 and G99, and a cycle code with
+  another, G80 or G0 to G3. `G0 G80` and `M6 G43 H1` don't.
 - A feed keeps its real speed when the units change. A cut with no feed is shown as `unset`.
 - Each straight or circular cut with no feed in force, or a feed of zero, is one problem on its
   line, "no feed", even if its length is zero. It still counts in the totals and extents. A rejected
-  arc is reported only for its rejection. A rapid needs no feed, and nor does a line that gives no
-  row.
+  arc is reported only for its rejection, and a hole only once. A rapid needs no feed, and nor does
+  a line that gives no row.
 - A move to where the cutter already is gets a row, with a length of zero.
-- G80 leaves the motion code in force.
-- I, J, K and R aren't modal. An I, J or K that's left out is zero, and the one that's off the plane
-  may only be zero. An arc may not have both a center and an R.
+- G80 ends any cycle, and leaves in force the motion code from before it, or none if there was none.
+- A G0 to G3 on a G28's line sets the motion code for later lines. G53 counts only on its own line.
+- G49 and M6 cancel the tool length for their own line's move too. While it's cancelled, the Z of a
+  G28 in G90 is a problem like any other, and a Z in G91 isn't.
+- A cycle lasts from its code's own line, so a G43 can't share that line. A G4 can't share a hole's
+  line, but may stand between holes. So may G18, G19 and G91, if they're undone by the next hole.
+- A hole may start exactly at R.
+- A line that's well written but can't be followed gets one problem. A missing home comes first,
+  then a cancelled tool length, and then the rest. None of those is looked for once the path has
+  stopped.
+- An arc's I, J, K and R aren't modal. An I, J or K that's left out is zero, and the one that's off
+  the plane may only be zero. An arc may not have both a center and an R.
 - An arc with I, J or K is a full circle only if it ends in exactly the direction from its center
   that it starts in. One given by R can't be a full circle, and no arc may have a radius of zero.
 - A step is 0.001 mm on a line in millimeters and 0.0001 inch on a line in inches, whatever the
@@ -62,5 +77,6 @@ None.
   word that's wrong by itself, including those after such a `;`. An unbroken run of stray characters
   is one problem. A comment isn't searched for codes, and an unclosed one takes the rest of its
   line.
-- Only a line that can be read in full is checked for words that contradict each other, a P with no
-  G4, or a G4 in an unsupported form.
+- Only a line that can be read in full is checked for words that contradict each other, an H, P or Q
+  without its code, or a G4, G28, G43, G53, G73 or G83 in an unsupported form. Those are still
+  reported after the path has stopped.
