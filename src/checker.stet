@@ -36,9 +36,9 @@ pub fn Checker.new(tolerance: Length) -> Checker {
   Checker { machine: Machine.new(tolerance) }
 }
 
-// Reads the program's next line, and returns its segment if it has one that can be trusted.
-pub fn Checker.read(edit self, text: [u8]) -> Segment? {
-  // While tracing goes on, the machine and the segment do just what the line's words ask.
+// Reads the program's next line, and returns its segments if they can be trusted.
+pub fn Checker.read(edit self, text: [u8]) -> List<Segment> {
+  // While tracing goes on, the machine and the segments do just what the line's words ask.
   claim if @stopped_at is none {
     any meant: Block {
       block.is_meaning(meant, words_on(text))
@@ -81,7 +81,7 @@ pub fn Checker.read(edit self, text: [u8]) -> Segment? {
 
   // Once tracing has stopped, it never starts again.
   claim if old @stopped_at is not none { @stopped_at == old @stopped_at }
-  claim if @stopped_at is not none { result is none }
+  claim if @stopped_at is not none { result.is_empty() }
 
   // A line that's passed was read in full, and has only supported words.
   claim if @findings.size == old @findings.size { is_understood(text) }
@@ -99,8 +99,11 @@ pub fn Checker.read(edit self, text: [u8]) -> Segment? {
   claim is_clean(text, result) or not @findings.is_empty()
 
   // A rejected arc is always reported on its line, and nothing that was found is lost.
-  claim if result is some(segment) and segment.shape is :rejected(fault) {
-    @findings.last() == Finding { line: @line, problem: :rejected_arc(fault, segment.modes.units) }
+  claim every segment in result {
+    if segment.shape is :rejected(fault) {
+      @findings.last()
+        == Finding { line: @line, problem: :rejected_arc(fault, segment.modes.units) }
+    }
   }
 
   claim @findings.size >= old @findings.size and @findings[..old @findings.size] == old @findings
@@ -117,7 +120,7 @@ pub fn Checker.read(edit self, text: [u8]) -> Segment? {
     }
 
     if @stopped_at is none { @stopped_at = @line }
-    none
+    []
   }
 }
 
@@ -162,11 +165,11 @@ pub spec fn is_block(text: [u8]) -> Bool { words_on(text).size > 0 }
 
 // Says that the line was read in full, that its words are all supported, and that it has no
 // rejected arc, and no cut without a feed.
-pub spec fn is_clean(text: [u8], cut: Segment?) -> Bool {
+pub spec fn is_clean(text: [u8], path: [Segment]) -> Bool {
   opaque
   is_understood(text)
-    and not is_rejected(cut)
-    and not has_no_feed(cut)
+    and not is_rejected(path)
+    and not has_no_feed(path)
     and every word in words_on(text) { block.is_supported(word) }
 }
 
@@ -205,18 +208,18 @@ spec fn is_good(text: [u8], before: Machine) -> Bool {
   machine.is_well_formed(meant, before.modes) and machine.is_within_100_km(before, meant)
 }
 
-spec fn is_rejected(cut: Segment?) -> Bool {
-  cut is some(segment) and segment.shape is :rejected(_)
+spec fn is_rejected(path: [Segment]) -> Bool {
+  any segment in path { segment.shape is :rejected(_) }
 }
 
 // Says that there's a move other than a rapid, and that no feed above zero is in force for it.
-spec fn has_no_feed(cut: Segment?) -> Bool {
-  cut is some(segment)
-    and segment.motion is :linear | :circular(_)
-    and not (segment.modes.feed is some(feed) and feed > 0)
+spec fn has_no_feed(path: [Segment]) -> Bool {
+  any segment in path {
+    segment.motion is :linear | :circular(_) and not (segment.modes.feed is some(feed) and feed > 0)
+  }
 }
 
-fn Checker.follow(edit self, text: [u8]) -> Segment? {
+fn Checker.follow(edit self, text: [u8]) -> List<Segment> {
   match words.read_line(text) {
     :percent_sign => {
       @stage = match @stage {
@@ -225,9 +228,9 @@ fn Checker.follow(edit self, text: [u8]) -> Segment? {
         :ended(line) => :ended(line)
       }
 
-      none
+      []
     }
-    :words(list) if list.is_empty() => none
+    :words(list) if list.is_empty() => []
     :words(list) => {
       @has_block = true
       if @stage is :not_begun { @stage = :running(needs_end: false) }
@@ -236,19 +239,20 @@ fn Checker.follow(edit self, text: [u8]) -> Segment? {
   }
 }
 
-fn Checker.run(edit self, block: Block) -> Segment? {
-  if @stopped_at is not none { return none }
+fn Checker.run(edit self, block: Block) -> List<Segment> {
+  if @stopped_at is not none { return [] }
   if @stage is :ended(line) { fail Problem.after_the_end(line) }
-  segment = @machine.run(block)
-  if segment is some(move) and problem_with(move) is some(problem) { @report(problem) }
+  path = @machine.run(block)
+  if problem_with(path) is some(problem) { @report(problem) }
   if block.ends_program { @stage = :ended(@line) }
-  segment
+  path
 }
 
-fn problem_with(segment: Segment) -> Problem? {
-  if segment.shape is :rejected(fault) { return :rejected_arc(fault, segment.modes.units) }
-  if segment.motion is :rapid { return none }
-  if segment.modes.feed is some(feed) and feed > 0 { none } else { :no_feed }
+// A line's cuts share a feed, and an arc is alone on its line, so the first cut stands for all.
+fn problem_with(path: [Segment]) -> Problem? {
+  cut = try path.first_where(segment => segment.motion is not :rapid)
+  if cut.shape is :rejected(fault) { return :rejected_arc(fault, cut.modes.units) }
+  if cut.modes.feed is some(feed) and feed > 0 { none } else { :no_feed }
 }
 
 fn Checker.report(edit self, take problem: Problem) {

@@ -1,13 +1,13 @@
 import ./helpers { mm }
 import ./length { Units }
 
-// The lines that gave a segment, and what was found.
+// The line of each segment, and what was found.
 data Outcome { traced: List<Int> = [], findings: List<Text> = [], stopped_at: Int? = none }
 
 fn check(program: Str) -> Outcome {
   var checker = Checker.new(mm(0.01)), traced = List<Int>()
   for line in program.lines() {
-    if checker.read(line) is not none { traced.push(checker.line) }
+    for _ in checker.read(line) { traced.push(checker.line) }
   }
 
   checker.finish()

@@ -1,5 +1,5 @@
 // Follows a program as a machine would: keeps the modal settings and the cutter's position, and
-// turns each block into the segment that it cuts.
+// turns each block into the segments that it cuts.
 import ./arc { Arc, Course, Fault }
 import ./block { Block, Distance, Motion, asks_for_move }
 import ./length { Length, Number, Units, exact_length }
@@ -50,9 +50,9 @@ pub type Machine {
 
 pub fn Machine.new(tolerance: Length) -> Machine { Machine { tolerance } }
 
-// Returns none if the block only changes settings. A block's settings apply to its own move,
-// wherever on the line they stand.
-pub fn Machine.run(edit self, block: Block) -> Segment? {
+// Returns the block's path, which is empty if it only changes settings. A block's settings apply to
+// its own move, wherever on the line they stand.
+pub fn Machine.run(edit self, block: Block) -> List<Segment> {
   // A refused block changes nothing, and no block changes the tolerance.
   claim @tolerance == old @tolerance
   claim if fails { identical(self, old self) }
@@ -70,29 +70,39 @@ pub fn Machine.run(edit self, block: Block) -> Segment? {
   }
 
   // A change of units alone is always accepted, and makes no segment.
-  claim if block == Block { units: block.units } { succeeds and result is none }
+  claim if block == Block { units: block.units } { succeeds and result.is_empty() }
 
   modes = @modes.after(block)
-  segment = if block.has_move() { some(@plan_segment(block, modes)) } else { none }
+  path = @plan_path(block, modes)
   @modes = modes
-  if segment is some(move) { @position = move.end }
-  segment
+  if path.last() is some(last) { @position = last.end }
+  path
 }
 
-// Says that running the block takes the machine from `before` to `after`, and cuts `cut`.
-pub spec fn is_step(before: Machine, block: Block, after: Machine, cut: Segment?) -> Bool {
+// Says that running the block takes the machine from `before` to `after` along `path`.
+pub spec fn is_step(before: Machine, block: Block, after: Machine, path: [Segment]) -> Bool {
   after.tolerance == before.tolerance
     and is_well_formed(block, before.modes)
     and are_in_force(after.modes, before.modes, block)
-    and is_target(after.position, before.position, block, after.modes)
-    and (cut is not none) == asks_for_move(block)  // That goes for a full circle too.
-    and if cut is some(segment) {
-      segment.start == before.position
-        and segment.end == after.position
-        and segment.modes == after.modes
-        and after.modes.motion == segment.motion
-        and has_right_shape(segment, block, before.tolerance)
-    }
+    and is_unbroken(path, before.position, after.position)
+    and (every segment in path { segment.modes == after.modes })
+    and if asks_for_move(block) { is_plain_move(path, before, block) } else { path.is_empty() }
+}
+
+// Says that each segment starts where the one before it ends, all the way from `start` to `end`.
+spec fn is_unbroken(path: [Segment], start: Point, end: Point) -> Bool {
+  if path.is_empty() { return end == start }
+  path[0].start == start
+    and path[path.size - 1].end == end
+    and every at in 1..path.size { path[at].start == path[at - 1].end }
+}
+
+// There's one segment, even for a full circle, and it follows the motion code.
+spec fn is_plain_move(path: [Segment], before: Machine, block: Block) -> Bool {
+  [segment] = path else return false
+  segment.modes.motion == segment.motion
+    and is_target(segment.end, before.position, block, segment.modes)
+    and has_right_shape(segment, block, before.tolerance)
 }
 
 // A move needs a motion code. An arc needs a center in its plane or else an R, and no other move
@@ -217,6 +227,11 @@ fn Modes.after(self, block: Block) -> Modes {
     distance: block.distance else @distance,
     feed: if block.feed is some(feed) { to_length(feed, units) } else { @feed },
   }
+}
+
+fn Machine.plan_path(self, block: Block, modes: Modes) -> List<Segment> {
+  if not block.has_move() { return [] }
+  [@plan_segment(block, modes)]
 }
 
 fn Machine.plan_segment(self, block: Block, modes: Modes) -> Segment {

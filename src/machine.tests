@@ -2,7 +2,7 @@ import ./helpers { block_of, mm, point }
 
 fn segments_of(program: Str) -> List<Segment> {
   var machine = Machine.new(0)
-  program.lines().filter_map(line => machine.run(block_of(line)))
+  program.lines().flat_map(line => machine.run(block_of(line)))
 }
 
 fn ends_of(program: Str) -> List<Point> { segments_of(program).map(segment => segment.end) }

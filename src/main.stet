@@ -24,7 +24,7 @@ Options is cli.Cli {
 }
 
 spec fn is_all_clean() -> Bool {
-  every Checker.read(_, text) returned cut { checker.is_clean(text, cut) }
+  every Checker.read(_, text) returned path { checker.is_clean(text, path) }
 }
 
 // Says that a block was read, and that if a `%` was, so was the program's end.
@@ -41,8 +41,8 @@ spec fn is_left_open() -> Bool {
 }
 
 spec fn holds_each_segment(totals: Totals) -> Bool {
-  every Checker.read returned cut {
-    if cut is some(segment) { totals.takes_in(segment) }
+  every Checker.read returned path {
+    every segment in path { totals.takes_in(segment) }
   }
 }
 
@@ -86,9 +86,10 @@ fn print_path(
 
   var totals = Totals {}
   while input.read_line() is some(line) {
-    segment = checker.read(line) else continue
-    totals.add(segment)
-    print(layout.segment(checker.line, segment))
+    for segment in checker.read(line) {
+      totals.add(segment)
+      print(layout.segment(checker.line, segment))
+    }
   }
 
   totals

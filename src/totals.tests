@@ -4,7 +4,7 @@ import ./machine { Machine }
 fn totals_of(program: Str) -> Totals {
   var machine = Machine.new(0), totals = Totals {}
   for line in program.lines() {
-    if machine.run(block_of(line)) is some(segment) { totals.add(segment) }
+    for segment in machine.run(block_of(line)) { totals.add(segment) }
   }
 
   totals
