@@ -7,7 +7,7 @@ import ./block { BadBlock, Block }
 import ./length { Length }
 import ./machine { Machine, Modes, Segment }
 import ./problem { Problem }
-import ./space
+import ./space { Point }
 import ./words { BadLine, Word }
 
 pub data Finding { line: Int, problem: Problem }
@@ -26,15 +26,19 @@ pub type Checker {
   // Tracing never stops without a problem to show for it.
   claim if @stopped_at is not none { @findings.size > 0 }
 
-pub fn Checker.new(tolerance: Length) -> Checker {
-  claim result.machine.tolerance == tolerance and result.machine.position == space.origin
+pub fn Checker.new(tolerance: Length, home: Point?) -> Checker {
+  claim result.machine.tolerance == tolerance and result.machine.home == home
+  claim result.machine.position == (home else space.origin)
   claim result.machine.modes
     == Modes { motion: none, plane: :xy, units: :mm, distance: :absolute, feed: none }
   claim result.stage is :not_begun and result.stopped_at is none and result.findings.is_empty()
   claim result.line == 0 and not result.has_block
 
-  Checker { machine: Machine.new(tolerance) }
+  Checker { machine: Machine.new(tolerance, home) }
 }
+
+// Where the cutter is, after the last line that was traced.
+pub fn Checker.position(self) -> Point { @machine.position }
 
 // Reads the program's next line, and returns its segments if they can be trusted.
 pub fn Checker.read(edit self, text: [u8]) -> List<Segment> {

@@ -4,8 +4,8 @@ import ./length { Units }
 // The line of each segment, and what was found.
 data Outcome { traced: List<Int> = [], findings: List<Text> = [], stopped_at: Int? = none }
 
-fn check(program: Str) -> Outcome {
-  var checker = Checker.new(mm(0.01)), traced = List<Int>()
+fn check(program: Str, home: Point? = none) -> Outcome {
+  var checker = Checker.new(mm(0.01), home), traced = List<Int>()
   for line in program.lines() {
     for _ in checker.read(line) { traced.push(checker.line) }
   }

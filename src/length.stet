@@ -43,6 +43,13 @@ pub fn parse_number(text: [u8]) -> Number {
   Number.of(if is_negative { -size } else { size }) else fail BadNumber.too_large
 }
 
+// Reads a length as it's given in an option: `0.002mm`, `-6in`, or a bare number of millimeters.
+pub fn parse_length(text: Str) -> Length? {
+  units = Units.all.first_where(each_unit => text.ends_with(each_unit.symbol)) else Units.mm
+  number = parse_number(text.trim_suffix(units.symbol)) catch _ { return none }
+  units.length(number)
+}
+
 fn is_digits(text: [u8]) -> Bool { text.all(byte => byte.is_digit()) }
 
 fn append_digit(number: Int, digit: u8) -> Number {

@@ -44,17 +44,20 @@ pub fn Segment.measure(self) -> Measures? {
 
 pub type Machine {
   pub readonly tolerance: Length,  // How far an arc's radii may differ.
+  pub readonly home: Point?,       // Machine zero, if the user has said where it is.
   pub readonly modes: Modes = Modes {},
-  pub readonly position: Point = space.origin,
+  pub readonly position: Point,
 }
 
-pub fn Machine.new(tolerance: Length) -> Machine { Machine { tolerance } }
+pub fn Machine.new(tolerance: Length, home: Point? = none) -> Machine {
+  Machine { tolerance, home, position: home else space.origin }
+}
 
 // Returns the block's path, which is empty if it only changes settings. A block's settings apply to
 // its own move, wherever on the line they stand.
 pub fn Machine.run(edit self, block: Block) -> List<Segment> {
-  // A refused block changes nothing, and no block changes the tolerance.
-  claim @tolerance == old @tolerance
+  // A refused block changes nothing, and no block changes the tolerance or home.
+  claim @tolerance == old @tolerance and @home == old @home
   claim if fails { identical(self, old self) }
 
   // An axis that the block doesn't name stays put, whatever happens to the units.
@@ -82,6 +85,7 @@ pub fn Machine.run(edit self, block: Block) -> List<Segment> {
 // Says that running the block takes the machine from `before` to `after` along `path`.
 pub spec fn is_step(before: Machine, block: Block, after: Machine, path: [Segment]) -> Bool {
   after.tolerance == before.tolerance
+    and after.home == before.home
     and is_well_formed(block, before.modes)
     and are_in_force(after.modes, before.modes, block)
     and is_unbroken(path, before.position, after.position)

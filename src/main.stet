@@ -5,6 +5,7 @@ must only panic explicitly
 import cli
 import io
 import ./checker { Checker }
+import ./home { Home }
 import ./length { Units }
 import ./report { Report }
 import ./tolerance { Tolerance }
@@ -17,10 +18,15 @@ data Options {
   // how far an arc's radii may differ, as in 0.002mm or 0.0005in
   tolerance: Tolerance = tolerance.usual,
   report_units: Units = :mm,  // units for the report only
+  // machine zero in the program's coordinates, where the cutter starts, as in -300,-200,6in
+  home: Home?,
 }
 
 Options is cli.Cli {
-  file as "FILE", tolerance as "-t --tolerance LENGTH", report_units as "-u --report-units"
+  file as "FILE"
+  tolerance as "-t --tolerance LENGTH"
+  report_units as "-u --report-units"
+  home as "--home X,Y,Z"
 }
 
 spec fn is_all_clean() -> Bool {
@@ -56,9 +62,9 @@ fn print_report(options: Options) -> Checker {
 
   var input = io.reader_or_stdin(options.file.path())
   layout = Report { units: options.report_units }
-  var checker = Checker.new(options.tolerance.length)
+  var checker = Checker.new(options.tolerance.length, options.home?.point)
   io.with_stdout(print => {
-    print(layout.heading(options.tolerance.length))
+    print(layout.heading(options.tolerance.length, checker.position()))
     totals = print_path(edit input, edit checker, layout, print)
     checker.finish()
     print(layout.totals(totals))

@@ -152,3 +152,20 @@ test "an empty file fails on line 1, and a final line break doesn't add a line" 
     expect result.stderr == "line {line}: the file has no blocks, so there's no program to check\n"
   })
 }
+
+test "the cutter starts at home, which is shown in the report's units" with scenarios {
+  with_tool(() => {
+    result = run_command("part.nc -u inch {each("--home ", "--home=")}-25.4,0mm,0in")
+    expect result.stdout.lines()[3..5] == [
+      "        start               -1.00000    0.00000    0.00000",
+      "     1  rapid   XY mm abs    1.00000    0.00000    0.00000    2.00000",
+    ]
+  })
+}
+
+test "a home that isn't three lengths exits with 2" with scenarios {
+  with_tool(() => {
+    result = run_command("part.nc --home{each("", " 1,2", " -1,2,3,4", " 1,2,3cm", "=")}")
+    expect result.exit_code == 2 and result.stdout == "" and result.stderr.contains("--home")
+  })
+}

@@ -25,11 +25,11 @@ table distance_name(distance: Distance) -> Str {
 }
 
 // Each row starts where the row above it ends, so the first gives the starting position.
-pub fn Report.heading(self, tolerance: Length) -> Text {
+pub fn Report.heading(self, tolerance: Length, start: Point) -> Text {
   "Lengths: {@units.symbol}. Feeds: {@units.symbol}/min. "
     + "Arc tolerance: {@units.format(tolerance, 8).without_trailing_zeros()} {@units.symbol}.\n\n"
     + row("line", "move", "modes", ["to X", "to Y", "to Z", "length", "feed"])
-    + row("", "start", "", @coordinates(space.origin))
+    + row("", "start", "", @coordinates(start))
 }
 
 pub fn Report.segment(self, line: Int, segment: Segment) -> Text {

@@ -13,10 +13,9 @@ pub Tolerance is Shown, FromText {
 
   // A bare number is in millimeters, so that forgetting `in` makes the check stricter.
   fn read(text: Str) -> Tolerance? {
-    units = Units.all.first_where(each_unit => text.ends_with(each_unit.symbol)) else Units.mm
-    number = length.parse_number(text.trim_suffix(units.symbol)) catch _ { return none }
-    if number < 0 { return none }
-    Tolerance { length: try units.length(number) }
+    given = try length.parse_length(text)
+    if given < 0 { return none }
+    Tolerance { length: given }
   }
 }
 
