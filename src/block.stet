@@ -11,6 +11,12 @@ pub type Motion = rapid | linear | circular(Turn)
 pub type Distance = absolute | incremental
 pub type Spindle = forward | reverse | stopped
 
+// The codes that go by machine zero. Each counts only on its own line.
+pub table HomeCode | label: Str {
+  return_home      | "G28"
+  from_home        | "G53"
+}
+
 // A field is none if the line doesn't mention it. Numbers are still in the program's units, since
 // those may be set by an earlier line.
 pub data Block {
@@ -22,6 +28,7 @@ pub data Block {
   target: PerAxis<Number?> = PerAxis { x: none, y: none, z: none },
   center: PerAxis<Number?> = PerAxis { x: none, y: none, z: none },  // I, J and K
   radius: Number? = none,
+  home_code: HomeCode? = none,
   is_dwell: Bool = false,
   dwell_time: Number? = none,
   ends_program: Bool = false,
@@ -42,6 +49,7 @@ type Code =
   | plane(Plane)
   | units(Units)
   | distance(Distance)
+  | home(HomeCode)
   | spindle(Spindle)
   | coolant(is_on: Bool)
   | dwell
@@ -60,6 +68,8 @@ table g_code(tenths: Int) -> Code? {
   190        => :plane(:yz)
   200 or 700 => :units(:inch)
   210 or 710 => :units(:mm)
+  280        => :home(:return_home)
+  530        => :home(:from_home)
   900        => :distance(:absolute)
   910        => :distance(:incremental)
   400        => :same_path  // no cutter compensation
@@ -88,7 +98,8 @@ pub spec fn is_supported(word: Word) -> Bool {
   is_whole = word.number % 100_000_000 == 0
   code = word.number / 100_000_000
   match word.letter {
-    'G' if is_whole => code is 0..=4 | 17..=21 | 40 | 49 | 54 | 70 | 71 | 80 | 90 | 91 | 94
+    'G' if is_whole =>
+      code is 0..=4 | 17..=21 | 28 | 40 | 49 | 53 | 54 | 70 | 71 | 80 | 90 | 91 | 94
     'G' => word.number == 9_110_000_000
     'M' => is_whole and code is 0..=9 | 30
     'X' | 'Y' | 'Z' | 'I' | 'J' | 'K' | 'R' | 'F' | 'P' | 'N' | 'O' | 'S' | 'T' => true
@@ -143,6 +154,8 @@ pub spec fn obeys(block: Block, word: Word) -> Bool {
       19 => block.plane == :yz
       20 | 70 => block.units == :inch
       21 | 71 => block.units == :mm
+      28 => block.home_code == :return_home
+      53 => block.home_code == :from_home
       90 => block.distance == :absolute
       91 => block.distance == :incremental
       else => true
@@ -161,6 +174,7 @@ spec fn adds_nothing(block: Block, words: [Word]) -> Bool {
     and (block.plane is none or has_code(words, 'G', 17, 19))
     and (block.units is none or has_code(words, 'G', 20, 21) or has_code(words, 'G', 70, 71))
     and (block.distance is none or has_code(words, 'G', 90, 91))
+    and (block.home_code is none or has_code(words, 'G', 28, 28) or has_code(words, 'G', 53, 53))
     and (not block.is_dwell or has_code(words, 'G', 4, 4))
     and (not block.ends_program or has_end(words))
     and (block.target.x is none or has_letter(words, 'X'))
@@ -209,6 +223,7 @@ spec fn are_rivals(a: Word, b: Word) -> Bool {
       0..=3 => second is 0..=3
       17..=19 => second is 17..=19
       20 | 70 => second is 21 | 71
+      28 => second == 53
       90 => second == 91
       else => false
     }
@@ -223,6 +238,19 @@ spec fn has_no_stray_minus(words: [Word]) -> Bool {
   }
 }
 
+// Says that each word has those that it needs beside it, and none that it can't take.
+spec fn has_good_form(block: Block) -> Bool {
+  has_no_odd_dwell(block) and has_no_odd_home_code(block)
+}
+
+spec fn has_no_odd_home_code(block: Block) -> Bool {
+  if block.home_code is not none {
+    asks_for_move(block)
+      and block.radius is none
+      and every axis: Axis { block.center.on(axis) is none }
+  }
+}
+
 spec fn has_no_odd_dwell(block: Block) -> Bool {
   block.is_dwell == (block.dwell_time is not none)
     and if block.is_dwell { block.feed is none and not asks_for_move(block) }
@@ -231,7 +259,7 @@ spec fn has_no_odd_dwell(block: Block) -> Bool {
 pub fn read_block(words: [Word]) -> Block {
   // No word is ever skipped, and nothing is added.
   claim if succeeds {
-    is_meaning(result, words) and has_no_stray_minus(words) and has_no_odd_dwell(result)
+    is_meaning(result, words) and has_no_stray_minus(words) and has_good_form(result)
   }
 
   // The checker never picks between two rival words, in either order.
@@ -243,9 +271,7 @@ pub fn read_block(words: [Word]) -> Block {
 
   // Supported words that don't contradict each other are accepted.
   claim every meant: Block {
-    if is_meaning(meant, words) and has_no_stray_minus(words) and has_no_odd_dwell(meant) {
-      succeeds
-    }
+    if is_meaning(meant, words) and has_no_stray_minus(words) and has_good_form(meant) { succeeds }
   }
 
   claim if fails BadBlock { problems } { problems.size > 0 }
@@ -269,6 +295,7 @@ pub fn read_block(words: [Word]) -> Block {
   }
 
   if block.dwell_problem() is some(problem) { problems.push(problem) }
+  if block.home_problem() is some(problem) { problems.push(problem) }
   if not problems.is_empty() { fail BadBlock { problems } }
   block
 }
@@ -307,6 +334,12 @@ fn Block.dwell_problem(self) -> Problem? {
   if @dwell_time is none or @has_move() or @feed is not none { :unsupported_dwell } else { none }
 }
 
+// Machines disagree on which axes a bare G28 moves.
+fn Block.home_problem(self) -> Problem? {
+  code = try @home_code
+  if has_any(@target) and not @has_center() { none } else { :unsupported_home_form(code) }
+}
+
 fn Block.add(edit self, word: Word) {
   match word.letter {
     'G' | 'M' => @add_code(word)
@@ -337,6 +370,7 @@ fn Block.add_code(edit self, word: Word) {
     :plane(plane) => set_once(edit @plane, plane, word)
     :units(units) => set_once(edit @units, units, word)
     :distance(distance) => set_once(edit @distance, distance, word)
+    :home(code) => set_once(edit @home_code, code, word)
     :spindle(spindle) => set_once(edit @spindle, spindle, word)
     :coolant(is_on) => set_once(edit @is_coolant_on, is_on, word)
     :dwell => @is_dwell = true

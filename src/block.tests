@@ -89,3 +89,13 @@ test "another problem doesn't hide an unsupported P, or an unsupported form of G
   ]
   expect problems_of("G4 P-1") == ["P-1 can't be negative"]
 }
+
+test "G28 and G53 need an X, Y or Z, and can't take a center, an R or each other" {
+  (code, meaning) = each(("G28", HomeCode.return_home), ("G53", :from_home))
+  expect block_of("{code} {each("X0", "Y1", "Z-1")}").home_code == meaning
+  expect block_of("{code} {each("", "G91", "I0", "X1 J1", "Z1 K0", "X1 R1")}") fails BadBlock {
+    problems: [:unsupported_home_form(_)],
+  }
+
+  expect problems_of("G28 G53 Z0") == ["G53 contradicts an earlier word on its line"]
+}

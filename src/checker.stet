@@ -209,7 +209,7 @@ spec fn is_understood(text: [u8]) -> Bool {
 spec fn is_good(text: [u8], before: Machine) -> Bool {
   _ = words.read_line(text) catch _ { return false }
   meant = block.read_block(words_on(text)) catch _ { return false }
-  machine.is_well_formed(meant, before.modes) and machine.is_within_100_km(before, meant)
+  machine.is_well_formed(meant, before) and machine.is_within_100_km(before, meant)
 }
 
 spec fn is_rejected(path: [Segment]) -> Bool {

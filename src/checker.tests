@@ -20,12 +20,12 @@ test "blank lines, comments and percent signs count as lines" {
 }
 
 test "tracing stops at an unsupported code, and later ones are still reported" {
-  expect check("G0 X1\nG41 D1 X2\nX3\nG28\nX(") == Outcome {
+  expect check("G0 X1\nG41 D1 X2\nX3\nG30\nX(") == Outcome {
     traced: [1],
     findings: [
       "2: unsupported code G41",
       "2: unsupported word D1",
-      "4: unsupported code G28",
+      "4: unsupported code G30",
       "5: X isn't a letter followed by a number",
       "5: a comment has no closing ')'",
     ],
@@ -54,7 +54,7 @@ test "nor does anything else that can't be read, before or after them" {
     "G41; D1",
     "G41\rD1",
   )
-  findings = check("{each("G0 X1", "G28")}\n{line}").findings.filter(text => text.starts_with("2:"))
+  findings = check("{each("G0 X1", "G30")}\n{line}").findings.filter(text => text.starts_with("2:"))
   expect findings[1..] == ["2: unsupported code G41", "2: unsupported word D1"]
 }
 
@@ -214,7 +214,7 @@ test "a rapid needs no feed, and nor does a line that gives no row" {
 }
 
 test "a rejected arc, or a cut after the path has stopped, isn't also said to have no feed" {
-  findings = check(each("G2 X10 I4", "G3 X0.0005 J5", "G2 R1", "G28\nG1 X1", "M2\nG1 X1")).findings
+  findings = check(each("G2 X10 I4", "G3 X0.0005 J5", "G2 R1", "G30\nG1 X1", "M2\nG1 X1")).findings
   expect findings.size == 1 and not findings[0].contains("no feed")
 }
 
@@ -242,7 +242,7 @@ test "any word makes a block, and a fragment needs no end" {
 }
 
 test "nothing is said of the whole file once the path has stopped" {
-  outcome = check(each("%\nG28", "%\nN1\nG0 X", "%\n(a", "#", "%\n%\nN1"))
+  outcome = check(each("%\nG30", "%\nN1\nG0 X", "%\n(a", "#", "%\n%\nN1"))
   expect outcome.findings.size == 1 and outcome.stopped_at is not none
 }
 
@@ -274,4 +274,19 @@ test "a file's first line that isn't blank decides whether it needs an end" (lin
   } else {
     expect outcome.findings.is_empty()
   }
+}
+
+test "a missing home stops the path, and after that only a G28's own words are checked" {
+  expect check("G0 X1\nG53 Z0\nG28 Z0\nG28") == Outcome {
+    traced: [1],
+    findings: [
+      "2: G53 goes by machine zero, so give that with --home X,Y,Z",
+      "4: unsupported form of G28: besides --home, it needs an X, Y or Z, and no I, J, K or R",
+    ],
+    stopped_at: 2,
+  }
+}
+
+test "G28 needs no feed, even under G1" {
+  expect check("G1\nG28 Z0", space.origin) == Outcome { traced: [2, 2] }
 }

@@ -1,7 +1,9 @@
 // Follows a program as a machine would: keeps the modal settings and the cutter's position, and
 // turns each block into the segments that it cuts.
+part machine_home
+
 import ./arc { Arc, Course, Fault }
-import ./block { Block, Distance, Motion, asks_for_move }
+import ./block { Block, Distance, HomeCode, Motion, asks_for_move }
 import ./length { Length, Number, Units, exact_length }
 import ./problem { Problem }
 import ./space { Axis, Extent, PerAxis, Plane, Point }
@@ -69,7 +71,7 @@ pub fn Machine.run(edit self, block: Block) -> List<Segment> {
 
   // A block is refused only for a move that's ill formed, or for a length that's enormous.
   claim if fails {
-    not is_well_formed(block, old @modes) or not is_within_100_km(old self, block)
+    not is_well_formed(block, old self) or not is_within_100_km(old self, block)
   }
 
   // A change of units alone is always accepted, and makes no segment.
@@ -86,11 +88,16 @@ pub fn Machine.run(edit self, block: Block) -> List<Segment> {
 pub spec fn is_step(before: Machine, block: Block, after: Machine, path: [Segment]) -> Bool {
   after.tolerance == before.tolerance
     and after.home == before.home
-    and is_well_formed(block, before.modes)
+    and is_well_formed(block, before)
     and are_in_force(after.modes, before.modes, block)
     and is_unbroken(path, before.position, after.position)
     and (every segment in path { segment.modes == after.modes })
-    and if asks_for_move(block) { is_plain_move(path, before, block) } else { path.is_empty() }
+    and match block.home_code {
+      some(:return_home) => is_return_home(path, before, block)
+      some(:from_home) => is_move_from_home(path, before, block)
+      none if asks_for_move(block) => is_plain_move(path, before, block)
+      none => path.is_empty()
+    }
 }
 
 // Says that each segment starts where the one before it ends, all the way from `start` to `end`.
@@ -109,9 +116,25 @@ spec fn is_plain_move(path: [Segment], before: Machine, block: Block) -> Bool {
     and has_right_shape(segment, block, before.tolerance)
 }
 
+spec fn is_straight(segment: Segment, motion: Motion) -> Bool {
+  segment.motion == motion and segment.shape is :straight
+}
+
+// Says that the block has all that it needs from the user and from earlier lines.
+pub spec fn is_well_formed(block: Block, machine: Machine) -> Bool {
+  before = machine.modes
+  match block.home_code {
+    some(:return_home) => machine.home is not none
+    some(:from_home) => machine.home is not none
+      and (block.motion else before.motion) == :rapid
+      and (block.distance else before.distance) is :absolute
+    none => suits_motion_code(block, before)
+  }
+}
+
 // A move needs a motion code. An arc needs a center in its plane or else an R, and no other move
 // may have either, since they'd be ignored.
-pub spec fn is_well_formed(block: Block, before: Modes) -> Bool {
+spec fn suits_motion_code(block: Block, before: Modes) -> Bool {
   if not asks_for_move(block) { return true }
   motion = (block.motion else before.motion) else return false
   PerAxis { x: i, y: j, z: k } = block.center
@@ -136,6 +159,7 @@ pub spec fn is_within_100_km(machine: Machine, block: Block) -> Bool {
     and exact_length(block.radius else 0, units).abs() <= limit
     and every axis: Axis {
       machine.position.on(axis).abs() <= limit
+        and (machine.home else space.origin).on(axis).abs() <= limit
         and exact_length(block.target.on(axis) else 0, units).abs() <= limit
         and exact_length(block.center.on(axis) else 0, units).abs() <= limit
     }
@@ -234,8 +258,13 @@ fn Modes.after(self, block: Block) -> Modes {
 }
 
 fn Machine.plan_path(self, block: Block, modes: Modes) -> List<Segment> {
+  if block.home_code is some(code) { return @plan_by_home(code, block, modes) }
   if not block.has_move() { return [] }
   [@plan_segment(block, modes)]
+}
+
+fn straight(motion: Motion, modes: Modes, start: Point, end: Point) -> Segment {
+  Segment { motion, modes, start, end, shape: :straight }
 }
 
 fn Machine.plan_segment(self, block: Block, modes: Modes) -> Segment {

@@ -1,11 +1,17 @@
 import ./helpers { block_of, mm, point }
 
-fn segments_of(program: Str) -> List<Segment> {
-  var machine = Machine.new(0)
+fn segments_of(program: Str, home: Point? = none) -> List<Segment> {
+  var machine = Machine.new(0, home)
   program.lines().flat_map(line => machine.run(block_of(line)))
 }
 
-fn ends_of(program: Str) -> List<Point> { segments_of(program).map(segment => segment.end) }
+fn ends_of(program: Str, home: Point? = none) -> List<Point> {
+  segments_of(program, home).map(segment => segment.end)
+}
+
+fn motions_of(program: Str, home: Point? = none) -> List<Motion> {
+  segments_of(program, home).map(segment => segment.motion)
+}
 
 test "an axis that isn't named stays where it is" {
   expect ends_of("G0 X1 Y2 Z3\nY5\nG91 X1\nZ-1\nG90 X0")
@@ -74,3 +80,38 @@ test "an R is in the units in force, and isn't modal" {
   expect segments_of("G2 X2 R1 I1") fails Problem.center_and_radius
   expect segments_of("G1 X2 R1") fails Problem.center_without_arc
 }
+
+const far_corner = point(-30, -20, 50)
+
+test "G28 goes by way of the point that's named, and takes only those axes home" {
+  expect ends_of("G0 X1 Y2 Z3\nG28 X4 Z5", far_corner)[1..] == [point(4, 2, 5), point(-30, 2, 50)]
+  expect ends_of("G0 X1 Y2 Z3\nG28 Y1 G91 G20", far_corner)[1..]
+    == [point(1, 27.4, 3), point(1, -20, 3)]
+}
+
+test "G28 neither needs nor changes the motion code, though one on its line is kept" {
+  expect segments_of("G28 X0\nX1", far_corner) fails Problem.no_motion
+  expect motions_of(each("G1\nG28 X0\nX1", "G1 G28 X0\nX1"), far_corner)
+    == [:rapid, :rapid, :linear]
+  expect motions_of("G2\nG28 X0", far_corner) == [:rapid, :rapid]
+}
+
+test "G53 measures from home, on its own line only" {
+  expect ends_of("G0 X1 Y2 Z3\nG53 X4 Z-5\nG20 G53 Y1\nX1", far_corner)[1..]
+    == [point(-26, 2, 45), point(-26, 5.4, 45), point(25.4, 5.4, 45)]
+}
+
+test "G53 needs G90 and G0" {
+  expect segments_of(
+    "{each("", "G1", "G2", "G0 G91")}{each(" ", "\n")}G53 Z0",
+    far_corner,
+  ) fails Problem.from_home_modes
+}
+
+test "a missing home is named before anything else that a move lacks" {
+  expect segments_of(each("G28 X0", "G91 G28 Z0", "G0 G53 Z0", "G91 G53 Z0")) fails Problem.no_home(
+    _
+  )
+}
+
+expect segments_of("G0 G53 Z1000000000", far_corner) fails Problem.out_of_range

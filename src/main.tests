@@ -59,9 +59,9 @@ test "a length that's halfway between two last places rounds as a position does"
 
 test "an unsupported code fails the check, and the report says what's left out" with scenarios {
   with_tool(() => {
-    result = run_command("-", input: "G0 X1\nG28 Z0\nX77\nM98\n")
+    result = run_command("-", input: "G0 X1\nG30 Z0\nX77\nM98\n")
     expect result.exit_code == 1
-    expect result.stderr == "line 2: unsupported code G28\nline 4: unsupported code M98\n"
+    expect result.stderr == "line 2: unsupported code G30\nline 4: unsupported code M98\n"
     expect not result.stdout.contains("77")
     expect result.stdout.ends_with(
       "FAILED: 2 problems. The path and totals leave out everything from line 2 on.\n"

@@ -1,5 +1,6 @@
 // What can be wrong with a line of a program, and how each thing is put to the user.
 import ./arc { Fault }
+import ./block { HomeCode }
 import ./length { Places, Units }
 import ./space { Plane }
 
@@ -17,6 +18,9 @@ pub type Problem =
   | negative(word: Text)
   | unsupported_dwell
   | time_without_dwell
+  | unsupported_home_form(HomeCode)
+  | no_home(HomeCode)
+  | from_home_modes
   | no_motion
   | out_of_range
   | center_without_arc
@@ -45,6 +49,10 @@ pub fn Problem.message(self) -> Text {
     :negative(word) => "{word} can't be negative"
     :unsupported_dwell => "unsupported form of G4: it needs a P, and no move or F on its line"
     :time_without_dwell => "unsupported word P, on a line with no G4"
+    :unsupported_home_form(code) =>
+      "unsupported form of {code.label}: besides --home, it needs an X, Y or Z, and no I, J, K or R"
+    :no_home(code) => "{code.label} goes by machine zero, so give that with --home X,Y,Z"
+    :from_home_modes => "G53 needs G90 and G0 in force"
     :no_motion => "a position is given, but no motion code (G0 to G3) is in force"
     :out_of_range => "a position, distance or feed is beyond a billion millimeters"
     :center_without_arc => "I, J, K or R is given, but neither G2 nor G3 is in force"

@@ -22,9 +22,9 @@ printf 'G1 X3 Y4 F100\n' > good.nc
 expect_exit 0 "$PROGRAM" good.nc
 expect_text out 'OK: no problems found.'
 
-printf 'G1 X3 Y4 F100\nG28\n' > bad.nc
+printf 'G1 X3 Y4 F100\nG30\n' > bad.nc
 expect_exit 1 "$PROGRAM" - < bad.nc
-expect_text err 'line 2: unsupported code G28'
+expect_text err 'line 2: unsupported code G30'
 
 expect_exit 1 "$PROGRAM" - < /dev/null
 expect_text err 'line 1: the file has no blocks'
