@@ -29,6 +29,10 @@ pub data Block {
   center: PerAxis<Number?> = PerAxis { x: none, y: none, z: none },  // I, J and K
   radius: Number? = none,
   home_code: HomeCode? = none,
+  applies_length: Bool = false,   // G43
+  cancels_length: Bool = false,   // G49
+  length_offset: Number? = none,  // H
+  changes_tool: Bool = false,
   is_dwell: Bool = false,
   dwell_time: Number? = none,
   ends_program: Bool = false,
@@ -52,6 +56,9 @@ type Code =
   | home(HomeCode)
   | spindle(Spindle)
   | coolant(is_on: Bool)
+  | apply_length
+  | cancel_length
+  | tool_change
   | dwell
   | end_of_program
   | same_path  // It's understood, and has no effect on the programmed path.
@@ -70,10 +77,11 @@ table g_code(tenths: Int) -> Code? {
   210 or 710 => :units(:mm)
   280        => :home(:return_home)
   530        => :home(:from_home)
+  430        => :apply_length
+  490        => :cancel_length
   900        => :distance(:absolute)
   910        => :distance(:incremental)
   400        => :same_path  // no cutter compensation
-  490        => :same_path  // no tool length offset
   540        => :same_path  // the first work offset, in which all positions are given
   800        => :same_path  // no canned cycle
   911        => :same_path  // arc centers are given from the arc's start
@@ -86,10 +94,10 @@ table m_code(tenths: Int) -> Code? {
   30        => :spindle(:forward)
   40        => :spindle(:reverse)
   50        => :spindle(:stopped)
+  60        => :tool_change
   70 or 80  => :coolant(true)  // Mist and flood can be on together.
   90        => :coolant(false)
   0 or 10   => :same_path  // pause
-  60        => :same_path  // tool change
   else      => none
 }
 
@@ -99,10 +107,10 @@ pub spec fn is_supported(word: Word) -> Bool {
   code = word.number / 100_000_000
   match word.letter {
     'G' if is_whole =>
-      code is 0..=4 | 17..=21 | 28 | 40 | 49 | 53 | 54 | 70 | 71 | 80 | 90 | 91 | 94
+      code is 0..=4 | 17..=21 | 28 | 40 | 43 | 49 | 53 | 54 | 70 | 71 | 80 | 90 | 91 | 94
     'G' => word.number == 9_110_000_000
     'M' => is_whole and code is 0..=9 | 30
-    'X' | 'Y' | 'Z' | 'I' | 'J' | 'K' | 'R' | 'F' | 'P' | 'N' | 'O' | 'S' | 'T' => true
+    'X' | 'Y' | 'Z' | 'I' | 'J' | 'K' | 'R' | 'F' | 'H' | 'P' | 'N' | 'O' | 'S' | 'T' => true
     else => false
   }
 }
@@ -129,6 +137,7 @@ pub spec fn obeys(block: Block, word: Word) -> Bool {
     'K' => block.center.z == number
     'R' => block.radius == number
     'F' => block.feed == number
+    'H' => block.length_offset == number
     'P' => block.dwell_time == number
     'N' => block.sequence_number == number
     'O' => block.program_number == number
@@ -139,6 +148,7 @@ pub spec fn obeys(block: Block, word: Word) -> Bool {
       3 => block.spindle == :forward
       4 => block.spindle == :reverse
       5 => block.spindle == :stopped
+      6 => block.changes_tool
       7 | 8 => block.is_coolant_on == true
       9 => block.is_coolant_on == false
       else => true
@@ -156,6 +166,8 @@ pub spec fn obeys(block: Block, word: Word) -> Bool {
       21 | 71 => block.units == :mm
       28 => block.home_code == :return_home
       53 => block.home_code == :from_home
+      43 => block.applies_length
+      49 => block.cancels_length
       90 => block.distance == :absolute
       91 => block.distance == :incremental
       else => true
@@ -175,6 +187,9 @@ spec fn adds_nothing(block: Block, words: [Word]) -> Bool {
     and (block.units is none or has_code(words, 'G', 20, 21) or has_code(words, 'G', 70, 71))
     and (block.distance is none or has_code(words, 'G', 90, 91))
     and (block.home_code is none or has_code(words, 'G', 28, 28) or has_code(words, 'G', 53, 53))
+    and (not block.applies_length or has_code(words, 'G', 43, 43))
+    and (not block.cancels_length or has_code(words, 'G', 49, 49))
+    and (not block.changes_tool or has_code(words, 'M', 6, 6))
     and (not block.is_dwell or has_code(words, 'G', 4, 4))
     and (not block.ends_program or has_end(words))
     and (block.target.x is none or has_letter(words, 'X'))
@@ -185,6 +200,7 @@ spec fn adds_nothing(block: Block, words: [Word]) -> Bool {
     and (block.center.z is none or has_letter(words, 'K'))
     and (block.radius is none or has_letter(words, 'R'))
     and (block.feed is none or has_letter(words, 'F'))
+    and (block.length_offset is none or has_letter(words, 'H'))
     and (block.dwell_time is none or has_letter(words, 'P'))
     and (block.sequence_number is none or has_letter(words, 'N'))
     and (block.program_number is none or has_letter(words, 'O'))
@@ -224,6 +240,7 @@ spec fn are_rivals(a: Word, b: Word) -> Bool {
       17..=19 => second is 17..=19
       20 | 70 => second is 21 | 71
       28 => second == 53
+      43 => second == 49
       90 => second == 91
       else => false
     }
@@ -232,15 +249,29 @@ spec fn are_rivals(a: Word, b: Word) -> Bool {
   }
 }
 
+// An H's sign is judged along with its code.
 spec fn has_no_stray_minus(words: [Word]) -> Bool {
   every word in words {
-    word.number >= 0 or word.letter is 'X'..='Z' | 'I'..='K' | 'R'
+    word.number >= 0 or word.letter is 'X'..='Z' | 'I'..='K' | 'R' | 'H'
   }
 }
 
 // Says that each word has those that it needs beside it, and none that it can't take.
 spec fn has_good_form(block: Block) -> Bool {
-  has_no_odd_dwell(block) and has_no_odd_home_code(block)
+  has_no_rival_codes(block)
+    and has_no_odd_dwell(block)
+    and has_no_odd_home_code(block)
+    and has_no_odd_length(block)
+}
+
+// A Block has room for both of these, so that neither's other words are blamed for the clash.
+spec fn has_no_rival_codes(block: Block) -> Bool {
+  not (block.applies_length and block.cancels_length)
+}
+
+spec fn has_no_odd_length(block: Block) -> Bool {
+  offset = block.length_offset else return not block.applies_length
+  block.applies_length and offset > 0 and offset % 100_000_000 == 0
 }
 
 spec fn has_no_odd_home_code(block: Block) -> Bool {
@@ -282,11 +313,15 @@ pub fn read_block(words: [Word]) -> Block {
   var block = Block {}, problems = List<Problem>()
   for at, word in words {
     invariant if problems.is_empty() {
-      is_meaning(block, words[..at]) and has_no_stray_minus(words[..at])
+      is_meaning(block, words[..at])
+        and has_no_stray_minus(words[..at])
+        and has_no_rival_codes(block)
     }
 
     invariant every meant: Block {
-      if is_meaning(meant, words) and has_no_stray_minus(words) { problems.is_empty() }
+      if is_meaning(meant, words) and has_no_stray_minus(words) and has_no_rival_codes(meant) {
+        problems.is_empty()
+      }
     }
 
     invariant names_unsupported(problems, words[..at])
@@ -296,6 +331,7 @@ pub fn read_block(words: [Word]) -> Block {
 
   if block.dwell_problem() is some(problem) { problems.push(problem) }
   if block.home_problem() is some(problem) { problems.push(problem) }
+  if block.length_problem() is some(problem) { problems.push(problem) }
   if not problems.is_empty() { fail BadBlock { problems } }
   block
 }
@@ -340,6 +376,15 @@ fn Block.home_problem(self) -> Problem? {
   if has_any(@target) and not @has_center() { none } else { :unsupported_home_form(code) }
 }
 
+fn Block.length_problem(self) -> Problem? {
+  if not @applies_length {
+    return if @length_offset is none { none } else { :offset_without_length }
+  }
+
+  is_good = @length_offset is some(offset) and offset > 0 and offset % length.one == 0
+  if is_good { none } else { :length_without_offset }
+}
+
 fn Block.add(edit self, word: Word) {
   match word.letter {
     'G' | 'M' => @add_code(word)
@@ -350,6 +395,7 @@ fn Block.add(edit self, word: Word) {
     'J' => set_once(edit @center.y, word.number, word)
     'K' => set_once(edit @center.z, word.number, word)
     'R' => set_once(edit @radius, word.number, word)
+    'H' => set_once(edit @length_offset, word.number, word)
     'P' => {
       // Even a negative time is kept, so that its G4 isn't also said to lack a P.
       set_once(edit @dwell_time, word.number, word)
@@ -365,17 +411,33 @@ fn Block.add(edit self, word: Word) {
 }
 
 fn Block.add_code(edit self, word: Word) {
-  match look_up_code(word) else fail Problem.unsupported_code(word.text) {
+  code = look_up_code(word) else fail Problem.unsupported_code(word.text)
+  match code {
     :motion(motion) => set_once(edit @motion, motion, word)
     :plane(plane) => set_once(edit @plane, plane, word)
     :units(units) => set_once(edit @units, units, word)
     :distance(distance) => set_once(edit @distance, distance, word)
-    :home(code) => set_once(edit @home_code, code, word)
+    :home(home_code) => set_once(edit @home_code, home_code, word)
     :spindle(spindle) => set_once(edit @spindle, spindle, word)
     :coolant(is_on) => set_once(edit @is_coolant_on, is_on, word)
+    :apply_length => @applies_length = true
+    :cancel_length => @cancels_length = true
+    :tool_change => @changes_tool = true
     :dwell => @is_dwell = true
     :end_of_program => @ends_program = true
     :same_path => {}
+  }
+
+  // The code is kept even so, or its H would also be said to lack it.
+  if @has_rival_of(code) { fail Problem.contradiction(word.text) }
+}
+
+// Finds the rivals that are kept in another field.
+fn Block.has_rival_of(self, code: Code) -> Bool {
+  match code {
+    :apply_length => @cancels_length
+    :cancel_length => @applies_length
+    else => false
   }
 }
 

@@ -20,7 +20,7 @@ test "each word lands in its field, in any order" {
     }
 }
 
-test "words that don't affect the path ask for nothing else" {
+test "words that don't move the cutter ask for nothing else" {
   (spindle_code, spindle) = each(("M3", Spindle.forward), ("M4", :reverse), ("M5", :stopped))
   (coolant_code, is_coolant_on) = each(("M7 M8", true), ("M9", false))
   expect block_of("O1 N2 G40 G49 G54 G80 G94 S900 T3 M0 M1 {spindle_code} M6 {coolant_code}")
@@ -29,15 +29,17 @@ test "words that don't affect the path ask for nothing else" {
       sequence_number: 2 * one,
       speed: 900 * one,
       tool: 3 * one,
+      cancels_length: true,
+      changes_tool: true,
       spindle,
       is_coolant_on,
     }
 }
 
 test "every unsupported word on a line is reported" {
-  expect problems_of("G43 H1 Z5 M98 G1.01") == [
-    "unsupported code G43",
-    "unsupported word H1",
+  expect problems_of("G41 D1 Z5 M98 G1.01") == [
+    "unsupported code G41",
+    "unsupported word D1",
     "unsupported code M98",
     "unsupported code G1.01",
   ]
@@ -98,4 +100,18 @@ test "G28 and G53 need an X, Y or Z, and can't take a center, an R or each other
   }
 
   expect problems_of("G28 G53 Z0") == ["G53 contradicts an earlier word on its line"]
+}
+
+test "G43 needs a whole H above zero, and H needs G43" {
+  expect block_of(each("G43 H1", "H01. G43 G43 H1"))
+    == Block { applies_length: true, length_offset: one }
+  expect problems_of("G43 {each("", "Z5", "H0", "H-1", "H1.5", "H0.00000001")}")
+    == ["G43 needs a whole H above zero on its line"]
+  expect problems_of(each("H1", "G49 H0", "H-1")) == ["unsupported word H, on a line with no G43"]
+}
+
+test "G43 and G49 are rivals, and the H isn't blamed for that" {
+  expect problems_of("G43 G49 H1") == ["G49 contradicts an earlier word on its line"]
+  expect problems_of("G49 G43 H1") == ["G43 contradicts an earlier word on its line"]
+  expect problems_of("G43 H1 H2") == ["H2 contradicts an earlier word on its line"]
 }

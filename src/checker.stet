@@ -29,8 +29,15 @@ pub type Checker {
 pub fn Checker.new(tolerance: Length, home: Point?) -> Checker {
   claim result.machine.tolerance == tolerance and result.machine.home == home
   claim result.machine.position == (home else space.origin)
-  claim result.machine.modes
-    == Modes { motion: none, plane: :xy, units: :mm, distance: :absolute, feed: none }
+  claim result.machine.modes == Modes {
+    motion: none,
+    plane: :xy,
+    units: :mm,
+    distance: :absolute,
+    feed: none,
+    tool_length: :unused,
+  }
+
   claim result.stage is :not_begun and result.stopped_at is none and result.findings.is_empty()
   claim result.line == 0 and not result.has_block
 

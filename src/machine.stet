@@ -1,6 +1,6 @@
 // Follows a program as a machine would: keeps the modal settings and the cutter's position, and
 // turns each block into the segments that it cuts.
-part machine_home
+part machine_home, machine_tool_length
 
 import ./arc { Arc, Course, Fault }
 import ./block { Block, Distance, HomeCode, Motion, asks_for_move }
@@ -15,6 +15,7 @@ pub data Modes {
   units: Units = :mm,
   distance: Distance = :absolute,
   feed: Length? = none,  // This is per minute, and keeps its real speed when the units change.
+  tool_length: ToolLength = :unused,
 }
 
 pub data Segment { motion: Motion, modes: Modes, start: Point, end: Point, shape: Shape }
@@ -123,6 +124,7 @@ spec fn is_straight(segment: Segment, motion: Motion) -> Bool {
 // Says that the block has all that it needs from the user and from earlier lines.
 pub spec fn is_well_formed(block: Block, machine: Machine) -> Bool {
   before = machine.modes
+  if needs_tool_length(block, before) and is_length_cancelled(block, before) { return false }
   match block.home_code {
     some(:return_home) => machine.home is not none
     some(:from_home) => machine.home is not none
@@ -234,6 +236,8 @@ spec fn are_in_force(now: Modes, before: Modes, block: Block) -> Bool {
     and now.plane == (block.plane else before.plane)
     and now.units == (block.units else before.units)
     and now.distance == (block.distance else before.distance)
+    and (now.tool_length is :cancelled) == is_length_cancelled(block, before)
+    and (now.tool_length is :unused) == (before.tool_length is :unused and not block.applies_length)
     and match block.feed {
       none => now.feed == before.feed
       some(number) => now.feed is some(feed) and feed == exact_length(number, now.units)
@@ -254,12 +258,14 @@ fn Modes.after(self, block: Block) -> Modes {
     units,
     distance: block.distance else @distance,
     feed: if block.feed is some(feed) { to_length(feed, units) } else { @feed },
+    tool_length: @tool_length.after(block),
   }
 }
 
 fn Machine.plan_path(self, block: Block, modes: Modes) -> List<Segment> {
   if block.home_code is some(code) { return @plan_by_home(code, block, modes) }
   if not block.has_move() { return [] }
+  check_tool_length(block, modes)
   [@plan_segment(block, modes)]
 }
 

@@ -115,3 +115,23 @@ test "a missing home is named before anything else that a move lacks" {
 }
 
 expect segments_of("G0 G53 Z1000000000", far_corner) fails Problem.out_of_range
+
+expect ends_of("G0 G43 H7 Z5\nG43 H8\nX1") == [point(0, 0, 5), point(1, 0, 5)]
+
+test "G49 or M6 cancels the length, for a Z in G90 on its own line or a later one" {
+  move = each("G0 Z5", "G1 X1 Z0", "G2 I1 Z-1", "G28 Z0")
+  expect segments_of(
+    "G43 H1\n{each("G49", "T2 M6")}{each(" ", "\nG0 X1\n")}{move}",
+    far_corner,
+  ) fails Problem.no_tool_length
+}
+
+test "other moves need no length" {
+  move = each("G0 X1 Y1", "G2 I1", "G91 G0 Z5", "G91 G28 Z0", "G28 X0", "G0 G53 Z0")
+  expect not segments_of("G43 H1\nG49 M6\n{move}", far_corner).is_empty()
+}
+
+test "nothing is cancelled before the first G43, or after the next" {
+  start = each("G49\nM6", "G43 H1\nG49\nG43 H2", "G43 H1\nM6 G43 H2", "G43 H1\nG43 H2 M6")
+  expect ends_of("{start}{each(" ", "\n")}G0 Z5") == [point(0, 0, 5)]
+}

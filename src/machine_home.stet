@@ -38,6 +38,7 @@ fn Machine.plan_by_home(self, code: HomeCode, block: Block, modes: Modes) -> Lis
 
   match code {
     :return_home => {
+      check_tool_length(block, modes)
       via = locate(@position, block.target, modes.units, modes.distance)
       [straight(:rapid, modes, @position, via), straight(:rapid, modes, via, base)]
     }

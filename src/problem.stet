@@ -21,6 +21,9 @@ pub type Problem =
   | unsupported_home_form(HomeCode)
   | no_home(HomeCode)
   | from_home_modes
+  | length_without_offset
+  | offset_without_length
+  | no_tool_length
   | no_motion
   | out_of_range
   | center_without_arc
@@ -53,6 +56,10 @@ pub fn Problem.message(self) -> Text {
       "unsupported form of {code.label}: besides --home, it needs an X, Y or Z, and no I, J, K or R"
     :no_home(code) => "{code.label} goes by machine zero, so give that with --home X,Y,Z"
     :from_home_modes => "G53 needs G90 and G0 in force"
+    :length_without_offset => "G43 needs a whole H above zero on its line"
+    :offset_without_length => "unsupported word H, on a line with no G43"
+    :no_tool_length =>
+      "this move needs a tool length, but G49 or M6 cancelled it, with no G43 since"
     :no_motion => "a position is given, but no motion code (G0 to G3) is in force"
     :out_of_range => "a position, distance or feed is beyond a billion millimeters"
     :center_without_arc => "I, J, K or R is given, but neither G2 nor G3 is in force"
