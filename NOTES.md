@@ -48,9 +48,8 @@ None.
 - A cycle lasts from its code's own line, so a G43 can't share that line. A G4 can't share a hole's
   line, but may stand between holes. So may G18, G19 and G91, if they're undone by the next hole.
 - A hole may start exactly at R.
-- A line that's well written but can't be followed gets one problem. A missing home comes first,
-  then a cancelled tool length, and then the rest. None of those is looked for once the path has
-  stopped.
+- A line that's well written but can't be followed, say for want of a home or a tool length, gets
+  just one problem, and none once the path has stopped.
 - An arc's I, J, K and R aren't modal. An I, J or K that's left out is zero, and the one that's off
   the plane may only be zero. An arc may not have both a center and an R.
 - An arc with I, J or K is a full circle only if it ends in exactly the direction from its center

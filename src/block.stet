@@ -17,6 +17,17 @@ pub table HomeCode | label: Str {
   from_home        | "G53"
 }
 
+// `cuts_back` is set if the cutter comes back to R at the feed, as a tap or a reamer has to.
+pub table Cycle | cuts_back: Bool {
+  g81           | false
+  g82           | false
+  g84           | true
+  g85           | true
+}
+
+// Where the cutter goes after a hole: to its height from before the cycle, or to R.
+pub type Retract = to_start | to_r
+
 // A field is none if the line doesn't mention it. Numbers are still in the program's units, since
 // those may be set by an earlier line.
 pub data Block {
@@ -33,6 +44,9 @@ pub data Block {
   cancels_length: Bool = false,   // G49
   length_offset: Number? = none,  // H
   changes_tool: Bool = false,
+  cycle: Cycle? = none,
+  ends_cycle: Bool = false,
+  retract: Retract? = none,
   is_dwell: Bool = false,
   dwell_time: Number? = none,
   ends_program: Bool = false,
@@ -54,6 +68,9 @@ type Code =
   | units(Units)
   | distance(Distance)
   | home(HomeCode)
+  | cycle(Cycle)
+  | end_cycle
+  | retract(Retract)
   | spindle(Spindle)
   | coolant(is_on: Bool)
   | apply_length
@@ -79,11 +96,17 @@ table g_code(tenths: Int) -> Code? {
   530        => :home(:from_home)
   430        => :apply_length
   490        => :cancel_length
+  800        => :end_cycle
+  810        => :cycle(:g81)
+  820        => :cycle(:g82)
+  840        => :cycle(:g84)
+  850        => :cycle(:g85)
   900        => :distance(:absolute)
   910        => :distance(:incremental)
+  980        => :retract(:to_start)
+  990        => :retract(:to_r)
   400        => :same_path  // no cutter compensation
   540        => :same_path  // the first work offset, in which all positions are given
-  800        => :same_path  // no canned cycle
   911        => :same_path  // arc centers are given from the arc's start
   940        => :same_path  // feed per minute
   else       => none
@@ -106,8 +129,8 @@ pub spec fn is_supported(word: Word) -> Bool {
   is_whole = word.number % 100_000_000 == 0
   code = word.number / 100_000_000
   match word.letter {
-    'G' if is_whole =>
-      code is 0..=4 | 17..=21 | 28 | 40 | 43 | 49 | 53 | 54 | 70 | 71 | 80 | 90 | 91 | 94
+    'G' if is_whole => code is 0..=4 | 17..=21 | 28 | 40 | 43 | 49 | 53 | 54 | 70 | 71 | 80..=82
+      | 84 | 85 | 90 | 91 | 94 | 98 | 99
     'G' => word.number == 9_110_000_000
     'M' => is_whole and code is 0..=9 | 30
     'X' | 'Y' | 'Z' | 'I' | 'J' | 'K' | 'R' | 'F' | 'H' | 'P' | 'N' | 'O' | 'S' | 'T' => true
@@ -168,8 +191,15 @@ pub spec fn obeys(block: Block, word: Word) -> Bool {
       53 => block.home_code == :from_home
       43 => block.applies_length
       49 => block.cancels_length
+      80 => block.ends_cycle
+      81 => block.cycle == :g81
+      82 => block.cycle == :g82
+      84 => block.cycle == :g84
+      85 => block.cycle == :g85
       90 => block.distance == :absolute
       91 => block.distance == :incremental
+      98 => block.retract == :to_start
+      99 => block.retract == :to_r
       else => true
     }
     else => true
@@ -190,6 +220,9 @@ spec fn adds_nothing(block: Block, words: [Word]) -> Bool {
     and (not block.applies_length or has_code(words, 'G', 43, 43))
     and (not block.cancels_length or has_code(words, 'G', 49, 49))
     and (not block.changes_tool or has_code(words, 'M', 6, 6))
+    and (block.cycle is none or has_cycle_code(words))
+    and (not block.ends_cycle or has_code(words, 'G', 80, 80))
+    and (block.retract is none or has_code(words, 'G', 98, 99))
     and (not block.is_dwell or has_code(words, 'G', 4, 4))
     and (not block.ends_program or has_end(words))
     and (block.target.x is none or has_letter(words, 'X'))
@@ -218,6 +251,13 @@ pub spec fn has_end(words: [Word]) -> Bool {
   has_code(words, 'M', 2, 2) or has_code(words, 'M', 30, 30)
 }
 
+// Says that the words would drill a hole, if a cycle lasts.
+pub spec fn names_hole(words: [Word]) -> Bool {
+  has_cycle_code(words) or any word in words { word.letter is 'X'..='Z' | 'R' }
+}
+
+spec fn has_cycle_code(words: [Word]) -> Bool { has_code(words, 'G', 81, 85) }
+
 spec fn has_code(words: [Word], letter: u8, first: Int, last: Int) -> Bool {
   any word in words {
     word.letter == letter and first * 100_000_000 <= word.number <= last * 100_000_000
@@ -241,7 +281,9 @@ spec fn are_rivals(a: Word, b: Word) -> Bool {
       20 | 70 => second is 21 | 71
       28 => second == 53
       43 => second == 49
+      81..=85 => second is 0..=3 | 80..=85
       90 => second == 91
+      98 => second == 99
       else => false
     }
     'M' => (first is 3..=5 and second is 3..=5) or (first is 7 | 8 and second == 9)
@@ -264,9 +306,10 @@ spec fn has_good_form(block: Block) -> Bool {
     and has_no_odd_length(block)
 }
 
-// A Block has room for both of these, so that neither's other words are blamed for the clash.
+// A Block has room for both sides of these clashes, so that neither's other words are blamed.
 spec fn has_no_rival_codes(block: Block) -> Bool {
   not (block.applies_length and block.cancels_length)
+    and if block.cycle is not none { block.motion is none and not block.ends_cycle }
 }
 
 spec fn has_no_odd_length(block: Block) -> Bool {
@@ -284,7 +327,9 @@ spec fn has_no_odd_home_code(block: Block) -> Bool {
 
 spec fn has_no_odd_dwell(block: Block) -> Bool {
   block.is_dwell == (block.dwell_time is not none)
-    and if block.is_dwell { block.feed is none and not asks_for_move(block) }
+    and if block.is_dwell {
+      block.feed is none and block.cycle is none and not asks_for_move(block)
+    }
 }
 
 pub fn read_block(words: [Word]) -> Block {
@@ -351,11 +396,13 @@ pub fn problems_with_each(words: [Word]) -> List<Problem> {
   problems
 }
 
-// A center alone asks for a move too, which is a full circle.
-pub fn Block.has_move(self) -> Bool { has_any(@target) or @has_center() }
+// A center alone asks for a move too, which is a full circle, and a cycle code alone drills.
+pub fn Block.has_move(self) -> Bool { has_any(@target) or @has_center() or @cycle is not none }
 
 // An R stands for a center, as I, J and K do.
-pub fn Block.has_center(self) -> Bool { has_any(@center) or @radius is not none }
+pub fn Block.has_center(self) -> Bool { @has_offset() or @radius is not none }
+
+pub fn Block.has_offset(self) -> Bool { has_any(@center) }
 
 fn has_any(numbers: PerAxis<Number?>) -> Bool {
   numbers.x is not none or numbers.y is not none or numbers.z is not none
@@ -420,6 +467,9 @@ fn Block.add_code(edit self, word: Word) {
     :home(home_code) => set_once(edit @home_code, home_code, word)
     :spindle(spindle) => set_once(edit @spindle, spindle, word)
     :coolant(is_on) => set_once(edit @is_coolant_on, is_on, word)
+    :cycle(cycle) => set_once(edit @cycle, cycle, word)
+    :end_cycle => @ends_cycle = true
+    :retract(retract) => set_once(edit @retract, retract, word)
     :apply_length => @applies_length = true
     :cancel_length => @cancels_length = true
     :tool_change => @changes_tool = true
@@ -437,6 +487,8 @@ fn Block.has_rival_of(self, code: Code) -> Bool {
   match code {
     :apply_length => @cancels_length
     :cancel_length => @applies_length
+    :cycle(_) => @motion is not none or @ends_cycle
+    :motion(_) | :end_cycle => @cycle is not none
     else => false
   }
 }

@@ -31,6 +31,7 @@ test "words that don't move the cutter ask for nothing else" {
       tool: 3 * one,
       cancels_length: true,
       changes_tool: true,
+      ends_cycle: true,
       spindle,
       is_coolant_on,
     }
@@ -55,8 +56,8 @@ test "only the declared codes are supported" {
   }
 
   expect supported.join(" ")
-    == "G0 G1 G2 G3 G17 G18 G19 G20 G21 G40 G49 G54 G70 G71 G80 G90 G91 G91.1 G94 "
-      + "M0 M1 M2 M3 M4 M5 M6 M7 M8 M9 M30"
+    == "G0 G1 G2 G3 G17 G18 G19 G20 G21 G40 G49 G54 G70 G71 G80 G81 G82 G84 G85 G90 G91 G91.1 G94 "
+      + "G98 G99 M0 M1 M2 M3 M4 M5 M6 M7 M8 M9 M30"
 }
 
 test "rival words are refused, and a harmless repeat isn't" {
@@ -115,3 +116,13 @@ test "G43 and G49 are rivals, and the H isn't blamed for that" {
   expect problems_of("G49 G43 H1") == ["G43 contradicts an earlier word on its line"]
   expect problems_of("G43 H1 H2") == ["H2 contradicts an earlier word on its line"]
 }
+
+test "a cycle code contradicts another, G80 and a motion code, in either order" {
+  (first, second) = (each("G81", "G84"), each("G82", "G85", "G80", "G0", "G1", "G2", "G3"))
+  expect problems_of("{first} {second}") == ["{second} contradicts an earlier word on its line"]
+  expect problems_of("{second} {first}") == ["{first} contradicts an earlier word on its line"]
+}
+
+expect problems_of("G98 G99") == ["G99 contradicts an earlier word on its line"]
+expect problems_of("G0 G80").is_empty() and problems_of("G81 G99 G81").is_empty()
+expect block_of("G4 P1 G81") fails BadBlock { problems: [:unsupported_dwell] }

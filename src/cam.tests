@@ -130,3 +130,90 @@ test "a Z after a tool change with no G43 stops the path" with scenarios {
       """,
   })
 }
+
+test "a hole that starts below R stops the path" with scenarios {
+  program = """
+    G0 Z20
+    G99 G81 X10 Z-5 R2 F100
+    X20 R10
+    G80
+
+    """
+  expect_result("-", program, CommandResult {
+    exit_code: 1,
+    stderr: "line 3: the cutter starts this hole below R, so it may be in the work\n",
+    stdout: """
+      Lengths: mm. Feeds: mm/min. Arc tolerance: 0.01 mm.
+
+        line  move    modes           to X       to Y       to Z     length       feed
+              start                 0.0000     0.0000     0.0000
+           1  rapid   XY mm abs     0.0000     0.0000    20.0000    20.0000
+           2  rapid   XY mm abs    10.0000     0.0000    20.0000    10.0000
+           2  rapid   XY mm abs    10.0000     0.0000     2.0000    18.0000
+           2  line    XY mm abs    10.0000     0.0000    -5.0000     7.0000     100.00
+           2  rapid   XY mm abs    10.0000     0.0000     2.0000     7.0000
+
+                       segments     length
+      rapid                   4    55.0000
+      cutting                 1     7.0000
+      total                   5    62.0000
+
+      overall extent        min        max       size
+      X                  0.0000    10.0000    10.0000
+      Y                  0.0000     0.0000     0.0000
+      Z                 -5.0000    20.0000    25.0000
+
+      cutting extent        min        max       size
+      X                 10.0000    10.0000     0.0000
+      Y                  0.0000     0.0000     0.0000
+      Z                 -5.0000     2.0000     7.0000
+
+      FAILED: 1 problem. The path and totals leave out everything from line 3 on.
+
+      """,
+  })
+}
+
+test "a hole with no feed is one problem, and keeps its rows" with scenarios {
+  program = """
+    G0 Z10
+    G85 X5 Z-4 R2
+    G1 X10 F100
+
+    """
+  expect_result("-", program, CommandResult {
+    exit_code: 1,
+    stderr: "line 2: a cut has no feed: it needs an F above zero, on this line or an earlier one\n",
+    stdout: """
+      Lengths: mm. Feeds: mm/min. Arc tolerance: 0.01 mm.
+
+        line  move    modes           to X       to Y       to Z     length       feed
+              start                 0.0000     0.0000     0.0000
+           1  rapid   XY mm abs     0.0000     0.0000    10.0000    10.0000
+           2  rapid   XY mm abs     5.0000     0.0000    10.0000     5.0000
+           2  rapid   XY mm abs     5.0000     0.0000     2.0000     8.0000
+           2  line    XY mm abs     5.0000     0.0000    -4.0000     6.0000      unset
+           2  line    XY mm abs     5.0000     0.0000     2.0000     6.0000      unset
+           2  rapid   XY mm abs     5.0000     0.0000    10.0000     8.0000
+           3  line    XY mm abs    10.0000     0.0000    10.0000     5.0000     100.00
+
+                       segments     length
+      rapid                   4    31.0000
+      cutting                 3    17.0000
+      total                   7    48.0000
+
+      overall extent        min        max       size
+      X                  0.0000    10.0000    10.0000
+      Y                  0.0000     0.0000     0.0000
+      Z                 -4.0000    10.0000    14.0000
+
+      cutting extent        min        max       size
+      X                  5.0000    10.0000     5.0000
+      Y                  0.0000     0.0000     0.0000
+      Z                 -4.0000    10.0000    14.0000
+
+      FAILED: 1 problem.
+
+      """,
+  })
+}

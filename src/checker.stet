@@ -36,6 +36,8 @@ pub fn Checker.new(tolerance: Length, home: Point?) -> Checker {
     distance: :absolute,
     feed: none,
     tool_length: :unused,
+    drilling: none,
+    retract: :to_start,
   }
 
   claim result.stage is :not_begun and result.stopped_at is none and result.findings.is_empty()
@@ -57,10 +59,13 @@ pub fn Checker.read(edit self, text: [u8]) -> List<Segment> {
     }
   }
 
-  // Whatever else a line does, such as switch units, it can't move an axis that it doesn't name.
+  // Whatever else a line does, such as switch units, it can't move an axis that it doesn't name,
+  // except that a hole may leave the cutter at another height.
   claim block.has_letter(words_on(text), 'X') or @machine.position.x == old @machine.position.x
   claim block.has_letter(words_on(text), 'Y') or @machine.position.y == old @machine.position.y
-  claim block.has_letter(words_on(text), 'Z') or @machine.position.z == old @machine.position.z
+  claim block.has_letter(words_on(text), 'Z')
+    or @machine.position.z == old @machine.position.z
+    or (@machine.modes.drilling is not none and block.names_hole(words_on(text)))
 
   // A good line is traced, and nothing is found on it but a rejected arc or a cut with no feed.
   claim if old @stopped_at is none and old @stage is not :ended(_) and is_good(text, old @machine) {

@@ -1,21 +1,23 @@
 // Follows a program as a machine would: keeps the modal settings and the cutter's position, and
 // turns each block into the segments that it cuts.
-part machine_home, machine_tool_length
+part machine_drilling, machine_home, machine_tool_length
 
 import ./arc { Arc, Course, Fault }
-import ./block { Block, Distance, HomeCode, Motion, asks_for_move }
+import ./block { Block, Cycle, Distance, HomeCode, Motion, Retract, asks_for_move }
 import ./length { Length, Number, Units, exact_length }
 import ./problem { Problem }
 import ./space { Axis, Extent, PerAxis, Plane, Point }
 
 // The settings that stay in force until they're changed, with their values at the start.
 pub data Modes {
-  motion: Motion? = none,
+  motion: Motion? = none,  // A cycle leaves this alone, so that it's in force again after G80.
   plane: Plane = :xy,
   units: Units = :mm,
   distance: Distance = :absolute,
   feed: Length? = none,  // This is per minute, and keeps its real speed when the units change.
   tool_length: ToolLength = :unused,
+  drilling: Drilling? = none,
+  retract: Retract = :to_start,
 }
 
 pub data Segment { motion: Motion, modes: Modes, start: Point, end: Point, shape: Shape }
@@ -63,9 +65,12 @@ pub fn Machine.run(edit self, block: Block) -> List<Segment> {
   claim @tolerance == old @tolerance and @home == old @home
   claim if fails { identical(self, old self) }
 
-  // An axis that the block doesn't name stays put, whatever happens to the units.
+  // An axis that the block doesn't name stays put, whatever happens to the units. Only a hole
+  // may leave the cutter at another height.
   claim every axis: Axis {
-    if block.target.on(axis) is none { @position.on(axis) == (old @position).on(axis) }
+    if block.target.on(axis) is none and not (axis is :z and asks_for_hole(block, old @modes)) {
+      @position.on(axis) == (old @position).on(axis)
+    }
   }
 
   claim if succeeds { is_step(old self, block, self, result) }
@@ -78,7 +83,7 @@ pub fn Machine.run(edit self, block: Block) -> List<Segment> {
   // A change of units alone is always accepted, and makes no segment.
   claim if block == Block { units: block.units } { succeeds and result.is_empty() }
 
-  modes = @modes.after(block)
+  modes = @modes.after(block, @position.z)
   path = @plan_path(block, modes)
   @modes = modes
   if path.last() is some(last) { @position = last.end }
@@ -91,11 +96,14 @@ pub spec fn is_step(before: Machine, block: Block, after: Machine, path: [Segmen
     and after.home == before.home
     and is_well_formed(block, before)
     and are_in_force(after.modes, before.modes, block)
+    and is_drilling_in_force(after.modes.drilling, before, block)
     and is_unbroken(path, before.position, after.position)
     and (every segment in path { segment.modes == after.modes })
     and match block.home_code {
       some(:return_home) => is_return_home(path, before, block)
       some(:from_home) => is_move_from_home(path, before, block)
+      none if asks_for_hole(block, before.modes) =>
+        is_hole(path, before.position, block, after.modes)
       none if asks_for_move(block) => is_plain_move(path, before, block)
       none => path.is_empty()
     }
@@ -125,6 +133,7 @@ spec fn is_straight(segment: Segment, motion: Motion) -> Bool {
 pub spec fn is_well_formed(block: Block, machine: Machine) -> Bool {
   before = machine.modes
   if needs_tool_length(block, before) and is_length_cancelled(block, before) { return false }
+  if is_in_cycle(block, before) { return suits_cycle(block, machine) }
   match block.home_code {
     some(:return_home) => machine.home is not none
     some(:from_home) => machine.home is not none
@@ -238,6 +247,7 @@ spec fn are_in_force(now: Modes, before: Modes, block: Block) -> Bool {
     and now.distance == (block.distance else before.distance)
     and (now.tool_length is :cancelled) == is_length_cancelled(block, before)
     and (now.tool_length is :unused) == (before.tool_length is :unused and not block.applies_length)
+    and now.retract == (block.retract else before.retract)
     and match block.feed {
       none => now.feed == before.feed
       some(number) => now.feed is some(feed) and feed == exact_length(number, now.units)
@@ -250,7 +260,7 @@ spec fn is_center(center: Point, start: Point, block: Block, units: Units) -> Bo
   }
 }
 
-fn Modes.after(self, block: Block) -> Modes {
+fn Modes.after(self, block: Block, height: Length) -> Modes {
   units = block.units else @units
   Modes {
     motion: block.motion else @motion,
@@ -259,11 +269,14 @@ fn Modes.after(self, block: Block) -> Modes {
     distance: block.distance else @distance,
     feed: if block.feed is some(feed) { to_length(feed, units) } else { @feed },
     tool_length: @tool_length.after(block),
+    drilling: @drilling_after(block, units, height),
+    retract: block.retract else @retract,
   }
 }
 
 fn Machine.plan_path(self, block: Block, modes: Modes) -> List<Segment> {
   if block.home_code is some(code) { return @plan_by_home(code, block, modes) }
+  if modes.drilling is some(drilling) { return @plan_in_cycle(drilling, block, modes) }
   if not block.has_move() { return [] }
   check_tool_length(block, modes)
   [@plan_segment(block, modes)]

@@ -135,3 +135,64 @@ test "nothing is cancelled before the first G43, or after the next" {
   start = each("G49\nM6", "G43 H1\nG49\nG43 H2", "G43 H1\nM6 G43 H2", "G43 H1\nG43 H2 M6")
   expect ends_of("{start}{each(" ", "\n")}G0 Z5") == [point(0, 0, 5)]
 }
+
+// This leaves the cutter at X1 Y0 Z10, in a cycle.
+const first_hole = "G0 Z10\nG81 X1 Z-5 R2"
+
+fn heights_of(program: Str) -> List<F64> { ends_of(program).map(end => F64(end.z) / 1e9) }
+
+test "a hole goes over, down to R, in and out, and only G84 and G85 cut on the way out" {
+  expect ends_of(first_hole)[1..]
+    == [point(1, 0, 10), point(1, 0, 2), point(1, 0, -5), point(1, 0, 10)]
+  expect motions_of("{each("G81", "G82")} Z-5 R0") == [:rapid, :rapid, :linear, :rapid]
+  expect motions_of("{each("G84", "G85")} Z-5 R0") == [:rapid, :rapid, :linear, :linear, :rapid]
+}
+
+test "each line with a cycle code, X, Y, Z or R drills, and no other does" {
+  expect segments_of("{first_hole}\n{each("G82", "X1", "Y2", "Z-6", "R3")}").size == 9
+  expect segments_of("{first_hole}\n{each("F9", "G99", "G20", "G4 P1", "G18 G91", "M6")}").size == 5
+}
+
+test "the depth and R keep their real lengths, through changes of units and cycle code" {
+  expect heights_of("{first_hole}\nG20\nG85 X1\nZ-1")[5..]
+    == [10, 2, -5, 2, 10, 10, 2, -25.4, 2, 10]
+}
+
+test "G98 goes back to the height from before the first hole, and G99 outlasts a cycle" {
+  expect heights_of("G99 {first_hole}\nG82 G98 R1")[4..] == [2, 2, 1, -5, 10]
+  expect heights_of("G99 {first_hole}\nG80\nG81 Z-5 R1\nG98 X2")[5..] == [2, 1, -5, 1, 1, 1, -5, 2]
+}
+
+test "G80 restores the motion code, G0 to G3 replace it, and both forget the levels" {
+  expect motions_of("G1\nG81 Z-5 R0\nG80 X2")[4..] == [:linear]
+  expect motions_of("{first_hole}\nG1\nZ2")[5..] == [:linear]
+  expect segments_of("G81 Z-5 R0\nG80 X2") fails Problem.no_motion
+  expect segments_of(
+    "{first_hole}\n{each("G80", "G0", "G3")}\nG81 {each("", "Z-5", "R2")}"
+  ) fails Problem.hole_without_levels
+}
+
+test "a hole needs G17, G90, a Z below R, and a start that isn't below R" {
+  expect segments_of(
+    "{first_hole}\n{each("G18", "G19", "G91")}{each(" ", "\n")}X2"
+  ) fails Problem.hole_modes
+  expect segments_of("{first_hole}\n{each("Z2", "Z3", "R-5")}") fails Problem.hole_without_depth
+  expect segments_of("{first_hole}\nR10.00000001") fails Problem.start_below_r
+  expect heights_of("{first_hole}\nR10")[5..] == [10, 10, -5, 10]
+}
+
+test "I, J, K, G28, G43 and G53 are refused while a cycle lasts, but not on its G80's line" {
+  move = each("G28 Z0", "G53 Z0", "G43 H1", "G43 H1 Z-6")
+  expect segments_of(
+    "{first_hole}\n{each("", "G82")} {move}",
+    far_corner,
+  ) fails Problem.during_cycle(_)
+  expect segments_of("{first_hole}\n{each("I1", "X2 J0", "K3")}") fails Problem.during_cycle(_)
+  expect segments_of("{first_hole}\n{each("G80", "G0")} {move}", far_corner) succeeds
+}
+
+test "a hole needs its tool length, even with no Z on its line" {
+  expect segments_of(
+    "G43 H1\n{first_hole}\n{each("G49", "M6")}{each(" ", "\n")}X2"
+  ) fails Problem.no_tool_length
+}

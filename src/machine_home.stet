@@ -28,6 +28,7 @@ spec fn is_move_from_home(path: [Segment], before: Machine, block: Block) -> Boo
 
 fn Machine.plan_by_home(self, code: HomeCode, block: Block, modes: Modes) -> List<Segment> {
   home = @home else fail Problem.no_home(code)
+  if modes.drilling is not none { fail Problem.during_cycle(code.label) }
 
   // This is home on the axes that are named, and where the cutter is on the others.
   base: Point = PerAxis {

@@ -14,8 +14,9 @@ pub spec fn is_length_cancelled(block: Block, before: Modes) -> Bool {
   }
 }
 
-// Says that the block has a Z in G90, other than G53's.
+// Says that the block drills a hole, or has a Z in G90, other than G53's.
 pub spec fn needs_tool_length(block: Block, before: Modes) -> Bool {
+  if asks_for_hole(block, before) { return true }
   block.target.z is not none
     and (block.distance else before.distance) is :absolute
     and block.home_code != :from_home

@@ -24,6 +24,11 @@ pub type Problem =
   | length_without_offset
   | offset_without_length
   | no_tool_length
+  | during_cycle(words: Text)
+  | hole_modes
+  | hole_without_levels
+  | hole_without_depth
+  | start_below_r
   | no_motion
   | out_of_range
   | center_without_arc
@@ -60,6 +65,11 @@ pub fn Problem.message(self) -> Text {
     :offset_without_length => "unsupported word H, on a line with no G43"
     :no_tool_length =>
       "this move needs a tool length, but G49 or M6 cancelled it, with no G43 since"
+    :during_cycle(words) => "{words} can't be given while a drilling cycle lasts"
+    :hole_modes => "a hole needs G17 and G90 in force"
+    :hole_without_levels => "a cycle's first hole needs both a Z and an R"
+    :hole_without_depth => "a hole needs a Z below R"
+    :start_below_r => "the cutter starts this hole below R, so it may be in the work"
     :no_motion => "a position is given, but no motion code (G0 to G3) is in force"
     :out_of_range => "a position, distance or feed is beyond a billion millimeters"
     :center_without_arc => "I, J, K or R is given, but neither G2 nor G3 is in force"

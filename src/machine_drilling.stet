@@ -1,0 +1,129 @@
+// Drilling cycles, and the path of each hole.
+part of machine
+
+// What's in force while a cycle lasts. A first hole that leaves out a level is refused.
+pub data Drilling {
+  cycle: Cycle,
+  depth: Length?,
+  r_level: Length?,
+  start_height: Length,  // Where the cutter was before the first hole.
+}
+
+// Says that a cycle lasts on this block's line.
+pub spec fn is_in_cycle(block: Block, before: Modes) -> Bool {
+  block.cycle is not none
+    or (before.drilling is not none and not block.ends_cycle and block.motion is none)
+}
+
+pub spec fn asks_for_hole(block: Block, before: Modes) -> Bool {
+  block.cycle is not none or (is_in_cycle(block, before) and asks_for_move(block))
+}
+
+// The depth and R in force for a block in a cycle.
+spec fn depth_for(block: Block, before: Modes) -> Int? {
+  if block.target.z is some(number) { return exact_length(number, block.units else before.units) }
+  if before.drilling is some(drilling) and drilling.depth is some(depth) { depth } else { none }
+}
+
+spec fn r_level_for(block: Block, before: Modes) -> Int? {
+  if block.radius is some(number) { return exact_length(number, block.units else before.units) }
+  if before.drilling is some(drilling) and drilling.r_level is some(level) { level } else { none }
+}
+
+spec fn is_drilling_in_force(now: Drilling?, before: Machine, block: Block) -> Bool {
+  drilling = now else return not is_in_cycle(block, before.modes)
+  earlier = before.modes.drilling
+  is_in_cycle(block, before.modes)
+    and (block.cycle else earlier?.cycle) == drilling.cycle
+    and drilling.depth == depth_for(block, before.modes)
+    and drilling.r_level == r_level_for(block, before.modes)
+    and drilling.start_height == (earlier?.start_height else before.position.z)
+}
+
+spec fn suits_cycle(block: Block, machine: Machine) -> Bool {
+  before = machine.modes
+  block.home_code is none
+    and not block.applies_length
+    and (every axis: Axis { block.center.on(axis) is none })
+    and if asks_for_hole(block, before) {
+      (block.plane else before.plane) is :xy
+        and (block.distance else before.distance) is :absolute
+        and depth_for(block, before) is some(depth)
+        and r_level_for(block, before) is some(level)
+        and depth < level <= machine.position.z
+    }
+}
+
+// The four or five segments of a hole, which all end on its center line.
+spec fn is_hole(path: [Segment], start: Point, block: Block, modes: Modes) -> Bool {
+  Drilling { cycle, depth, r_level, start_height } = modes.drilling else return false
+  cuts_back = cycle is :g84 | :g85
+  if path.size != if cuts_back { 5 } else { 4 } { return false }
+  x = if block.target.x is some(number) { exact_length(number, modes.units) } else { start.x }
+  y = if block.target.y is some(number) { exact_length(number, modes.units) } else { start.y }
+  (every segment in path { segment.end.x == x and segment.end.y == y })
+    and goes_to(path[0], :rapid, start.z)
+    and goes_to(path[1], :rapid, r_level)
+    and goes_to(path[2], :linear, depth)
+    and (if cuts_back { goes_to(path[3], :linear, r_level) })
+    and goes_to(
+      path[path.size - 1],
+      :rapid,
+      if modes.retract is :to_r { r_level } else { start_height },
+    )
+}
+
+spec fn goes_to(segment: Segment, motion: Motion, height: Length?) -> Bool {
+  is_straight(segment, motion) and height == segment.end.z
+}
+
+// `height` is the cutter's, before the block.
+fn Modes.drilling_after(self, block: Block, units: Units, height: Length) -> Drilling? {
+  if block.cycle is none and (block.ends_cycle or block.motion is not none) { return none }
+  var drilling = @drilling
+    else Drilling { cycle: try block.cycle, depth: none, r_level: none, start_height: height }
+  if block.cycle is some(cycle) { drilling.cycle = cycle }
+  if block.target.z is some(number) { drilling.depth = to_length(number, units) }
+  if block.radius is some(number) { drilling.r_level = to_length(number, units) }
+  drilling
+}
+
+fn Machine.plan_in_cycle(self, drilling: Drilling, block: Block, modes: Modes) -> List<Segment> {
+  if block.applies_length { fail Problem.during_cycle("G43") }
+  if block.has_offset() { fail Problem.during_cycle("I, J or K") }
+  if not block.has_move() { return [] }
+  if modes.tool_length is :cancelled { fail Problem.no_tool_length }
+  if modes.plane != :xy or modes.distance != :absolute { fail Problem.hole_modes }
+  depth = drilling.depth else fail Problem.hole_without_levels
+  r_level = drilling.r_level else fail Problem.hole_without_levels
+  if depth >= r_level { fail Problem.hole_without_depth }
+  if @position.z < r_level { fail Problem.start_below_r }
+
+  above: Point = PerAxis {
+    x: locate_on_axis(@position.x, block.target.x, modes.units, :absolute),
+    y: locate_on_axis(@position.y, block.target.y, modes.units, :absolute),
+    z: @position.z,
+  }
+
+  top: Point = PerAxis { ..above, z: r_level }
+  bottom: Point = PerAxis { ..above, z: depth }
+  end: Point = if modes.retract is :to_r {
+    top
+  } else {
+    PerAxis { ..above, z: drilling.start_height }
+  }
+
+  way_in: List<Segment> = [
+    straight(:rapid, modes, @position, above),
+    straight(:rapid, modes, above, top),
+    straight(:linear, modes, top, bottom),
+  ]
+
+  way_out: List<Segment> = if drilling.cycle.cuts_back {
+    [straight(:linear, modes, bottom, top), straight(:rapid, modes, top, end)]
+  } else {
+    [straight(:rapid, modes, bottom, end)]
+  }
+
+  way_in + way_out
+}
