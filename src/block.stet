@@ -19,8 +19,10 @@ pub table HomeCode | label: Str {
 
 // `cuts_back` is set if the cutter comes back to R at the feed, as a tap or a reamer has to.
 pub table Cycle | cuts_back: Bool {
+  g73           | false
   g81           | false
   g82           | false
+  g83           | false
   g84           | true
   g85           | true
 }
@@ -45,6 +47,8 @@ pub data Block {
   length_offset: Number? = none,  // H
   changes_tool: Bool = false,
   cycle: Cycle? = none,
+  is_pecking: Bool = false,  // G73 or G83
+  peck: Number? = none,      // Q
   ends_cycle: Bool = false,
   retract: Retract? = none,
   is_dwell: Bool = false,
@@ -96,9 +100,11 @@ table g_code(tenths: Int) -> Code? {
   530        => :home(:from_home)
   430        => :apply_length
   490        => :cancel_length
+  730        => :cycle(:g73)
   800        => :end_cycle
   810        => :cycle(:g81)
   820        => :cycle(:g82)
+  830        => :cycle(:g83)
   840        => :cycle(:g84)
   850        => :cycle(:g85)
   900        => :distance(:absolute)
@@ -121,6 +127,7 @@ table m_code(tenths: Int) -> Code? {
   70 or 80  => :coolant(true)  // Mist and flood can be on together.
   90        => :coolant(false)
   0 or 10   => :same_path  // pause
+  290       => :same_path  // rigid tapping
   else      => none
 }
 
@@ -129,11 +136,11 @@ pub spec fn is_supported(word: Word) -> Bool {
   is_whole = word.number % 100_000_000 == 0
   code = word.number / 100_000_000
   match word.letter {
-    'G' if is_whole => code is 0..=4 | 17..=21 | 28 | 40 | 43 | 49 | 53 | 54 | 70 | 71 | 80..=82
-      | 84 | 85 | 90 | 91 | 94 | 98 | 99
+    'G' if is_whole => code is 0..=4 | 17..=21 | 28 | 40 | 43 | 49 | 53 | 54 | 70 | 71 | 73
+      | 80..=85 | 90 | 91 | 94 | 98 | 99
     'G' => word.number == 9_110_000_000
-    'M' => is_whole and code is 0..=9 | 30
-    'X' | 'Y' | 'Z' | 'I' | 'J' | 'K' | 'R' | 'F' | 'H' | 'P' | 'N' | 'O' | 'S' | 'T' => true
+    'M' => is_whole and code is 0..=9 | 29 | 30
+    'X' | 'Y' | 'Z' | 'I' | 'J' | 'K' | 'R' | 'F' | 'H' | 'P' | 'Q' | 'N' | 'O' | 'S' | 'T' => true
     else => false
   }
 }
@@ -162,6 +169,7 @@ pub spec fn obeys(block: Block, word: Word) -> Bool {
     'F' => block.feed == number
     'H' => block.length_offset == number
     'P' => block.dwell_time == number
+    'Q' => block.peck == number
     'N' => block.sequence_number == number
     'O' => block.program_number == number
     'S' => block.speed == number
@@ -191,9 +199,11 @@ pub spec fn obeys(block: Block, word: Word) -> Bool {
       53 => block.home_code == :from_home
       43 => block.applies_length
       49 => block.cancels_length
+      73 => block.cycle == :g73 and block.is_pecking
       80 => block.ends_cycle
       81 => block.cycle == :g81
       82 => block.cycle == :g82
+      83 => block.cycle == :g83 and block.is_pecking
       84 => block.cycle == :g84
       85 => block.cycle == :g85
       90 => block.distance == :absolute
@@ -221,6 +231,7 @@ spec fn adds_nothing(block: Block, words: [Word]) -> Bool {
     and (not block.cancels_length or has_code(words, 'G', 49, 49))
     and (not block.changes_tool or has_code(words, 'M', 6, 6))
     and (block.cycle is none or has_cycle_code(words))
+    and (not block.is_pecking or has_code(words, 'G', 73, 73) or has_code(words, 'G', 83, 83))
     and (not block.ends_cycle or has_code(words, 'G', 80, 80))
     and (block.retract is none or has_code(words, 'G', 98, 99))
     and (not block.is_dwell or has_code(words, 'G', 4, 4))
@@ -235,6 +246,7 @@ spec fn adds_nothing(block: Block, words: [Word]) -> Bool {
     and (block.feed is none or has_letter(words, 'F'))
     and (block.length_offset is none or has_letter(words, 'H'))
     and (block.dwell_time is none or has_letter(words, 'P'))
+    and (block.peck is none or has_letter(words, 'Q'))
     and (block.sequence_number is none or has_letter(words, 'N'))
     and (block.program_number is none or has_letter(words, 'O'))
     and (block.speed is none or has_letter(words, 'S'))
@@ -256,7 +268,9 @@ pub spec fn names_hole(words: [Word]) -> Bool {
   has_cycle_code(words) or any word in words { word.letter is 'X'..='Z' | 'R' }
 }
 
-spec fn has_cycle_code(words: [Word]) -> Bool { has_code(words, 'G', 81, 85) }
+spec fn has_cycle_code(words: [Word]) -> Bool {
+  has_code(words, 'G', 73, 73) or has_code(words, 'G', 81, 85)
+}
 
 spec fn has_code(words: [Word], letter: u8, first: Int, last: Int) -> Bool {
   any word in words {
@@ -281,7 +295,7 @@ spec fn are_rivals(a: Word, b: Word) -> Bool {
       20 | 70 => second is 21 | 71
       28 => second == 53
       43 => second == 49
-      81..=85 => second is 0..=3 | 80..=85
+      73 | 81..=85 => second is 0..=3 | 73 | 80..=85
       90 => second == 91
       98 => second == 99
       else => false
@@ -291,10 +305,10 @@ spec fn are_rivals(a: Word, b: Word) -> Bool {
   }
 }
 
-// An H's sign is judged along with its code.
+// The sign of an H or a Q is judged along with its code.
 spec fn has_no_stray_minus(words: [Word]) -> Bool {
   every word in words {
-    word.number >= 0 or word.letter is 'X'..='Z' | 'I'..='K' | 'R' | 'H'
+    word.number >= 0 or word.letter is 'X'..='Z' | 'I'..='K' | 'R' | 'H' | 'Q'
   }
 }
 
@@ -304,6 +318,7 @@ spec fn has_good_form(block: Block) -> Bool {
     and has_no_odd_dwell(block)
     and has_no_odd_home_code(block)
     and has_no_odd_length(block)
+    and has_no_odd_peck(block)
 }
 
 // A Block has room for both sides of these clashes, so that neither's other words are blamed.
@@ -317,6 +332,11 @@ spec fn has_no_odd_length(block: Block) -> Bool {
   block.applies_length and offset > 0 and offset % 100_000_000 == 0
 }
 
+spec fn has_no_odd_peck(block: Block) -> Bool {
+  peck = block.peck else return not block.is_pecking
+  block.is_pecking and peck > 0
+}
+
 spec fn has_no_odd_home_code(block: Block) -> Bool {
   if block.home_code is not none {
     asks_for_move(block)
@@ -326,10 +346,11 @@ spec fn has_no_odd_home_code(block: Block) -> Bool {
 }
 
 spec fn has_no_odd_dwell(block: Block) -> Bool {
-  block.is_dwell == (block.dwell_time is not none)
-    and if block.is_dwell {
-      block.feed is none and block.cycle is none and not asks_for_move(block)
-    }
+  if not block.is_dwell { return block.dwell_time is none or block.cycle is not none }
+  block.dwell_time is not none
+    and block.feed is none
+    and block.cycle is none
+    and not asks_for_move(block)
 }
 
 pub fn read_block(words: [Word]) -> Block {
@@ -377,6 +398,7 @@ pub fn read_block(words: [Word]) -> Block {
   if block.dwell_problem() is some(problem) { problems.push(problem) }
   if block.home_problem() is some(problem) { problems.push(problem) }
   if block.length_problem() is some(problem) { problems.push(problem) }
+  if block.peck_problem() is some(problem) { problems.push(problem) }
   if not problems.is_empty() { fail BadBlock { problems } }
   block
 }
@@ -408,10 +430,11 @@ fn has_any(numbers: PerAxis<Number?>) -> Bool {
   numbers.x is not none or numbers.y is not none or numbers.z is not none
 }
 
-// Machines read a dwell's X or F as its time, and a P elsewhere as extra turns or a subprogram.
+// Machines read a dwell's X or F as its time, and a P with no G4 or cycle code as extra turns
+// or a subprogram.
 fn Block.dwell_problem(self) -> Problem? {
   if not @is_dwell {
-    return if @dwell_time is none { none } else { :time_without_dwell }
+    return if @dwell_time is none or @cycle is not none { none } else { :time_without_dwell }
   }
 
   if @dwell_time is none or @has_move() or @feed is not none { :unsupported_dwell } else { none }
@@ -432,6 +455,14 @@ fn Block.length_problem(self) -> Problem? {
   if is_good { none } else { :length_without_offset }
 }
 
+fn Block.peck_problem(self) -> Problem? {
+  if not @is_pecking {
+    return if @peck is none { none } else { :peck_without_cycle }
+  }
+
+  if @peck is some(peck) and peck > 0 { none } else { :cycle_without_peck }
+}
+
 fn Block.add(edit self, word: Word) {
   match word.letter {
     'G' | 'M' => @add_code(word)
@@ -443,6 +474,7 @@ fn Block.add(edit self, word: Word) {
     'K' => set_once(edit @center.z, word.number, word)
     'R' => set_once(edit @radius, word.number, word)
     'H' => set_once(edit @length_offset, word.number, word)
+    'Q' => set_once(edit @peck, word.number, word)
     'P' => {
       // Even a negative time is kept, so that its G4 isn't also said to lack a P.
       set_once(edit @dwell_time, word.number, word)
@@ -467,7 +499,11 @@ fn Block.add_code(edit self, word: Word) {
     :home(home_code) => set_once(edit @home_code, home_code, word)
     :spindle(spindle) => set_once(edit @spindle, spindle, word)
     :coolant(is_on) => set_once(edit @is_coolant_on, is_on, word)
-    :cycle(cycle) => set_once(edit @cycle, cycle, word)
+    :cycle(cycle) => {
+      // This is set first, so that a Q isn't blamed for a clash of two cycle codes.
+      if cycle is :g73 | :g83 { @is_pecking = true }
+      set_once(edit @cycle, cycle, word)
+    }
     :end_cycle => @ends_cycle = true
     :retract(retract) => set_once(edit @retract, retract, word)
     :apply_length => @applies_length = true
@@ -478,7 +514,7 @@ fn Block.add_code(edit self, word: Word) {
     :same_path => {}
   }
 
-  // The code is kept even so, or its H would also be said to lack it.
+  // The code is kept even so, or its H, P or Q would also be said to lack it.
   if @has_rival_of(code) { fail Problem.contradiction(word.text) }
 }
 

@@ -57,7 +57,7 @@ test "only the declared codes are supported" {
 
   expect supported.join(" ")
     == "G0 G1 G2 G3 G17 G18 G19 G20 G21 G40 G49 G54 G70 G71 G80 G81 G82 G84 G85 G90 G91 G91.1 G94 "
-      + "G98 G99 M0 M1 M2 M3 M4 M5 M6 M7 M8 M9 M30"
+      + "G98 G99 M0 M1 M2 M3 M4 M5 M6 M7 M8 M9 M29 M30"
 }
 
 test "rival words are refused, and a harmless repeat isn't" {
@@ -85,7 +85,7 @@ test "a dwell is supported only in the form that can't be taken for a move or a 
 
 test "another problem doesn't hide an unsupported P, or an unsupported form of G4" {
   expect problems_of("M98 P100")
-    == ["unsupported code M98", "unsupported word P, on a line with no G4"]
+    == ["unsupported code M98", "unsupported word P, on a line with no G4 or cycle code"]
   expect problems_of("G41 G4 X1") == [
     "unsupported code G41",
     "unsupported form of G4: it needs a P, and no move or F on its line",
@@ -126,3 +126,35 @@ test "a cycle code contradicts another, G80 and a motion code, in either order" 
 expect problems_of("G98 G99") == ["G99 contradicts an earlier word on its line"]
 expect problems_of("G0 G80").is_empty() and problems_of("G81 G99 G81").is_empty()
 expect block_of("G4 P1 G81") fails BadBlock { problems: [:unsupported_dwell] }
+
+test "G73 and G83 need a Q above zero, and no other line may have one" {
+  code = each("G73", "G83")
+  expect problems_of("{code} Q0.00000001").is_empty()
+  expect problems_of("{code} {each("", "Q0", "Q-1")}")
+    == ["G73 and G83 need a Q above zero on their line"]
+  expect problems_of(each("Q1", "X1 Q1", "G81 Q1", "G85 Q0"))
+    == ["unsupported word Q, on a line with no G73 or G83"]
+}
+
+test "a line with a cycle code may have a P, but a later hole's may not" {
+  expect problems_of("{each("G73 Q1", "G81", "G82", "G83 Q1", "G84", "G85")} P0.5").is_empty()
+  expect problems_of("G82 P-1") == ["P-1 can't be negative"]
+  expect block_of(each("X1 P1", "G80 P1")) fails BadBlock { problems: [:time_without_dwell] }
+}
+
+test "a Q or a P isn't blamed for its code's rival" {
+  (first, second) = (each("G73", "G83"), each("G0", "G80", "G81"))
+  expect block_of("{each("{first} {second}", "{second} {first}")} Q1 P1") fails BadBlock {
+    problems: [:contradiction(_)],
+  }
+}
+
+test "only the declared codes need other words beside them" {
+  var codes = List<Text>()
+  for tenths in 0..1000 {
+    code = "G{F64(tenths) / 10}"
+    if problems_of(code) is [problem] and problem != "unsupported code {code}" { codes.push(code) }
+  }
+
+  expect codes.join(" ") == "G4 G28 G43 G53 G73 G83"
+}

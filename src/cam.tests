@@ -217,3 +217,186 @@ test "a hole with no feed is one problem, and keeps its rows" with scenarios {
       """,
   })
 }
+
+test "a cycle keeps its levels through changes of units and cycle code" with scenarios {
+  program = """
+    G0 Z30
+    G99 G81 X10 Z-5 R2 F100
+    G20 X1
+    G21 G82 Y10 Z-8 P0.5
+    M29 S500
+    G98 G84 X40
+    G80
+    X0
+
+    """
+  expect_result("-", program, CommandResult {
+    stdout: """
+      Lengths: mm. Feeds: mm/min. Arc tolerance: 0.01 mm.
+
+        line  move    modes           to X       to Y       to Z     length       feed
+              start                 0.0000     0.0000     0.0000
+           1  rapid   XY mm abs     0.0000     0.0000    30.0000    30.0000
+           2  rapid   XY mm abs    10.0000     0.0000    30.0000    10.0000
+           2  rapid   XY mm abs    10.0000     0.0000     2.0000    28.0000
+           2  line    XY mm abs    10.0000     0.0000    -5.0000     7.0000     100.00
+           2  rapid   XY mm abs    10.0000     0.0000     2.0000     7.0000
+           3  rapid   XY in abs    25.4000     0.0000     2.0000    15.4000
+           3  rapid   XY in abs    25.4000     0.0000     2.0000     0.0000
+           3  line    XY in abs    25.4000     0.0000    -5.0000     7.0000     100.00
+           3  rapid   XY in abs    25.4000     0.0000     2.0000     7.0000
+           4  rapid   XY mm abs    25.4000    10.0000     2.0000    10.0000
+           4  rapid   XY mm abs    25.4000    10.0000     2.0000     0.0000
+           4  line    XY mm abs    25.4000    10.0000    -8.0000    10.0000     100.00
+           4  rapid   XY mm abs    25.4000    10.0000     2.0000    10.0000
+           6  rapid   XY mm abs    40.0000    10.0000     2.0000    14.6000
+           6  rapid   XY mm abs    40.0000    10.0000     2.0000     0.0000
+           6  line    XY mm abs    40.0000    10.0000    -8.0000    10.0000     100.00
+           6  line    XY mm abs    40.0000    10.0000     2.0000    10.0000     100.00
+           6  rapid   XY mm abs    40.0000    10.0000    30.0000    28.0000
+           8  rapid   XY mm abs     0.0000    10.0000    30.0000    40.0000
+
+                       segments     length
+      rapid                  14   200.0000
+      cutting                 5    44.0000
+      total                  19   244.0000
+
+      overall extent        min        max       size
+      X                  0.0000    40.0000    40.0000
+      Y                  0.0000    10.0000    10.0000
+      Z                 -8.0000    30.0000    38.0000
+
+      cutting extent        min        max       size
+      X                 10.0000    40.0000    30.0000
+      Y                  0.0000    10.0000    10.0000
+      Z                 -8.0000     2.0000    10.0000
+
+      OK: no problems found.
+
+      """,
+  })
+}
+
+test "a cycle's levels are forgotten when it ends" with scenarios {
+  program = """
+    G0 Z10
+    G73 X5 Z-4 R2 Q1 F100
+    G80
+    G81 X10 Z-4
+    G80
+
+    """
+  expect_result("-", program, CommandResult {
+    exit_code: 1,
+    stderr: "line 4: a cycle's first hole needs both a Z and an R\n",
+    stdout: """
+      Lengths: mm. Feeds: mm/min. Arc tolerance: 0.01 mm.
+
+        line  move    modes           to X       to Y       to Z     length       feed
+              start                 0.0000     0.0000     0.0000
+           1  rapid   XY mm abs     0.0000     0.0000    10.0000    10.0000
+           2  rapid   XY mm abs     5.0000     0.0000    10.0000     5.0000
+           2  rapid   XY mm abs     5.0000     0.0000     2.0000     8.0000
+           2  line    XY mm abs     5.0000     0.0000    -4.0000     6.0000     100.00
+           2  rapid   XY mm abs     5.0000     0.0000    10.0000    14.0000
+
+                       segments     length
+      rapid                   4    37.0000
+      cutting                 1     6.0000
+      total                   5    43.0000
+
+      overall extent        min        max       size
+      X                  0.0000     5.0000     5.0000
+      Y                  0.0000     0.0000     0.0000
+      Z                 -4.0000    10.0000    14.0000
+
+      cutting extent        min        max       size
+      X                  5.0000     5.0000     0.0000
+      Y                  0.0000     0.0000     0.0000
+      Z                 -4.0000     2.0000     6.0000
+
+      FAILED: 1 problem. The path and totals leave out everything from line 4 on.
+
+      """,
+  })
+}
+
+test "a CAM program with two tools passes" with scenarios {
+  program = """
+    %
+    O1001 (BRACKET)
+    G90 G94 G17 G49 G40 G80 G21
+    G28 G91 Z0.
+    G90
+    T1 M06
+    G00 X0. Y10.
+    G43 Z15. H01
+    G01 Z-5. F300.
+    G02 X10. Y20. I10. J0.
+    G00 Z15.
+    G28 G91 Z0.
+    G90
+    T2 M06
+    G00 X20. Y20.
+    G43 Z15. H02
+    G98 G83 X20. Y20. Z-18. R5. Q4. F200.
+    X60.
+    G80
+    G28 G91 Z0.
+    G49
+    G28 X0. Y0.
+    M30
+    %
+
+    """
+  expect_result("- --home -300,-200,150", program, CommandResult {
+    stdout: """
+      Lengths: mm. Feeds: mm/min. Arc tolerance: 0.01 mm.
+
+        line  move    modes           to X       to Y       to Z     length       feed
+              start              -300.0000  -200.0000   150.0000
+           4  rapid   XY mm inc  -300.0000  -200.0000   150.0000     0.0000
+           4  rapid   XY mm inc  -300.0000  -200.0000   150.0000     0.0000
+           7  rapid   XY mm abs     0.0000    10.0000   150.0000   366.1967
+           8  rapid   XY mm abs     0.0000    10.0000    15.0000   135.0000
+           9  line    XY mm abs     0.0000    10.0000    -5.0000    20.0000     300.00
+          10  arc cw  XY mm abs    10.0000    20.0000    -5.0000    15.7080     300.00
+                center X10.0000 Y10.0000, radius 10.0000, sweep 90.000 degrees
+          11  rapid   XY mm abs    10.0000    20.0000    15.0000    20.0000
+          12  rapid   XY mm inc    10.0000    20.0000    15.0000     0.0000
+          12  rapid   XY mm inc    10.0000    20.0000   150.0000   135.0000
+          15  rapid   XY mm abs    20.0000    20.0000   150.0000    10.0000
+          16  rapid   XY mm abs    20.0000    20.0000    15.0000   135.0000
+          17  rapid   XY mm abs    20.0000    20.0000    15.0000     0.0000
+          17  rapid   XY mm abs    20.0000    20.0000     5.0000    10.0000
+          17  line    XY mm abs    20.0000    20.0000   -18.0000    23.0000     200.00
+          17  rapid   XY mm abs    20.0000    20.0000    15.0000    33.0000
+          18  rapid   XY mm abs    60.0000    20.0000    15.0000    40.0000
+          18  rapid   XY mm abs    60.0000    20.0000     5.0000    10.0000
+          18  line    XY mm abs    60.0000    20.0000   -18.0000    23.0000     200.00
+          18  rapid   XY mm abs    60.0000    20.0000    15.0000    33.0000
+          20  rapid   XY mm inc    60.0000    20.0000    15.0000     0.0000
+          20  rapid   XY mm inc    60.0000    20.0000   150.0000   135.0000
+          22  rapid   XY mm inc    60.0000    20.0000   150.0000     0.0000
+          22  rapid   XY mm inc  -300.0000  -200.0000   150.0000   421.9005
+
+                       segments     length
+      rapid                  19  1484.0971
+      cutting                 4    81.7080
+      total                  23  1565.8051
+
+      overall extent        min        max       size
+      X               -300.0000    60.0000   360.0000
+      Y               -200.0000    20.0000   220.0000
+      Z                -18.0000   150.0000   168.0000
+
+      cutting extent        min        max       size
+      X                  0.0000    60.0000    60.0000
+      Y                 10.0000    20.0000    10.0000
+      Z                -18.0000    15.0000    33.0000
+
+      OK: no problems found.
+
+      """,
+  })
+}

@@ -129,7 +129,7 @@ test message_for {
   "G2 X2 I1 R1"  => "an arc has both a center and an R"
   "G2 I0"        => "arc rejected: its radius is zero"
   "G2 R1"        => "arc rejected: R can't place the center of an arc that ends where it starts"
-  "G2 I1 P2"     => "unsupported word P, on a line with no G4"
+  "G2 I1 P2"     => "unsupported word P, on a line with no G4 or cycle code"
   "(a"           => "a comment has no closing ')'"
   "(a (b))"      => "a comment has another '(' inside it"
   "G0; G1"       => "the words after ';' are a comment on some machines, and run on others"
@@ -289,4 +289,22 @@ test "a missing home stops the path, and after that only a G28's own words are c
 
 test "G28 needs no feed, even under G1" {
   expect check("G1\nG28 Z0", space.origin) == Outcome { traced: [2, 2] }
+}
+
+test "each hole with no feed is one problem, however many cuts it has" {
+  expect check("G84 Z-1 R0\nG83 Q1 F0\nX2 F5").findings == ["1: {no_feed}", "2: {no_feed}"]
+}
+
+fn last_message_for(line: Str) -> Text {
+  check("G81 Z-1 R0 F9\n{line}", space.origin).findings.join("\n").trim_prefix("2: ")
+}
+
+test last_message_for {
+  "G28 Z0"    => "G28 can't be given while a drilling cycle lasts"
+  "G43 H1"    => "G43 can't be given while a drilling cycle lasts"
+  "X1 K2"     => "I, J or K can't be given while a drilling cycle lasts"
+  "G91 X1"    => "a hole needs G17 and G90 in force"
+  "Z0"        => "a hole needs a Z below R"
+  "G1 G53 Z0" => "G53 needs G90 and G0 in force"
+  "M29 S500"  => ""
 }

@@ -24,6 +24,8 @@ pub type Problem =
   | length_without_offset
   | offset_without_length
   | no_tool_length
+  | cycle_without_peck
+  | peck_without_cycle
   | during_cycle(words: Text)
   | hole_modes
   | hole_without_levels
@@ -56,7 +58,7 @@ pub fn Problem.message(self) -> Text {
     :contradiction(word) => "{word} contradicts an earlier word on its line"
     :negative(word) => "{word} can't be negative"
     :unsupported_dwell => "unsupported form of G4: it needs a P, and no move or F on its line"
-    :time_without_dwell => "unsupported word P, on a line with no G4"
+    :time_without_dwell => "unsupported word P, on a line with no G4 or cycle code"
     :unsupported_home_form(code) =>
       "unsupported form of {code.label}: besides --home, it needs an X, Y or Z, and no I, J, K or R"
     :no_home(code) => "{code.label} goes by machine zero, so give that with --home X,Y,Z"
@@ -65,6 +67,8 @@ pub fn Problem.message(self) -> Text {
     :offset_without_length => "unsupported word H, on a line with no G43"
     :no_tool_length =>
       "this move needs a tool length, but G49 or M6 cancelled it, with no G43 since"
+    :cycle_without_peck => "G73 and G83 need a Q above zero on their line"
+    :peck_without_cycle => "unsupported word Q, on a line with no G73 or G83"
     :during_cycle(words) => "{words} can't be given while a drilling cycle lasts"
     :hole_modes => "a hole needs G17 and G90 in force"
     :hole_without_levels => "a cycle's first hole needs both a Z and an R"
