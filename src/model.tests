@@ -89,18 +89,36 @@ data Model {
   units: UnitCode = :g21,
   distance: DistanceCode = :g90,
   feed: F64? = none,
+  home: [F64; 3]? = none,
   at: [F64; 3] = [0, 0, 0],
+  has_used_g43: Bool = false,
+  is_length_cancelled: Bool = false,
+  cycle: OpenCycle? = none,
+  retract: RetractCode = :g98,
   rapid: Walk = Walk {},
   cutting: Walk = Walk {},
   program: Text,
   rows: List<Text> = [],
   problems: List<Text> = [],
   rejected: Int = 0,
+  mistake: Text? = none,  // Why the line that's being written would stop the path.
+  stopped_at: Int? = none,
 }
 
 fn Model.take_step(edit self, line: Int, step: Step) {
+  @write_settings(step)
+  if step.move is some(move) {
+    @end_cycle()
+    if @motion.direction == 0 { @go_straight(line, move) } else { @go_round(line, move) }
+  }
+
+  @program += "\n"
+}
+
+fn Model.write_settings(edit self, step: Step) {
   if step.motion is some(code) {
     @motion = code
+    @cycle = none
     @program += "{code.name} "
   }
 
@@ -123,12 +141,6 @@ fn Model.take_step(edit self, line: Int, step: Step) {
     @feed = F64(feed) * @units.millimeters
     @program += "F{feed} "
   }
-
-  if step.move is some(move) {
-    if @motion.direction == 0 { @go_straight(line, move) } else { @go_round(line, move) }
-  }
-
-  @program += "\n"
 }
 
 fn Model.go_straight(edit self, line: Int, move: Move) {
@@ -139,7 +151,7 @@ fn Model.go_straight(edit self, line: Int, move: Move) {
     @write_position(axis, start[axis], @at[axis])
   }
 
-  @add_row(line, walk_through([start, @at]))
+  @add_row(line, @motion, walk_through([start, @at]))
 }
 
 fn Model.go_round(edit self, line: Int, move: Move) {
@@ -196,7 +208,7 @@ fn Model.go_round(edit self, line: Int, move: Move) {
     )
   }
 
-  @add_row(line, Walk { ..walk_through(stops), stray: stray.abs() })
+  @add_row(line, @motion, Walk { ..walk_through(stops), stray: stray.abs() })
   letters =
     [min(right, up), max(right, up)].map(axis => "{Char("XYZ"[axis])} {@shown.near(center[axis])}")
   degrees = F64(sweep) / 100
@@ -228,20 +240,20 @@ fn Walk.add(edit self, other: Walk) {
 }
 
 // `walk` is none for a rejected arc.
-fn Model.add_row(edit self, line: Int, walk: Walk?) {
-  var cells: List<Text> = ["{line} {@motion.label} {@plane.label} {@units.label} {@distance.label}"]
+fn Model.add_row(edit self, line: Int, motion: MotionCode, walk: Walk?) {
+  var cells: List<Text> = ["{line} {motion.label} {@plane.label} {@units.label} {@distance.label}"]
   cells.append(@at.map(position => @shown.near(position)))
   cells.push(walk.map(path => @shown.near(path.length)) else "REJECTED")
-  if @motion is not :g0 {
+  if motion is not :g0 {
     cells.push(@feed.map(feed => (feed / @shown.millimeters).to_fixed(2)) else "unset")
   }
 
   @rows.push(cells.join(" "))
   if walk is some(path) {
-    if @motion is :g0 { return @rapid.add(path) }
+    if motion is :g0 { return @rapid.add(path) }
     @cutting.add(path)
     if (@feed else 0) == 0 {
-      @problems.push(
+      _ = @problems.push_unique(
         "line {line}: a cut has no feed: it needs an F above zero on this line or an earlier one"
       )
     }
@@ -259,12 +271,13 @@ fn Model.reject_radii(edit self, line: Int, start_radius: F64, end_radius: F64) 
 }
 
 fn Model.reject(edit self, line: Int, reason: Str) {
-  @add_row(line, none)
+  @add_row(line, @motion, none)
   @rejected += 1
   @problems.push("line {line}: arc rejected: {reason}")
 }
 
 fn Model.write_position(edit self, axis: Int, from: F64, to: F64) {
+  if axis == 2 and @distance is :g90 { @need_tool_length() }
   @write("XYZ"[axis], if @distance is :g91 { to - from } else { to })
 }
 
@@ -274,13 +287,13 @@ fn Model.write(edit self, letter: u8, millimeters: F64) {
 
 fn Model.report(self) -> List<Text> {
   unit = @shown.label
-  zero = @shown.near(0)
+  start = (@home else [0, 0, 0]).map(position => @shown.near(position))
   var all = copy @rapid
   all.add(@cutting)
   var lines: List<Text> = [
     "Lengths: {unit}. Feeds: {unit}/min. Arc tolerance: {@shown.near(@tolerance.millimeters)} {unit}.",
     "line move modes to X to Y to Z length feed",
-    "start {zero} {zero} {zero}",
+    "start {start.join(" ")}",
   ]
   lines.extend(@rows)
   lines.push("segments length")
@@ -306,13 +319,14 @@ fn Model.report(self) -> List<Text> {
     else => "FAILED: {@problems.size} problems."
   }
 
-  lines.push(
-    verdict + match @rejected {
-      0 => ""
-      1 => " The totals leave out 1 rejected arc."
-      else => " The totals leave out {@rejected} rejected arcs."
-    }
-  )
+  left_out = match @rejected {
+    0 => ""
+    1 => " The totals leave out 1 rejected arc."
+    else => " The totals leave out {@rejected} rejected arcs."
+  }
+
+  stop = @stopped_at.map(line => " The path and totals leave out everything from line {line} on.")
+  lines.push(verdict + left_out + (stop else ""))
 
   lines
 }
@@ -386,6 +400,231 @@ test "the report matches a path that was walked step by step" (
 
   scenarios.run(command.main, autostart: false, () => {
     result = run_command("- -u {shown.name}{tolerance.text}", input: model.program)
+    expect_lines(result.stdout, model.report())
+    expect_lines(result.stderr, model.problems)
+    expect result.exit_code == if model.problems.is_empty() { 0 } else { 1 }
+  })
+}
+
+// The rest of the model writes what a CAM system does: it goes home, changes tools and drills.
+
+type RetractCode = g98 | g99
+type CycleCode = g73 | g81 | g82 | g83 | g84 | g85
+
+table ToolWords | text: Str    | applies: Bool | cancels: Bool {
+  g43           | "G43 H1 "    | true          | false
+  g43_with_m6   | "G43 H2 M6 " | true          | false
+  m6            | "M6 "        | false         | true
+  g49           | "G49 "       | false         | true
+}
+
+data OpenCycle { code: CycleCode, depth: F64?, r_level: F64?, first_height: F64 }
+
+// These two overlap a little, so that most holes go down, and a few don't.
+type Depth = Int where -9 <= it <= -2
+type RLevel = Int where -3 <= it <= 1
+
+// This is exact in both units, and is never a height that another kind of move ends at.
+fn height_of(level: Int) -> F64 { 1.27 * F64(level) + 0.00254 }
+
+data Hole {
+  code: CycleCode?,
+  over: [Coordinate?; 2],
+  depth: Depth?,
+  r_level: RLevel?,
+  dwells: Bool,
+}
+
+// A `new_hole` has its G17, G90, code and levels. A `next_hole` takes its chance without them.
+type Action =
+  | plain
+  | g28([Coordinate?; 3])
+  | g53([Coordinate?; 3])
+  | new_hole(Hole, CycleCode, Depth, RLevel)
+  | next_hole(Hole)
+
+data CamStep {
+  step: Step,
+  tool: ToolWords?,
+  retract: RetractCode?,
+  ends_cycle: Bool,
+  action: Action,
+}
+
+fn Model.take_cam_step(edit self, line: Int, cam: CamStep) {
+  if cam.retract is some(code) {
+    @retract = code
+    @program += "{code.name} "
+  }
+
+  if cam.tool is some(words) {
+    @program += words.text
+    if words.applies { (@has_used_g43, @is_length_cancelled) = (true, false) }
+    if words.cancels and @has_used_g43 { @is_length_cancelled = true }
+  }
+
+  step = cam.step
+  hole: Hole = match cam.action {
+    :plain => {
+      if cam.ends_cycle { @end_cycle() }
+      @take_step(line, step)
+      return @refuse_g43_in_cycle(cam)
+    }
+    :g28(to) | :g53(to) => {
+      if cam.ends_cycle { @end_cycle() }
+      @write_settings(step)
+      @go_by_home(line, if cam.action is :g28(_) { "G28" } else { "G53" }, to)
+      @program += "\n"
+      return @refuse_g43_in_cycle(cam)
+    }
+    :new_hole(given, code, depth, r_level) => {
+      @write_settings(Step { ..step, motion: none, plane: :g17, distance: :g90 })
+      Hole { ..given, code, depth, r_level }
+    }
+    :next_hole(given) => {
+      @write_settings(Step { ..step, motion: none, plane: none })
+      given
+    }
+  }
+
+  @write_hole(hole)
+  @refuse_g43_in_cycle(cam)
+  if hole
+      != Hole { code: none, over: [none, none], depth: none, r_level: none, dwells: hole.dwells } {
+    @drill(line, hole)
+  }
+
+  @program += "\n"
+}
+
+fn Model.end_cycle(edit self) {
+  if @cycle is not none { @program += "G80 " }
+  @cycle = none
+}
+
+fn Model.refuse(edit self, reason: Str) {
+  if @mistake is none { @mistake = reason }
+}
+
+fn Model.refuse_g43_in_cycle(edit self, cam: CamStep) {
+  if @cycle is not none and cam.tool is some(words) and words.applies {
+    @refuse("G43 can't be given while a drilling cycle lasts")
+  }
+}
+
+fn Model.need_tool_length(edit self) {
+  if @is_length_cancelled {
+    @refuse("this move needs a tool length but G49 or M6 cancelled it with no G43 since")
+  }
+}
+
+fn Model.go_by_home(edit self, line: Int, code: Str, to: [Coordinate?; 3]) {
+  if to.all(position => position is none) { return }
+  @program += "{code} "
+  if @home is none {
+    @refuse("{code} goes by machine zero so give that with --home XYZ")
+  }
+
+  if @cycle is not none {
+    @refuse("{code} can't be given while a drilling cycle lasts")
+  }
+
+  home = @home else @at
+  var named = copy @at, homed = copy @at
+  for axis, position in to {
+    named[axis] = F64(position else continue)
+    homed[axis] = home[axis]
+    if code == "G28" {
+      @write_position(axis, @at[axis], named[axis])
+    } else {
+      @write("XYZ"[axis], named[axis] - home[axis])
+    }
+  }
+
+  @go_to(line, :g0, named)
+  if code == "G28" { return @go_to(line, :g0, homed) }
+  if @motion is not :g0 or @distance is :g91 { @refuse("G53 needs G90 and G0 in force") }
+}
+
+fn Model.write_hole(edit self, hole: Hole) {
+  if hole.code is some(code) {
+    @program += "{code.name} {if code is :g73 | :g83 { "Q1 " } else { "" }}"
+    if hole.dwells { @program += "P0.5 " }
+    first = OpenCycle { code, depth: none, r_level: none, first_height: @at[2] }
+    @cycle = OpenCycle { ..@cycle else first, code }
+  }
+
+  some(cycle) = edit @cycle else return
+  if hole.depth is some(depth) { cycle.depth = height_of(depth) }
+  if hole.r_level is some(level) { cycle.r_level = height_of(level) }
+  for axis, position in hole.over { @write("XY"[axis], F64(position else continue)) }
+  if hole.depth is some(depth) { @write('Z', height_of(depth)) }
+  if hole.r_level is some(level) { @write('R', height_of(level)) }
+}
+
+fn Model.drill(edit self, line: Int, hole: Hole) {
+  OpenCycle { code, depth, r_level, first_height } = @cycle else return
+  @need_tool_length()
+  if @plane is not :g17 or @distance is :g91 { @refuse("a hole needs G17 and G90 in force") }
+  (some(bottom), some(top)) =
+    (depth, r_level) else return @refuse("a cycle's first hole needs both a Z and an R")
+  if bottom >= top { @refuse("a hole needs a Z below R") }
+  if @at[2] < top - 0.000001 {
+    @refuse("the cutter starts this hole below R so it may be in the work")
+  }
+
+  x = hole.over[0].map(position => F64(position)) else @at[0]
+  y = hole.over[1].map(position => F64(position)) else @at[1]
+  @go_to(line, :g0, [x, y, @at[2]])
+  @go_to(line, :g0, [x, y, top])
+  @go_to(line, :g1, [x, y, bottom])
+  if code is :g84 | :g85 { @go_to(line, :g1, [x, y, top]) }
+  @go_to(line, :g0, [x, y, if @retract is :g99 { top } else { first_height }])
+}
+
+fn Model.go_to(edit self, line: Int, motion: MotionCode, take end: [F64; 3]) {
+  start = replace(edit @at, end)
+  @add_row(line, motion, walk_through([start, @at]))
+}
+
+type CamSteps = List<CamStep> where it.size <= 30
+type Mistakes = Int where 0 <= it <= 20
+
+// The first `mended` lines that would stop the path are left blank, so that it gets further.
+test "a CAM program's report matches the model, as far as its first mistake" (
+  steps: CamSteps,
+  home: [Coordinate; 3]?,
+  mended: Mistakes,
+  shown: ReportUnits,
+) with scenarios {
+  var model = Model { tolerance: :usual, shown, program: "G0\n" }, mistakes = 0
+  var arguments = "- -u {shown.name}"
+  if home is some([x, y, z]) {
+    arguments += " --home {x},{y}mm,{(F64(z) / 25.4).to_fixed(8)}in"
+    model.at = [F64(x), F64(y), F64(z)]
+    model.home = model.at
+  }
+
+  for index, step in steps {
+    line = index + 2
+    var next = copy model
+    next.take_cam_step(line, step)
+    if model.stopped_at is not none {
+      model.program = next.program
+    } else if next.mistake is some(reason) {
+      mistakes += 1
+      model.program = if mistakes <= mended { model.program + "\n" } else { next.program }
+      if mistakes > mended {
+        model.problems.push("line {line}: {reason}")
+        model.stopped_at = line
+      }
+    } else {
+      model = next
+    }
+  }
+
+  scenarios.run(command.main, autostart: false, () => {
+    result = run_command(arguments, input: model.program)
     expect_lines(result.stdout, model.report())
     expect_lines(result.stderr, model.problems)
     expect result.exit_code == if model.problems.is_empty() { 0 } else { 1 }
