@@ -92,10 +92,9 @@ fn print_path(
 
   var totals = Totals {}
   while input.read_line() is some(line) {
-    for segment in checker.read(line) {
-      totals.add(segment)
-      print(layout.segment(checker.line, segment))
-    }
+    path = checker.read(line)
+    totals.add_all(path)
+    print(layout.path(checker.line, path))
   }
 
   totals

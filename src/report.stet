@@ -32,7 +32,13 @@ pub fn Report.heading(self, tolerance: Length, start: Point) -> Text {
     + row("", "start", "", @coordinates(start))
 }
 
-pub fn Report.segment(self, line: Int, segment: Segment) -> Text {
+pub fn Report.path(self, line: Int, path: [Segment]) -> Text {
+  var text = ""
+  for segment in path { text += @segment(line, segment) }
+  text
+}
+
+fn Report.segment(self, line: Int, segment: Segment) -> Text {
   modes = segment.modes
   var numbers = @coordinates(segment.end)
   numbers.push(

@@ -12,7 +12,19 @@ pub data Totals {
   rejected: Int = 0,  // These arcs are in none of the tallies.
 }
 
-pub fn Totals.add(edit self, segment: Segment) {
+pub fn Totals.add_all(edit self, path: [Segment]) {
+  claim every segment in path { @takes_in(segment) }
+  claim if old @all.extent is some(before) { covers(@all.extent, before) }
+  claim if old @cutting.extent is some(before) { covers(@cutting.extent, before) }
+
+  for at, segment in path {
+    invariant every done in path[..at] { @takes_in(done) }
+
+    @add(segment)
+  }
+}
+
+fn Totals.add(edit self, segment: Segment) {
   // The extents take in the segment's, and never shrink.
   claim @takes_in(segment)
   claim if old @all.extent is some(before) { covers(@all.extent, before) }

@@ -3,9 +3,7 @@ import ./machine { Machine }
 
 fn totals_of(program: Str) -> Totals {
   var machine = Machine.new(0), totals = Totals {}
-  for line in program.lines() {
-    for segment in machine.run(block_of(line)) { totals.add(segment) }
-  }
+  for line in program.lines() { totals.add_all(machine.run(block_of(line))) }
 
   totals
 }
