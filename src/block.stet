@@ -226,7 +226,7 @@ spec fn adds_nothing(block: Block, words: [Word]) -> Bool {
     and (block.plane is none or has_code(words, 'G', 17, 19))
     and (block.units is none or has_code(words, 'G', 20, 21) or has_code(words, 'G', 70, 71))
     and (block.distance is none or has_code(words, 'G', 90, 91))
-    and (block.home_code is none or has_code(words, 'G', 28, 28) or has_code(words, 'G', 53, 53))
+    and (block.home_code is none or has_home_code(words))
     and (not block.applies_length or has_code(words, 'G', 43, 43))
     and (not block.cancels_length or has_code(words, 'G', 49, 49))
     and (not block.changes_tool or has_code(words, 'M', 6, 6))
@@ -268,11 +268,15 @@ pub spec fn names_hole(words: [Word]) -> Bool {
   has_cycle_code(words) or any word in words { word.letter is 'X'..='Z' | 'R' }
 }
 
+pub spec fn has_home_code(words: [Word]) -> Bool {
+  has_code(words, 'G', 28, 28) or has_code(words, 'G', 53, 53)
+}
+
 spec fn has_cycle_code(words: [Word]) -> Bool {
   has_code(words, 'G', 73, 73) or has_code(words, 'G', 81, 85)
 }
 
-spec fn has_code(words: [Word], letter: u8, first: Int, last: Int) -> Bool {
+pub spec fn has_code(words: [Word], letter: u8, first: Int, last: Int) -> Bool {
   any word in words {
     word.letter == letter and first * 100_000_000 <= word.number <= last * 100_000_000
   }

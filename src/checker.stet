@@ -53,10 +53,8 @@ pub fn Checker.position(self) -> Point { @machine.position }
 pub fn Checker.read(edit self, text: [u8]) -> List<Segment> {
   // While tracing goes on, the machine and the segments do just what the line's words ask.
   claim if @stopped_at is none {
-    any meant: Block {
-      block.is_meaning(meant, words_on(text))
-        and machine.is_step(old @machine, meant, @machine, result)
-    }
+    block.is_meaning(block_on(text), words_on(text))
+      and machine.is_step(old @machine, block_on(text), @machine, result)
   }
 
   // Whatever else a line does, such as switch units, it can't move an axis that it doesn't name,
@@ -66,6 +64,25 @@ pub fn Checker.read(edit self, text: [u8]) -> List<Segment> {
   claim block.has_letter(words_on(text), 'Z')
     or @machine.position.z == old @machine.position.z
     or (@machine.modes.drilling is not none and block.names_hole(words_on(text)))
+
+  // Every hole is cut straight down, and nothing else in a cycle goes into the work.
+  claim if @stopped_at is none
+      and @machine.modes.drilling is not none
+      and block.names_hole(words_on(text)) {
+    machine.has_plunge(result)
+  }
+
+  claim every segment in result { machine.spares_the_work(segment) }
+
+  // No line is traced that needs a missing home. With the tool length cancelled, none is that
+  // drills, or that has a Z in G90 without G53.
+  claim if @stopped_at is none and block.has_home_code(words_on(text)) { @machine.home is not none }
+  claim if @stopped_at is none and @machine.modes.tool_length is :cancelled {
+    (@machine.modes.drilling is none or result.is_empty())
+      and if block.has_letter(words_on(text), 'Z') and @machine.modes.distance is :absolute {
+        block.has_code(words_on(text), 'G', 53, 53)
+      }
+  }
 
   // A good line is traced, and nothing is found on it but a rejected arc or a cut with no feed.
   claim if old @stopped_at is none and old @stage is not :ended(_) and is_good(text, old @machine) {
@@ -195,6 +212,11 @@ spec fn words_on(text: [u8]) -> [Word] {
   if line is :words(list) { list } else { [] }
 }
 
+spec fn block_on(text: [u8]) -> Block {
+  if not is_block(text) { return Block {} }
+  block.read_block(words_on(text)) catch _ { Block {} }
+}
+
 pub spec fn is_percent_sign(text: [u8]) -> Bool {
   line = words.read_line(text) catch _ { return false }
   line is :percent_sign
@@ -266,6 +288,13 @@ fn Checker.run(edit self, block: Block) -> List<Segment> {
 
 // A line's cuts share a feed, and an arc is alone on its line, so the first cut stands for all.
 fn problem_with(path: [Segment]) -> Problem? {
+  proved require machine.has_uniform_cuts(path)
+  claim (result is not none) == (is_rejected(path) or has_no_feed(path))
+  claim if has_no_feed(path) and not is_rejected(path) { result == :no_feed }
+  claim every segment in path {
+    if segment.shape is :rejected(fault) { result == :rejected_arc(fault, segment.modes.units) }
+  }
+
   cut = try path.first_where(segment => segment.motion is not :rapid)
   if cut.shape is :rejected(fault) { return :rejected_arc(fault, cut.modes.units) }
   if cut.modes.feed is some(feed) and feed > 0 { none } else { :no_feed }

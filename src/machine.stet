@@ -53,6 +53,8 @@ pub type Machine {
   pub readonly modes: Modes = Modes {},
   pub readonly position: Point,
 }
+  // No hole leaves the cutter higher than its cycle began, so G98 never goes back to below R.
+  claim if @modes.drilling is some(drilling) { @position.z <= drilling.start_height }
 
 pub fn Machine.new(tolerance: Length, home: Point? = none) -> Machine {
   Machine { tolerance, home, position: home else space.origin }
@@ -73,7 +75,14 @@ pub fn Machine.run(edit self, block: Block) -> List<Segment> {
     }
   }
 
-  claim if succeeds { is_step(old self, block, self, result) }
+  claim if succeeds {
+    is_step(old self, block, self, result) and has_uniform_cuts(result)
+  }
+
+  claim if succeeds and asks_for_hole(block, old @modes) { has_plunge(result) }
+  claim if succeeds {
+    every segment in result { spares_the_work(segment) }
+  }
 
   // A block is refused only for a move that's ill formed, or for a length that's enormous.
   claim if fails {
@@ -107,6 +116,14 @@ pub spec fn is_step(before: Machine, block: Block, after: Machine, path: [Segmen
       none if asks_for_move(block) => is_plain_move(path, before, block)
       none => path.is_empty()
     }
+}
+
+// Says that the segments share their modes, and that only a lone cut may be rejected.
+pub spec fn has_uniform_cuts(path: [Segment]) -> Bool {
+  every segment in path {
+    segment.modes == path[0].modes
+      and if segment.shape is :rejected(_) { path.size == 1 and segment.motion is not :rapid }
+  }
 }
 
 // Says that each segment starts where the one before it ends, all the way from `start` to `end`.

@@ -77,6 +77,35 @@ spec fn goes_to(segment: Segment, motion: Motion, height: Length?) -> Bool {
   is_straight(segment, motion) and height == segment.end.z
 }
 
+// Says that the path cuts straight down from R to the depth in force.
+pub spec fn has_plunge(path: [Segment]) -> Bool {
+  any segment in path {
+    segment.modes.drilling is some(drilling)
+      and is_straight(segment, :linear)
+      and is_vertical(segment)
+      and drilling.r_level == segment.start.z
+      and drilling.depth == segment.end.z
+      and segment.end.z < segment.start.z
+  }
+}
+
+// In a cycle, the work may be anywhere below R. A segment that reaches there never goes sideways,
+// is never a rapid on its way down, and never passes the depth.
+pub spec fn spares_the_work(segment: Segment) -> Bool {
+  drilling = segment.modes.drilling else return true
+  (some(depth), some(r_level)) = (drilling.depth, drilling.r_level) else return false
+  lowest = min(segment.start.z, segment.end.z)
+  segment.shape is :straight
+    and lowest >= depth
+    and if lowest < r_level {
+      is_vertical(segment) and (segment.motion is not :rapid or segment.end.z >= r_level)
+    }
+}
+
+spec fn is_vertical(segment: Segment) -> Bool {
+  segment.start.x == segment.end.x and segment.start.y == segment.end.y
+}
+
 // `height` is the cutter's, before the block.
 fn Modes.drilling_after(self, block: Block, units: Units, height: Length) -> Drilling? {
   if block.cycle is none and (block.ends_cycle or block.motion is not none) { return none }
