@@ -47,6 +47,72 @@ force on that line. The numbers are all in the report's units, whichever the pro
 | `FILE` | The program, or `-` for standard input |
 | `-t`, `--tolerance LENGTH` | How far an arc's radii may differ, as in `0.002mm` or `0.0005in`. A bare number is in millimeters. The default is 0.01 mm |
 | `-u`, `--report-units mm\|inch` | The report's units, `mm` by default. This doesn't affect how the program is read |
+| `--home X,Y,Z` | Machine zero in the program's coordinates, as in `-300,-200,6in`. Each is written like a tolerance, but may be negative. The cutter starts there, and G28 and G53 need it |
+
+## A CAM program
+
+This is examples/bracket.nc, which goes home, sets a tool length and drills:
+
+```text
+%
+O1001 (A bracket with two holes)
+G90 G94 G17 G49 G40 G80 G21
+G28 G91 Z0.
+G90
+T1 M06
+G00 X20. Y20.
+G43 Z15. H01
+G98 G83 Z-18. R5. Q4. F200.
+X60.
+G80
+G28 G91 Z0.
+M30
+%
+```
+
+`tmp/toolpath examples/bracket.nc --home -300,-200,6in` gives it these rows:
+
+```text
+  line  move    modes           to X       to Y       to Z     length       feed
+        start              -300.0000  -200.0000   152.4000
+     4  rapid   XY mm inc  -300.0000  -200.0000   152.4000     0.0000
+     4  rapid   XY mm inc  -300.0000  -200.0000   152.4000     0.0000
+     7  rapid   XY mm abs    20.0000    20.0000   152.4000   388.3298
+     8  rapid   XY mm abs    20.0000    20.0000    15.0000   137.4000
+     9  rapid   XY mm abs    20.0000    20.0000    15.0000     0.0000
+     9  rapid   XY mm abs    20.0000    20.0000     5.0000    10.0000
+     9  line    XY mm abs    20.0000    20.0000   -18.0000    23.0000     200.00
+     9  rapid   XY mm abs    20.0000    20.0000    15.0000    33.0000
+    10  rapid   XY mm abs    60.0000    20.0000    15.0000    40.0000
+    10  rapid   XY mm abs    60.0000    20.0000     5.0000    10.0000
+    10  line    XY mm abs    60.0000    20.0000   -18.0000    23.0000     200.00
+    10  rapid   XY mm abs    60.0000    20.0000    15.0000    33.0000
+    12  rapid   XY mm inc    60.0000    20.0000    15.0000     0.0000
+    12  rapid   XY mm inc    60.0000    20.0000   152.4000   137.4000
+```
+
+**Home.** G28 gives two rapids: one to the point that it names, and one that takes only the named
+axes home. It neither needs nor changes the motion code. G53 measures its line's X, Y and Z from
+home, and needs G90 and G0. Both need `--home` and an X, Y or Z, and can't take I, J, K or R.
+
+**Tool length.** G43 needs a whole H above zero on its line. The path is the tool tip's, so it
+shifts nothing. Once G43 has been used, G49 or M6 cancels the length until the next G43, which may
+share the M6's line. While it's cancelled, a hole is a problem, as is any other Z in G90 but G53's.
+
+**Drilling.** G73 and G81 to G85 begin a cycle, which lasts until G80 or G0 to G3. While it lasts,
+each line with a cycle code, X, Y, Z or R drills a hole. Z is the depth, and R the level where
+cutting begins. The first hole needs both, and they keep their real lengths until the cycle ends.
+A hole gives these rows, even at zero length:
+
+1. A rapid to its X and Y, at the cutter's height.
+2. A rapid to R.
+3. A line to Z.
+4. For G84 and G85 only, a line back to R.
+5. A rapid to R under G99, or under G98 to the cutter's height from before the cycle's first hole.
+
+A hole needs G17, G90 and a Z below R, and the cutter mustn't start it below R. A line with G73 or
+G83 needs a Q above zero, and no other may have one. A line with a cycle code may have a P, its
+dwell. I, J, K, G28, G43 and G53 are problems while a cycle lasts.
 
 ## When something is wrong
 
@@ -74,7 +140,8 @@ stopped, and the whole path is still shown.
 
 ## The supported subset
 
-A program starts at X0 Y0 Z0 in G17, G21 and G90, with no motion code or feed in force.
+A program starts at home, or at X0 Y0 Z0 without `--home`. It's in G17, G21, G90 and G98, with no
+motion code or feed in force.
 
 | Words | Meaning |
 |-|-|
@@ -83,20 +150,25 @@ A program starts at X0 Y0 Z0 in G17, G21 and G90, with no motion code or feed in
 | G17, G18, G19 | The XY, ZX and YZ planes |
 | G70 or G20, G71 or G21 | Inches, millimeters |
 | G90, G91 | Absolute and incremental positions |
+| G28, G53 | A return home, and a rapid that's measured from home |
+| G43 H, G49 | A tool length, and its end |
+| G73, G81 to G85, G80 | Drilling cycles, with their R, Q and P, and their end |
+| G98, G99 | Where the cutter goes after a hole |
 | F | Feed per minute |
 | M2, M30, a closing `%` | The end of the program |
-| G4 P, M0, M1, M3 to M9, N, O, S, T | Dwell, pauses, spindle, tool change, coolant and labels, which don't affect the path |
-| G40, G49, G54, G80, G91.1, G94 | These select what's assumed throughout |
+| G4 P, M0, M1, M3 to M9, M29, N, O, S, T | Dwell, pauses, spindle, tool change, coolant, rigid tapping and labels, which give no rows |
+| G40, G54, G91.1, G94 | These select what's assumed throughout |
 | `( )`, `;` | Comments |
 
-G20, G21, G91.1, R, O and `;` are common practice beyond the standard.
+G20, G21, G28, G73, G91.1, G98, G99, M29, R, O and `;` are common practice beyond the standard.
 
 ### What's left out
 
 All else is reported, including:
-- cutter and tool length compensation (G41 to G44, D, H)
-- other work offsets, presets, machine coordinates and homing (G55 to G59, G10, G92, G53, G28, G30)
-- canned cycles (G81 to G89), threading (G33), parabolas (G6), scaling, rotation and polar input
+- cutter compensation and negative tool lengths (G41, G42, G44, D)
+- other work offsets, presets and homes (G55 to G59, G10, G92, G30)
+- other canned cycles (G74, G76, G86 to G89), repeated holes (K, L), and holes in G91, G18 or G19
+- threading (G33), parabolas (G6), scaling, rotation and polar input
 - other feed, speed and cornering modes (G93, G95 to G97, G61, G64)
 - absolute arc centers (G90.1), and helixes of several turns
 - rotary and extra axes (A, B, C, U, V, W)
@@ -109,11 +181,15 @@ machines dog-leg, and X as a plain coordinate, not a lathe's diameter.
 Some limits could matter on your machine:
 - A fragment with no opening `%` needs no end, so such a file can be cut off unnoticed.
 - `X100` is 100 whole units, though some machines read a number with no decimal point as 0.100 mm.
-- The cutter is taken to start at X0 Y0 Z0. The first move's length and the overall extent rest on
-  that.
+- The cutter is taken to start at home, or at X0 Y0 Z0. The first move's length and the overall
+  extent rest on that.
+- Pecks aren't drawn, and are left out of the lengths.
+- H isn't checked against the tool, so `T2 M6` followed by `G43 H1` passes.
+- One home serves for every tool's tip, though tools of different lengths reach different heights
+  there. Rows that start or end at home, or that G53 gives, are off by that difference.
 - What follows a `;` is a problem only if it follows a block and is nothing but words. So `; G28`,
   `(note); G28`, `G0 X1;/G28` and `G0 X1; G1 Z-#1` pass as comments, though a machine may run them.
-- No arc is checked after an unsupported code, so a G28 or G43 near the top fails the check and
+- No arc is checked after an unsupported code, so a G41 or G55 near the top fails the check and
   leaves the rest with no path.
 - `T1 T2 M6` fails, as any two rival words do, even if your machine accepts it.
 
@@ -121,14 +197,16 @@ Some limits could matter on your machine:
 
 The numbers are those of the rules in NOTES.md. These are proved for every input:
 
-1. **Units.** A line can't move an axis that it doesn't name, whatever it does to the units. One
-   that it names goes exactly where that line's units and distance mode say.
-2. **Segments.** Each line that's traced does all that its words ask, and nothing else. It gives a
-   segment if it has an X, Y, Z, I, J, K or R, even for a full circle, and otherwise none. That
-   starts where the cutter was, and has the settings in force. G0 and G1 give straight segments, and
-   G2 and G3 give arcs, which may be rejected. Until the program ends or the path stops, a line of
-   supported words that makes sense is traced, if its lengths, the cutter's position and the
-   tolerance are within 100 km. One with two rival words, such as `G0 G1` or `T1 T2`, never is.
+1. **Units.** A line can't move an axis that it doesn't name, whatever it does to the units, except
+   that a hole may leave the cutter at another height. In a plain move, one that it names goes
+   exactly where that line's units and distance mode say.
+2. **Segments.** Each line that's traced does all that its words ask, and nothing else. G28, G53 and
+   holes give just the segments that are described above. Any other line gives one if it has an X,
+   Y, Z, I, J, K or R, even for a full circle, and otherwise none. There G0 and G1 give straight
+   segments, and G2 and G3 give arcs, which may be rejected. Every segment starts where the cutter
+   was, and has the settings in force. Until the program ends or the path stops, a line of supported
+   words that makes sense is traced, if its lengths, the cutter's position, home and the tolerance
+   are within 100 km. One with two rival words, such as `G0 G1` or `T1 T2`, never is.
 3. **Arcs.** One with I, J or K is accepted if its radii, measured to the picometer, agree within
    the tolerance and aren't zero, unless rule 7 applies. Otherwise it's rejected, and the problem
    holds the true radii if they disagree. One with R is rejected only if R is zero, if it ends where
@@ -151,9 +229,14 @@ The numbers are those of the rules in NOTES.md. These are proved for every input
 8. **Whole files.** A check exits with 0 only if it read a block, and if a `%` opened the program,
    an M2, M30 or closing `%` too. Unless the path has stopped, a file that lacks either gets one
    more problem, listed last, and nothing else changes. Any other file gets none at its end.
-9. **Feeds.** Each cut that's traced with no feed, or a feed of zero, is one problem on its line,
-   unless it's a rejected arc. No other traced line has that problem. Rules 2 and 6 hold whatever
-   the feed, so the path goes on and the extents take in such a cut.
+9. **Feeds.** Each cut or hole that's traced with no feed, or a feed of zero, is one problem on its
+   line, unless it's a rejected arc. No other traced line has that problem. Rules 2 and 6 hold
+   whatever the feed, so the path goes on and the extents take in such a cut.
+10. **Holes.** Every hole that's traced is cut straight down from R to the depth in force. No
+    segment of a cycle goes below that depth, and none that reaches below R goes sideways or is a
+    rapid downward.
+11. **Home and tool length.** Without a home, the path stops at or before the first G28 or G53.
+    While the length is cancelled, no hole is traced, and nor is a Z in G90 other than G53's.
 
 It's also proved that no index or whole-number sum in the checker's own code goes out of range.
 
@@ -162,12 +245,14 @@ that are handed over to be printed. So these are only tested:
 - reading a number's digits, telling what's malformed, and that no word is read out of a comment
 - that words after a block's `;` are reported
 - telling which lines are a `%`, and that a stray P or a bad G4 is named beside other problems
+- which problem is named for a line that stops the path, unless it has an unsupported word
 - lengths, sweeps and counts
 - that the extent holds a spiral without that allowance, and is no larger than it should be
 - the options, and all that's printed, including the two radii of a rejected arc
 
 Generated programs are compared, word for word of the output, with a model that walks their paths a
 degree at a time. They have feeds or none, spirals, rejected arcs, missing ends, three tolerances
-and reports in both units. Single arcs, helixes and spirals are walked for their length and extent
-too, at any angle and with radii from a micron to ten meters, and a script runs a million lines.
+and reports in both units. Others go home, change tools and drill, as far as their first mistake.
+Single arcs, helixes and spirals are walked for their length and extent too, at any angle and with
+radii from a micron to ten meters. Scripts run a million lines, and a million holes.
 Nothing has been compared with a real controller.

@@ -119,6 +119,18 @@ test "the user's tolerance decides, in either unit, whatever the program's units
 }
 
 const plate: [u8] = embed "../examples/plate.nc"
+const bracket: [u8] = embed "../examples/bracket.nc"
+
+test "the README's CAM program passes, but only with a home" with scenarios {
+  with_tool(() => {
+    write_file("bracket.nc", bracket)
+    result = run_command("bracket.nc --home -300,-200,6in")
+    expect result.exit_code == 0
+    expect result.stdout.contains("total                  14   835.1298\n")
+    expect run_command("bracket.nc").stderr
+      == "line 4: G28 goes by machine zero, so give that with --home X,Y,Z\n"
+  })
+}
 
 test "the README's example passes" with scenarios {
   with_tool(() => {
