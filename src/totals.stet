@@ -17,11 +17,7 @@ pub fn Totals.add_all(edit self, path: [Segment]) {
   claim if old @all.extent is some(before) { covers(@all.extent, before) }
   claim if old @cutting.extent is some(before) { covers(@cutting.extent, before) }
 
-  for at, segment in path {
-    invariant every done in path[..at] { @takes_in(done) }
-
-    @add(segment)
-  }
+  for segment in path { @add(segment) }
 }
 
 fn Totals.add(edit self, segment: Segment) {
