@@ -1,7 +1,9 @@
 # Notes
 
 ## Open questions
-None.
+- Should `--moves-only` leave out a full circle? Its ticket leaves out any row that ends exactly
+  where it starts, as a full circle does. But the extents would then miss a real cut, against rule
+  6. So a full circle keeps its row, and counts as usual.
 
 ## Rules that must always hold
 1. Switching between inches and millimeters never moves the cutter.
@@ -13,7 +15,8 @@ None.
 4. A code that the checker doesn't support is reported, and never skipped.
 5. A program with a problem never looks safe: I'm shown no path past a line that wasn't understood,
    and the check fails.
-6. The extent holds the whole path, including where an arc bulges past its ends.
+6. The extent holds the whole path, including where an arc bulges past its ends. With
+   `--moves-only`, a row on which the cutter stands still adds nothing to it.
 7. An arc too short for a machine to tell from a full circle never passes.
 8. A program that opens with `%` and never ends, or a file with no block, never passes.
 9. A program that cuts with no feed, or a feed of zero, never passes, and I still see its whole
@@ -21,6 +24,9 @@ None.
 10. Every hole is cut straight down to the depth in force, and a cycle never moves sideways, or
     rapids downward, below R.
 11. No path is shown past a move that needs a missing home or a cancelled tool length.
+12. Each row that I'm shown starts where the row above it ends, with `--moves-only` or without.
+13. `--moves-only` never changes which problems are listed, or the exit code, and no row is left out
+    without it.
 
 ## Other rules
 - Numbers are rounded to eight decimal places, and a code goes by its value, so `G1.000000001` is G1
@@ -37,10 +43,14 @@ None.
   another, G80 or G0 to G3. `G0 G80` and `M6 G43 H1` don't.
 - A feed keeps its real speed when the units change. A cut with no feed is shown as `unset`.
 - Each straight or circular cut with no feed in force, or a feed of zero, is one problem on its
-  line, "no feed", even if its length is zero. It still counts in the totals and extents. A rejected
+  line, "no feed", even if its length is zero. It's shown and counted like any other cut. A rejected
   arc is reported only for its rejection, and a hole only once. A rapid needs no feed, and nor does
-  a line that gives no row.
-- A move to where the cutter already is gets a row, with a length of zero.
+  a line that asks for no move.
+- A move to where the cutter already is gets a row, with a length of zero. `--moves-only` leaves it
+  out of the rows, totals and extents. That goes by the real position and not the printed one, and
+  each row of a G28 or a hole is judged by itself. Its line takes effect and is checked as usual.
+- `--moves-only` also leaves out the row of a rejected arc that ends exactly where it starts. Its
+  problem is still listed, and the verdict still counts it among the rejected arcs.
 - G80 ends any cycle, and leaves in force the motion code from before it, or none if there was none.
 - A G0 to G3 on a G28's line sets the motion code for later lines. G53 counts only on its own line.
 - G49 and M6 cancel the tool length for their own line's move too. While it's cancelled, the Z of a
