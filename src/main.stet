@@ -68,7 +68,7 @@ fn print_report(options: Options) -> Checker {
     totals = print_path(edit input, edit checker, layout, print)
     checker.finish()
     print(layout.totals(totals))
-    print(report.verdict(checker, totals))
+    print(report.verdict(checker))
   })
 
   checker

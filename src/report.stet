@@ -74,13 +74,14 @@ pub fn Report.totals(self, totals: Totals) -> Text {
     + @extent("cutting extent", totals.cutting)
 }
 
-pub fn verdict(checker: Checker, totals: Totals) -> Text {
+pub fn verdict(checker: Checker) -> Text {
   claim result.starts_with(if checker.findings.is_empty() { "\nOK" } else { "\nFAILED" })
 
   if checker.findings.is_empty() { return "\nOK: no problems found.\n" }
   var text = "\nFAILED: {checker.findings.size.with_noun("problem", "problems")}."
-  if totals.rejected > 0 {
-    text += " The totals leave out {totals.rejected.with_noun("rejected arc", "rejected arcs")}."
+  rejected = checker.findings.count(finding => finding.problem is :rejected_arc(_, _))
+  if rejected > 0 {
+    text += " The totals leave out {rejected.with_noun("rejected arc", "rejected arcs")}."
   }
 
   if checker.stopped_at is some(line) {

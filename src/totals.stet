@@ -5,12 +5,7 @@ import ./space { Axis, Extent }
 // `length` is in picometers, and `extent` is none until there's a segment.
 pub data Tally { count: Int = 0, length: F64 = 0, extent: Extent? = none }
 
-pub data Totals {
-  all: Tally = Tally {},
-  rapid: Tally = Tally {},
-  cutting: Tally = Tally {},
-  rejected: Int = 0,  // These arcs are in none of the tallies.
-}
+pub data Totals { all: Tally = Tally {}, rapid: Tally = Tally {}, cutting: Tally = Tally {} }
 
 pub fn Totals.add_all(edit self, path: [Segment]) {
   claim every segment in path { @takes_in(segment) }
@@ -26,11 +21,7 @@ fn Totals.add(edit self, segment: Segment) {
   claim if old @all.extent is some(before) { covers(@all.extent, before) }
   claim if old @cutting.extent is some(before) { covers(@cutting.extent, before) }
 
-  measures = segment.measure() else {
-    @rejected += 1
-    return
-  }
-
+  measures = segment.measure() else return  // A rejected arc is in none of the tallies.
   @all.add(measures)
   if segment.motion is :rapid { @rapid.add(measures) } else { @cutting.add(measures) }
 }

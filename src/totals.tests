@@ -19,8 +19,8 @@ test "rapid and cutting moves are added up apart, and together" {
   expect totals.all.extent == space.extent_of(point(-1, 0, -2), point(3, 7, 8))
 }
 
-test "an arc adds its bulge, and a rejected one is only counted" {
+test "an arc adds its bulge, and a rejected one adds nothing" {
   totals = totals_of("G2 X2 I1\nX50 I1")
-  expect totals.all.count == 1 and totals.rejected == 1
+  expect totals.all.count == 1
   expect totals.all.extent == space.extent_of(point(0, 0, 0), point(2, 1, 0))
 }
