@@ -47,6 +47,9 @@ pub fn Segment.measure(self) -> Measures? {
   }
 }
 
+// An accepted arc that ends where it starts is a full circle, so it does go somewhere.
+pub fn Segment.goes_nowhere(self) -> Bool { @start == @end and @shape is not :arc(_) }
+
 pub type Machine {
   pub readonly tolerance: Length,  // How far an arc's radii may differ.
   pub readonly home: Point?,       // Machine zero, if the user has said where it is.

@@ -20,6 +20,7 @@ data Options {
   report_units: Units = :mm,  // units for the report only
   // machine zero in the program's coordinates, where the cutter starts, as in -300,-200,6in
   home: Home?,
+  moves_only: Bool,  // leave out the rows that end where they start, except full circles
 }
 
 Options is cli.Cli {
@@ -27,6 +28,7 @@ Options is cli.Cli {
   tolerance as "-t --tolerance LENGTH"
   report_units as "-u --report-units"
   home as "--home X,Y,Z"
+  moves_only as "--moves-only"
 }
 
 spec fn is_all_clean() -> Bool {
@@ -65,7 +67,7 @@ fn print_report(options: Options) -> Checker {
   var checker = Checker.new(options.tolerance.length, options.home?.point)
   io.with_stdout(print => {
     print(layout.heading(options.tolerance.length, checker.position()))
-    totals = print_path(edit input, edit checker, layout, print)
+    totals = print_path(edit input, edit checker, layout, options.moves_only, print)
     checker.finish()
     print(layout.totals(totals))
     print(report.verdict(checker))
@@ -74,11 +76,12 @@ fn print_report(options: Options) -> Checker {
   checker
 }
 
-// Prints a row for each segment, and returns their totals.
+// Prints a row for each segment that isn't left out, and returns their totals.
 fn print_path(
   edit input: io.Reader,
   edit checker: Checker,
   layout: Report,
+  moves_only: Bool,
   print: fn([u8]) fails io.Error,
 ) -> Totals {
   proved require not checker.has_block and not checker.has_begun()
@@ -92,7 +95,8 @@ fn print_path(
 
   var totals = Totals {}
   while input.read_line() is some(line) {
-    path = checker.read(line)
+    var path = checker.read(line)
+    if moves_only { path.retain(segment => not segment.goes_nowhere()) }
     totals.add_all(path)
     print(layout.path(checker.line, path))
   }
