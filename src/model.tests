@@ -84,6 +84,7 @@ data Walk {
 data Model {
   tolerance: ToleranceOption,
   shown: ReportUnits,
+  moves_only: Bool,
   motion: MotionCode = :g0,
   plane: PlaneCode = :g17,
   units: UnitCode = :g21,
@@ -91,6 +92,11 @@ data Model {
   feed: F64? = none,
   home: [F64; 3]? = none,
   at: [F64; 3] = [0, 0, 0],
+  // Only an exact position tells whether a row goes anywhere. These are in picometers, and follow
+  // the program's rounded numbers.
+  exact_home: [Int; 3] = [0, 0, 0],
+  exact_at: [Int; 3] = [0, 0, 0],
+  exact_row_start: [Int; 3] = [0, 0, 0],
   has_used_g43: Bool = false,
   is_length_cancelled: Bool = false,
   cycle: OpenCycle? = none,
@@ -248,15 +254,18 @@ fn Model.add_row(edit self, line: Int, motion: MotionCode, walk: Walk?) {
     cells.push(@feed.map(feed => (feed / @shown.millimeters).to_fixed(2)) else "unset")
   }
 
+  if walk is not none and motion is not :g0 and (@feed else 0) == 0 {
+    _ = @problems.push_unique(
+      "line {line}: a cut has no feed: it needs an F above zero on this line or an earlier one"
+    )
+  }
+
+  ends_at_start = replace(edit @exact_row_start, @exact_at) == @exact_at
+  is_circle = motion.direction != 0 and walk is not none
+  if @moves_only and ends_at_start and not is_circle { return }
   @rows.push(cells.join(" "))
   if walk is some(path) {
-    if motion is :g0 { return @rapid.add(path) }
-    @cutting.add(path)
-    if (@feed else 0) == 0 {
-      _ = @problems.push_unique(
-        "line {line}: a cut has no feed: it needs an F above zero on this line or an earlier one"
-      )
-    }
+    if motion is :g0 { @rapid.add(path) } else { @cutting.add(path) }
   }
 }
 
@@ -278,11 +287,23 @@ fn Model.reject(edit self, line: Int, reason: Str) {
 
 fn Model.write_position(edit self, axis: Int, from: F64, to: F64) {
   if axis == 2 and @distance is :g90 { @need_tool_length() }
-  @write("XYZ"[axis], if @distance is :g91 { to - from } else { to })
+  number = if @distance is :g91 { to - from } else { to }
+  @write("XYZ"[axis], number)
+  @exact_at[axis] = @units.as_written(number) + if @distance is :g91 { @exact_at[axis] } else { 0 }
+}
+
+// The picometers that a length comes to, once it's written to eight places in these units.
+fn UnitCode.as_written(self, millimeters: F64) -> Int {
+  digits = (millimeters / @millimeters).to_fixed(8).replace(".", "")
+  (digits.to_int() else panic("expected digits")) * if @label == "in" { 254 } else { 10 }
 }
 
 fn Model.write(edit self, letter: u8, millimeters: F64) {
   @program += "{Char(letter)}{(millimeters / @units.millimeters).to_fixed(8)} "
+}
+
+fn Model.arguments(self) -> Text {
+  "- -u {@shown.name}{@tolerance.text}{if @moves_only { " --moves-only" } else { "" }}"
 }
 
 fn Model.report(self) -> List<Text> {
@@ -386,10 +407,17 @@ test "the report matches a path that was walked step by step" (
   steps: Steps,
   tolerance: ToleranceOption,
   shown: ReportUnits,
+  moves_only: Bool,
   is_opened: Bool,
   ending: Ending,
 ) with scenarios {
-  var model = Model { tolerance, shown, program: if is_opened { "%\nG0\n" } else { "\nG0\n" } }
+  var model = Model {
+    tolerance,
+    shown,
+    moves_only,
+    program: if is_opened { "%\nG0\n" } else { "\nG0\n" },
+  }
+
   for index, step in steps { model.take_step(index + 3, step) }
   model.program += ending.text
   if is_opened and ending is :missing {
@@ -399,7 +427,7 @@ test "the report matches a path that was walked step by step" (
   }
 
   scenarios.run(command.main, autostart: false, () => {
-    result = run_command("- -u {shown.name}{tolerance.text}", input: model.program)
+    result = run_command(model.arguments(), input: model.program)
     expect_lines(result.stdout, model.report())
     expect_lines(result.stderr, model.problems)
     expect result.exit_code == if model.problems.is_empty() { 0 } else { 1 }
@@ -418,7 +446,13 @@ table ToolWords | text: Str    | applies: Bool | cancels: Bool {
   g49           | "G49 "       | false         | true
 }
 
-data OpenCycle { code: CycleCode, depth: F64?, r_level: F64?, first_height: F64 }
+data OpenCycle {
+  code: CycleCode,
+  depth: F64?,
+  r_level: F64?,
+  first_height: F64,
+  exact_first_height: Int,
+}
 
 // These two overlap a little, so that most holes go down, and a few don't.
 type Depth = Int where -9 <= it <= -2
@@ -538,11 +572,19 @@ fn Model.go_by_home(edit self, line: Int, code: Str, to: [Coordinate?; 3]) {
       @write_position(axis, @at[axis], named[axis])
     } else {
       @write("XYZ"[axis], named[axis] - home[axis])
+      @exact_at[axis] = @exact_home[axis] + @units.as_written(named[axis] - home[axis])
     }
   }
 
   @go_to(line, :g0, named)
-  if code == "G28" { return @go_to(line, :g0, homed) }
+  if code == "G28" {
+    for axis, position in to {
+      if position is not none { @exact_at[axis] = @exact_home[axis] }
+    }
+
+    return @go_to(line, :g0, homed)
+  }
+
   if @motion is not :g0 or @distance is :g91 { @refuse("G53 needs G90 and G0 in force") }
 }
 
@@ -550,7 +592,14 @@ fn Model.write_hole(edit self, hole: Hole) {
   if hole.code is some(code) {
     @program += "{code.name} {if code is :g73 | :g83 { "Q1 " } else { "" }}"
     if hole.dwells { @program += "P0.5 " }
-    first = OpenCycle { code, depth: none, r_level: none, first_height: @at[2] }
+    first = OpenCycle {
+      code,
+      depth: none,
+      r_level: none,
+      first_height: @at[2],
+      exact_first_height: @exact_at[2],
+    }
+
     @cycle = OpenCycle { ..@cycle else first, code }
   }
 
@@ -563,7 +612,7 @@ fn Model.write_hole(edit self, hole: Hole) {
 }
 
 fn Model.drill(edit self, line: Int, hole: Hole) {
-  OpenCycle { code, depth, r_level, first_height } = @cycle else return
+  OpenCycle { code, depth, r_level, first_height, exact_first_height } = @cycle else return
   @need_tool_length()
   if @plane is not :g17 or @distance is :g91 { @refuse("a hole needs G17 and G90 in force") }
   (some(bottom), some(top)) =
@@ -575,11 +624,22 @@ fn Model.drill(edit self, line: Int, hole: Hole) {
 
   x = hole.over[0].map(position => F64(position)) else @at[0]
   y = hole.over[1].map(position => F64(position)) else @at[1]
+  for axis, position in hole.over {
+    @exact_at[axis] = @units.as_written(F64(position else continue))
+  }
+
   @go_to(line, :g0, [x, y, @at[2]])
-  @go_to(line, :g0, [x, y, top])
-  @go_to(line, :g1, [x, y, bottom])
-  if code is :g84 | :g85 { @go_to(line, :g1, [x, y, top]) }
-  @go_to(line, :g0, [x, y, if @retract is :g99 { top } else { first_height }])
+  @go_to_level(line, :g0, top)
+  @go_to_level(line, :g1, bottom)
+  if code is :g84 | :g85 { @go_to_level(line, :g1, top) }
+  if @retract is :g99 { return @go_to_level(line, :g0, top) }
+  @exact_at[2] = exact_first_height
+  @go_to(line, :g0, [x, y, first_height])
+}
+
+fn Model.go_to_level(edit self, line: Int, motion: MotionCode, height: F64) {
+  @exact_at[2] = @units.as_written(height)
+  @go_to(line, motion, [@at[0], @at[1], height])
 }
 
 fn Model.go_to(edit self, line: Int, motion: MotionCode, take end: [F64; 3]) {
@@ -596,13 +656,17 @@ test "a CAM program's report matches the model, as far as its first mistake" (
   home: [Coordinate; 3]?,
   mended: Mistakes,
   shown: ReportUnits,
+  moves_only: Bool,
 ) with scenarios {
-  var model = Model { tolerance: :usual, shown, program: "G0\n" }, mistakes = 0
-  var arguments = "- -u {shown.name}"
+  var model = Model { tolerance: :usual, shown, moves_only, program: "G0\n" }, mistakes = 0
+  var arguments = model.arguments()
   if home is some([x, y, z]) {
     arguments += " --home {x},{y}mm,{(F64(z) / 25.4).to_fixed(8)}in"
     model.at = [F64(x), F64(y), F64(z)]
     model.home = model.at
+    model.exact_home = [x * 1_000_000_000, y * 1_000_000_000, UnitCode.g20.as_written(F64(z))]
+    model.exact_at = model.exact_home
+    model.exact_row_start = model.exact_home
   }
 
   for index, step in steps {
