@@ -57,6 +57,9 @@ pub fn Checker.read(edit self, text: [u8]) -> List<Segment> {
       and machine.is_step(old @machine, block_on(text), @machine, result)
   }
 
+  // The cutter gets from one place to the next only along the segments, even once tracing stops.
+  claim machine.is_unbroken(result, old @machine.position, @machine.position)
+
   // Whatever else a line does, such as switch units, it can't move an axis that it doesn't name,
   // except that a hole may leave the cutter at another height.
   claim block.has_letter(words_on(text), 'X') or @machine.position.x == old @machine.position.x

@@ -48,7 +48,25 @@ pub fn Segment.measure(self) -> Measures? {
 }
 
 // An accepted arc that ends where it starts is a full circle, so it does go somewhere.
-pub fn Segment.goes_nowhere(self) -> Bool { @start == @end and @shape is not :arc(_) }
+pub fn Segment.goes_nowhere(self) -> Bool {
+  claim result == not is_move(self)
+
+  @start == @end and @shape is not :arc(_)
+}
+
+pub spec fn is_move(segment: Segment) -> Bool {
+  segment.shape is :arc(_) or any axis: Axis { segment.start.on(axis) != segment.end.on(axis) }
+}
+
+pub spec fn moves_in(path: [Segment]) -> [Segment] { path.filter(segment => is_move(segment)) }
+
+// Leaving out the segments that go nowhere makes no gap.
+pub proof fn moves_are_unbroken(path: [Segment], start: Point, end: Point) {
+  require is_unbroken(path, start, end)
+  claim is_unbroken(moves_in(path), start, end)
+
+  if path.last() is some(last) { moves_are_unbroken(path[..path.size - 1], start, last.start) }
+}
 
 pub type Machine {
   pub readonly tolerance: Length,  // How far an arc's radii may differ.
@@ -130,7 +148,7 @@ pub spec fn has_uniform_cuts(path: [Segment]) -> Bool {
 }
 
 // Says that each segment starts where the one before it ends, all the way from `start` to `end`.
-spec fn is_unbroken(path: [Segment], start: Point, end: Point) -> Bool {
+pub spec fn is_unbroken(path: [Segment], start: Point, end: Point) -> Bool {
   if path.is_empty() { return end == start }
   path[0].start == start
     and path[path.size - 1].end == end

@@ -7,6 +7,7 @@ import io
 import ./checker { Checker }
 import ./home { Home }
 import ./length { Units }
+import ./machine { Segment }
 import ./report { Report }
 import ./tolerance { Tolerance }
 import ./totals { Totals }
@@ -48,9 +49,12 @@ spec fn is_left_open() -> Bool {
   has_percent_sign and not has_end
 }
 
-spec fn holds_each_segment(totals: Totals) -> Bool {
+spec fn holds_each_segment(totals: Totals, moves_only: Bool) -> Bool {
   every Checker.read returned path {
-    every segment in path { totals.takes_in(segment) }
+    every segment in path {
+      totals.takes_in(segment)
+        or (moves_only and segment.shape is :straight and segment.start == segment.end)
+    }
   }
 }
 
@@ -88,20 +92,45 @@ fn print_path(
 
   claim if succeeds { io.Reader.read_line returned none }
   claim if succeeds and checker.findings.is_empty() { is_all_clean() }
-  claim if succeeds { holds_each_segment(result) }
+  claim if succeeds { holds_each_segment(result, moves_only) }
   claim if succeeds and checker.findings.is_empty() {
     checker.has_block == has_read_block() and (checker.awaits_end() or not is_left_open())
   }
 
+  // The rows that are added up and printed are those that each line gave.
+  claim before Totals.add_all(_, added) { last read_rows returned rows and added == rows }
+  claim before Report.path(_, _, shown) { last read_rows returned rows and shown == rows }
+  claim if succeeds { Report.path.calls.size == Checker.read.calls.size }
+
   var totals = Totals {}
   while input.read_line() is some(line) {
-    var path = checker.read(line)
-    if moves_only { path.retain(segment => not segment.goes_nowhere()) }
-    totals.add_all(path)
-    print(layout.path(checker.line, path))
+    invariant holds_each_segment(totals, moves_only)
+    invariant if checker.findings.is_empty() {
+      checker.has_block == has_read_block() and (checker.awaits_end() or not is_left_open())
+    }
+
+    rows = read_rows(edit checker, line, moves_only)
+    totals.add_all(rows)
+    print(layout.path(checker.line, rows))
   }
 
   totals
+}
+
+// The checker isn't told of `moves_only`, so it finds the same problems either way.
+fn read_rows(edit checker: Checker, line: [u8], moves_only: Bool) -> List<Segment> {
+  // Only what goes nowhere is left out, and only on request.
+  claim last Checker.read returned path
+    and result == if moves_only { machine.moves_in(path) } else { path }
+
+  // The rows lead without a gap from where the last line left the cutter to where this one does.
+  claim machine.is_unbroken(result, old checker.position(), checker.position())
+
+  spec start = checker.position()
+  var rows = checker.read(line)
+  proof machine.moves_are_unbroken(rows, start, checker.position())
+  if moves_only { rows.retain(segment => not segment.goes_nowhere()) }
+  rows
 }
 
 fn main() -> u8 {
