@@ -286,3 +286,46 @@ test "the option is in the help, and takes no value" with scenarios {
     expect run_command("- --moves-only=yes", input: "G0 X1").exit_code == 2
   })
 }
+
+// These keep to so few places that lines often go nowhere, and any real move shows in print.
+const settings: List<Text> = ["", "G20", "G21", "G90", "G91", "F9", "F0", "G98", "G99", "G17"]
+
+const moves: List<Text> = [
+  "G0 X0", "G0 X25.4", "G0 X1", "G0 Z1", "G1 X0", "G1 X1", "G1 Y0 Z0", "G80 G28 X0", "G80 G28 Z1",
+  "G2 I1", "G3 Z1 J1", "G2 X0 R30", "G2 X1 I0", "G2 I0", "G90 G81 Z-1 R0", "G90 G85 X1 Z-1 R0", "",
+]
+
+type Setting = Int where 0 <= it < 10
+type Move = Int where 0 <= it < 17
+type Lines = List<(Setting, Move)> where it.size <= 16
+
+// The rows of a report, from the start row on.
+fn rows_of(report: Str) -> List<Text> {
+  rows = report.cut_text("\n\n                 segments").0.lines()
+  rows[3..].filter(row => not row.contains("center")).map(row => "{row}")
+}
+
+fn end_of(row: Str) -> Text { row[25..58] }
+
+test "the option changes no problem or verdict, and drops just the rows that stand still" (
+  lines: Lines,
+  ending: Bool,
+) with scenarios {
+  var program = "%\n"
+  for (setting, move) in lines { program += "{settings[setting]}\n{moves[move]}\n" }
+  if ending { program += "M30\n" }
+  scenarios.run(command.main, autostart: false, () => {
+    all = run_command("- --home 0,0,1", input: program)
+    fewer = run_command("- --home 0,0,1 --moves-only", input: program)
+    expect fewer.stderr == all.stderr and fewer.exit_code == all.exit_code
+    expect fewer.stdout.lines().last() == all.stdout.lines().last()
+
+    var kept = List<Text>()
+    for row in rows_of(all.stdout) {
+      is_arc = row.contains("arc") and not row.contains("REJECTED")
+      if is_arc or kept.last().map(above => end_of(above)) != end_of(row) { kept.push(row) }
+    }
+
+    expect rows_of(fewer.stdout) == kept
+  })
+}
