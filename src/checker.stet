@@ -192,10 +192,8 @@ pub fn Checker.finish(edit self) {
 pub spec fn Checker.has_begun(self) -> Bool { @stage is not :not_begun }
 pub spec fn Checker.awaits_end(self) -> Bool { @stage is :running(true) }
 
-// Says that the line has M2 or M30, or a `%` that comes after the program's start.
-pub spec fn Checker.is_ended_by(self, text: [u8]) -> Bool {
-  block.has_end(words_on(text)) or (is_percent_sign(text) and @has_begun())
-}
+// By `stage_after`, that takes an M2 or M30, or a `%` that comes after the program's start.
+pub spec fn Checker.has_ended(self) -> Bool { @stage is :ended(_) }
 
 pub spec fn is_block(text: [u8]) -> Bool { words_on(text).size > 0 }
 

@@ -45,7 +45,7 @@ spec fn has_read_block() -> Bool {
 
 spec fn is_left_open() -> Bool {
   has_percent_sign = any Checker.read(_, text) returned _ { checker.is_percent_sign(text) }
-  has_end = any Checker.read(before, text) returned _ { before.is_ended_by(text) }
+  has_end = any Checker.read(afterward, _) returned _ { afterward.has_ended() }
   has_percent_sign and not has_end
 }
 
