@@ -48,6 +48,7 @@ force on that line. The numbers are all in the report's units, whichever the pro
 | `-t`, `--tolerance LENGTH` | How far an arc's radii may differ, as in `0.002mm` or `0.0005in`. A bare number is in millimeters. The default is 0.01 mm |
 | `-u`, `--report-units mm\|inch` | The report's units, `mm` by default. This doesn't affect how the program is read |
 | `--home X,Y,Z` | Machine zero in the program's coordinates, as in `-300,-200,6in`. Each is written like a tolerance, but may be negative. The cutter starts there, and G28 and G53 need it |
+| `--moves-only` | Leaves out each row that ends exactly where it starts, except a full circle. Such a row isn't printed, and counts in neither the totals nor the extents. The problems and the exit code stay the same |
 
 ## A CAM program
 
@@ -91,6 +92,10 @@ M30
     12  rapid   XY mm inc    60.0000    20.0000   152.4000   137.4000
 ```
 
+`--moves-only` leaves out the four whose length is zero. It goes by the cutter's real position, so a
+move too short to show in print keeps its row. A line that loses its row still takes effect, and is
+checked as usual.
+
 **Home.** G28 gives two rapids: one to the point that it names, and one that takes only the named
 axes home. It neither needs nor changes the motion code. G53 measures its line's X, Y and Z from
 home, and needs G90 and G0. Both need `--home` and an X, Y or Z, and can't take I, J, K or R.
@@ -102,7 +107,7 @@ share the M6's line. While it's cancelled, a hole is a problem, as is any other 
 **Drilling.** G73 and G81 to G85 begin a cycle, which lasts until G80 or G0 to G3. While it lasts,
 each line with a cycle code, X, Y, Z or R drills a hole. Z is the depth, and R the level where
 cutting begins. The first hole needs both, and they keep their real lengths until the cycle ends.
-A hole gives these rows, even at zero length:
+A hole gives these rows, even at zero length unless `--moves-only` is given:
 
 1. A rapid to its X and Y, at the cutter's height.
 2. A rapid to R.
@@ -130,7 +135,8 @@ step is 0.001 mm, or 0.0001 inch on a line in inches.
 
 A rejected arc is marked in the path and left out of the totals, and the path goes on from its end.
 A cut with no feed in force, or a feed of zero, is a problem too, but it's shown and counted as
-usual. After any other problem on a line the cutter could be anywhere, so the path stops at that
+usual. With `--moves-only`, either loses its row if it goes nowhere, but its problem is still
+listed. After any other problem on a line the cutter could be anywhere, so the path stops at that
 line. Later lines are still checked for unsupported and malformed words, but their arcs aren't
 checked. A malformed word doesn't hide the unsupported codes beside it.
 
@@ -222,7 +228,7 @@ The numbers are those of the rules in NOTES.md. These are proved for every input
 6. **Extent.** The overall extent holds every segment that isn't rejected, and the cutting extent
    every such cut. For an arc that means every point that it sweeps, at any angle and radius, to
    within the difference between its radii plus 0.00000002 mm. That leaves out any bulge beyond a
-   billion millimeters.
+   billion millimeters, and with `--moves-only`, a straight segment that ends where it starts.
 7. **Short arcs.** One with I, J or K that would sweep less than half a turn, and ends less than a
    step from its start along both axes of its plane, is always rejected. No other is said to be a
    possible full circle, and nor is one whose radii disagree or are zero.
@@ -237,6 +243,11 @@ The numbers are those of the rules in NOTES.md. These are proved for every input
     rapid downward.
 11. **Home and tool length.** Without a home, the path stops at or before the first G28 or G53.
     While the length is cancelled, no hole is traced, and nor is a Z in G90 other than G53's.
+12. **No gaps.** Each line's rows lead without a gap from where the cutter was to where the line
+    leaves it, with `--moves-only` or without.
+13. **Rows left out.** `--moves-only` leaves out just the segments that end exactly where they start
+    and aren't accepted arcs. Without it, none is left out. The same rows are added up and printed.
+    Rules 5 and 8 hold either way.
 
 It's also proved that no index or whole-number sum in the checker's own code goes out of range.
 
@@ -247,12 +258,15 @@ that are handed over to be printed. So these are only tested:
 - telling which lines are a `%`, and that a stray P or a bad G4 is named beside other problems
 - which problem is named for a line that stops the path, unless it has an unsupported word
 - lengths, sweeps and counts
+- that the problems listed and the exit code are the same with `--moves-only` as without
 - that the extent holds a spiral without that allowance, and is no larger than it should be
 - the options, and all that's printed, including the two radii of a rejected arc
 
 Generated programs are compared, word for word of the output, with a model that walks their paths a
 degree at a time. They have feeds or none, spirals, rejected arcs, missing ends, three tolerances
 and reports in both units. Others go home, change tools and drill, as far as their first mistake.
+Both kinds run with `--moves-only` or without. Programs that often stand still are run both ways,
+and their rows, problems and exit codes are compared.
 Single arcs, helixes and spirals are walked for their length and extent too, at any angle and with
 radii from a micron to ten meters. Scripts run a million lines, and a million holes.
 Nothing has been compared with a real controller.
