@@ -201,66 +201,75 @@ Some limits could matter on your machine:
 
 ## What's proved, and what's tested
 
-The numbers are those of the rules in NOTES.md. These are proved for every input:
+The numbers are those of the rules in NOTES.md, and each item says how much of its rule is proved
+for every input. Two limits apply throughout:
 
-1. **Units.** A line can't move an axis that it doesn't name, whatever it does to the units, except
-   that a hole may leave the cutter at another height. In a plain move, one that it names goes
-   exactly where that line's units and distance mode say.
-2. **Segments.** Each line that's traced does all that its words ask, and nothing else. G28, G53 and
-   holes give just the segments that are described above. Any other line gives one if it has an X,
-   Y, Z, I, J, K or R, even for a full circle, and otherwise none. There G0 and G1 give straight
-   segments, and G2 and G3 give arcs, which may be rejected. Every segment starts where the cutter
-   was, and has the settings in force. Until the program ends or the path stops, a line of supported
-   words that makes sense is traced, if its lengths, the cutter's position, home and the tolerance
-   are within 100 km. One with two rival words, such as `G0 G1` or `T1 T2`, never is.
-3. **Arcs.** One with I, J or K is accepted if its radii, measured to the picometer, agree within
-   the tolerance and aren't zero, unless rule 7 applies. Otherwise it's rejected, and the problem
-   holds the true radii if they disagree. One with R is rejected only if R is zero, if it ends where
-   it starts in its plane, or if R is short by more than the tolerance, and it always is then.
-   Otherwise its center is a radius from both ends, to within 0.00000001 mm, on the side that the
-   turn and R's sign ask for.
-4. **Unsupported codes.** Every word outside a comment that has a readable number is found, and if
-   it's outside the subset, a problem names it. That holds on a malformed line too, and after the
-   path has stopped.
-5. **Failing.** No segment is given at or after a line that wasn't understood. A check exits with 0,
-   or has the verdict OK, only if no line was malformed or had an unsupported word, a rejected
-   arc or a cut with no feed. It exits with 0 only once it has read all of its input.
+- The proofs start from each word's letter and number, and end at the exit code and at the segments,
+  problems and extents that are worked out. Printing the report is only tested.
+- A line is *traced* if the checker follows it, which it does until the path stops or the program
+  ends. What's said here of moves, arcs, feeds and holes is about traced lines.
+
+1. **Units.** After a line, the cutter is where it was on each axis that the line doesn't name,
+   whatever happened to the units, except that a hole may leave it at another height. A move by G0
+   to G3, other than G53's, ends exactly where its line's units and distance mode say.
+2. **Segments.** A traced line does all that its words ask, and nothing else.
+   - Every segment starts where the cutter was, and has the settings in force.
+   - G28, G53 and holes give just the segments that are described above.
+   - Any other line gives one segment if it has an X, Y, Z, I, J, K or R, and otherwise none. It's
+     straight for G0 and G1. For G2 and G3 it's an arc, which may be rejected.
+   - A line of supported words that makes sense never stops the path before the program's end, if
+     its lengths, the cutter's position, home and the tolerance are within 100 km.
+   - A line with two rival words, such as `G0 G1` or `T1 T2`, is never traced.
+3. **Arcs.**
+   - An arc with I, J or K is rejected if its radii differ by more than the tolerance, and the
+     problem then holds both, to the picometer. It's also rejected if a radius is zero, or by
+     rule 7. Any other is accepted.
+   - An arc with R is rejected if R is zero, if it ends where it starts in its plane, or if R is too
+     short by more than the tolerance. Any other is accepted. Its center is a radius from both ends,
+     to within 0.00000001 mm, on the side that the turn and R's sign ask for.
+4. **Unsupported codes.** Every word with a readable number is found, unless it's in parentheses or
+   after a `;`. If it's outside the subset, a problem names it, even on a malformed line or after
+   the path has stopped.
+5. **Failing.** No segment is given at or after a line that wasn't understood. A check exits with 0
+   only if it read all of its input, found no line malformed, and met no unsupported word, rejected
+   arc or cut with no feed.
 6. **Extent.** The overall extent holds every segment that isn't rejected, and the cutting extent
-   every such cut. For an arc that means every point that it sweeps, at any angle and radius, to
-   within the difference between its radii plus 0.00000002 mm. That leaves out any bulge beyond a
-   billion millimeters, and with `--moves-only`, a straight segment that ends where it starts.
-7. **Short arcs.** One with I, J or K that would sweep less than half a turn, and ends less than a
-   step from its start along both axes of its plane, is always rejected. No other is said to be a
-   possible full circle, and nor is one whose radii disagree or are zero.
-8. **Whole files.** A check exits with 0 only if it read a block, and if a `%` opened the program,
-   an M2, M30 or closing `%` too. Unless the path has stopped, a file that lacks either gets one
-   more problem, listed last, and nothing else changes. Any other file gets none at its end.
-9. **Feeds.** Each cut or hole that's traced with no feed, or a feed of zero, is one problem on its
-   line, unless it's a rejected arc. No other traced line has that problem. Rules 2 and 6 hold
-   whatever the feed, so the path goes on and the extents take in such a cut.
-10. **Holes.** Every hole that's traced is cut straight down from R to the depth in force. No
-    segment of a cycle goes below that depth, and none that reaches below R goes sideways or is a
-    rapid downward.
+   every such cut. That includes an arc's bulge, out to a billion millimeters, to within the
+   difference between its radii plus 0.00000002 mm. They needn't hold a row that `--moves-only`
+   leaves out.
+7. **Short arcs.** An arc with I, J or K is rejected if it would sweep less than half a turn, and
+   ends less than a step from its start along both axes of its plane. Only such an arc is said to be
+   a possible full circle, and only if nothing is wrong with its radii.
+8. **Whole files.** A check exits with 0 only if the file has a block. If `%` opened the program, it
+   must also have an M2, M30 or closing `%`. A file that lacks the block or the end gets one last
+   problem, unless the path has stopped. No other file gets that problem.
+9. **Feeds.** A cut or hole with no feed, or a feed of zero, is one problem on its line, unless it's
+   a rejected arc. No other traced line has that problem. The path goes on, and the extents take in
+   such a cut.
+10. **Holes.** Every hole is cut straight down from R to the depth in force. A cycle never goes
+    below that depth, and never moves sideways, or rapids downward, below R.
 11. **Home and tool length.** Without a home, the path stops at or before the first G28 or G53.
-    While the length is cancelled, no hole is traced, and nor is a Z in G90 other than G53's.
-12. **No gaps.** Each line's rows lead without a gap from where the cutter was to where the line
-    leaves it, with `--moves-only` or without.
-13. **Rows left out.** `--moves-only` leaves out just the segments that end exactly where they start
-    and aren't accepted arcs. Without it, none is left out. The same rows are added up and printed.
-    Rules 5 and 8 hold either way.
+    While the tool length is cancelled, the path stops at a hole, or at a Z in G90 other than G53's.
+    Other moves are still traced, even a cut in G91.
+12. **No gaps.** Each line's segments lead without a gap from where the cutter was to where the line
+    leaves it. So do those that `--moves-only` keeps.
+13. **Rows left out.** `--moves-only` leaves out just the segments that end exactly where they
+    start, apart from accepted full circles. Without it, none is left out. Rules 5 and 8 hold either
+    way, but it's only tested that the problems and the exit code are the same.
 
 It's also proved that no index or whole-number sum in the checker's own code goes out of range.
 
-The proofs start from each word's letter and number, and end at the segments, problems and totals
-that are handed over to be printed. So these are only tested:
-- reading a number's digits, telling what's malformed, and that no word is read out of a comment
+These are only tested:
+- reading a number's digits, telling what's malformed, and telling which lines are a `%`
+- that a line gives no words but those that were written, and none out of a comment
 - that words after a block's `;` are reported
-- telling which lines are a `%`, and that a stray P or a bad G4 is named beside other problems
+- that a stray P or a bad G4 is named beside other problems
 - which problem is named for a line that stops the path, unless it has an unsupported word
-- lengths, sweeps and counts
-- that the problems listed and the exit code are the same with `--moves-only` as without
-- that the extent holds a spiral without that allowance, and is no larger than it should be
-- the options, and all that's printed, including the two radii of a rejected arc
+- lengths, sweeps, counts and total lengths
+- that the extent holds a spiral without rule 6's allowance, and is no larger than it should be
+- that the options are read rightly and take effect, including the tolerance and home
+- all that's printed, including that each segment gets its row, the rows' line numbers, a rejected
+  arc's two radii, and that the verdict, OK or FAILED, agrees with the exit code
 
 Generated programs are compared, word for word of the output, with a model that walks their paths a
 degree at a time. They have feeds or none, spirals, rejected arcs, missing ends, three tolerances
