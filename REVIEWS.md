@@ -49,3 +49,46 @@ The owner has already accepted these limits, which README.md gives, and they sti
 `G0 X1;/G28` as comments, a cut-off fragment with no `%`, and `T2 M6 / G0 G43 H1 Z5`.
 
 On the open question in NOTES.md: `--moves-only` keeps a full circle's row, and I'd leave it so.
+
+## 2027-01-06, at 5b67135
+
+I looked where the review above didn't, and found no new bug. Its bug in total lengths is still
+there.
+
+### What I tried
+- 30,000 single arcs, helixes and spirals against 60-digit arithmetic: the verdict, length, sweep,
+  center, extent, and a rejected arc's two radii. Radii ran from a micron to 80 km, and tolerances
+  from zero to 100 m. I didn't judge 188 that were over the tolerance by less than a picometer.
+- 132,000 slanted moves whose lengths fall exactly on a rounding tie.
+- 4,000 programs, most with mistakes, each written two ways: in another case and word order, and
+  with other blanks, zeros, comments and line endings. Rows, totals and faulted lines were the same.
+- examples/bracket.nc cut off at every byte, which passes only once its M30 is whole. With one byte
+  changed or dropped, in 5,200 ways, the verdict always agreed with the exit code.
+- Lines with several mistakes, odd file names, a folder, two files at once, and repeated options.
+- Input a byte at a time or from a terminal, non-blocking pipes, a slow reader, and closed streams.
+- Lines with millions of `;`, comments or bad codes, a million huge arcs, and three million 5-axis
+  lines. None took over 7 s or 400 MB.
+
+### For the owner to decide
+These follow the tickets, README.md or NOTES.md, but could hurt. Each gets "OK: no problems found."
+A ` / ` stands for a line break. What's said of machines is from general knowledge, and wasn't tried
+on one.
+
+1. **A feed is carried across a change of units.** In `G21 G1 X10 F300 / G20 G1 X1`, the second cut
+   is shown at 300 mm/min, as NOTES.md says. A machine that keeps the number would cut at 300
+   in/min, 25.4 times as fast. README.md doesn't warn of it. Should such a cut need a new F?
+2. **A G43 with no Z clears a tool change.** After `G43 H1 G0 Z15 / T2 M6 / G43 H2`, the line
+   `G91 G1 Z-30 F100` is drawn from the old tool's Z15, down to Z-15, though the new tip hasn't been
+   sent to any height. So is `G1 X50 F100`. This would outlast a cure for case 3 above, since the
+   length is in force again.
+3. **A cut with the spindle stopped passes,** as in `S1000 M3 / M5 / G1 Z-5 F100` or
+   `S0 M3 / G1 Z-5 F100`. A cut with no feed fails, so a user may expect this to. README.md's limits
+   don't mention it.
+4. **A `%` in a comment is ignored.** `% / G1 Z-5 F100 / (50% stepover) / G0 Z5 / M30 / %` is traced
+   to its end. Some machines stop loading at any `%`, and would lose the retract.
+5. **An inch program with no G20 is checked as millimeters,** with a tolerance that's in effect 25.4
+   times as loose. `G2 X1 I0.497 F10` passes, and with G20 it's rejected. Only the `mm` in each row
+   shows it. Should a move before any G20 or G21 get a warning?
+
+One case errs the other way: a good program fails if an old DOS end mark, byte 0x1a, follows its
+closing `%`.
