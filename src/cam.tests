@@ -400,3 +400,120 @@ test "a CAM program with two tools passes" with scenarios {
       """,
   })
 }
+
+const lost_height = "the tool length may have changed at a G49 or M6, so this cut's height is"
+  + " unknown: it needs a G0 or G1 to a Z in G90 first, with G43 in force"
+
+test "a cut after a tool change stops the path, even with no Z" with scenarios {
+  program = "G43 H1 G0 Z15\nT2 M6\nG0 X10\nG1 X50 F100\n"
+  expect_result("-", program, CommandResult {
+    exit_code: 1,
+    stderr: "line 4: {lost_height}\n",
+    stdout: """
+      Lengths: mm. Feeds: mm/min. Arc tolerance: 0.01 mm.
+
+        line  move    modes           to X       to Y       to Z     length       feed
+              start                 0.0000     0.0000     0.0000
+           1  rapid   XY mm abs     0.0000     0.0000    15.0000    15.0000
+           3  rapid   XY mm abs    10.0000     0.0000    15.0000    10.0000
+
+                       segments     length
+      rapid                   2    25.0000
+      cutting                 0     0.0000
+      total                   2    25.0000
+
+      overall extent        min        max       size
+      X                  0.0000    10.0000    10.0000
+      Y                  0.0000     0.0000     0.0000
+      Z                  0.0000    15.0000    15.0000
+
+      FAILED: 1 problem. The path and totals leave out everything from line 4 on.
+
+      """,
+  })
+}
+
+test "a G43 alone doesn't find the new tool's height" with scenarios {
+  program = "G43 H1 G0 Z15\nT2 M6\nG43 H2\nG91 G1 Z-30 F100\n"
+  expect_result("-", program, CommandResult {
+    exit_code: 1,
+    stderr: "line 4: {lost_height}\n",
+    stdout: """
+      Lengths: mm. Feeds: mm/min. Arc tolerance: 0.01 mm.
+
+        line  move    modes           to X       to Y       to Z     length       feed
+              start                 0.0000     0.0000     0.0000
+           1  rapid   XY mm abs     0.0000     0.0000    15.0000    15.0000
+
+                       segments     length
+      rapid                   1    15.0000
+      cutting                 0     0.0000
+      total                   1    15.0000
+
+      overall extent        min        max       size
+      X                  0.0000     0.0000     0.0000
+      Y                  0.0000     0.0000     0.0000
+      Z                  0.0000    15.0000    15.0000
+
+      FAILED: 1 problem. The path and totals leave out everything from line 4 on.
+
+      """,
+  })
+}
+
+test "a new tool may drill, and may cut once it's been sent to a height" with scenarios {
+  program = """
+    G43 H1 G0 Z15 S1000 M3
+    T2 M6 G43 H2 M3
+    G81 X10 Z-5 R2 F100
+    G1 Z-1
+    G91 X5
+    G90 G0 Z15 M5
+    T3 M6
+    G43 H3 Z20
+    M29 S500
+    G84 X10 Z-4 R2 F400
+    G80
+
+    """
+  expect_result("-", program, CommandResult {
+    stdout: """
+      Lengths: mm. Feeds: mm/min. Arc tolerance: 0.01 mm.
+
+        line  move    modes           to X       to Y       to Z     length       feed
+              start                 0.0000     0.0000     0.0000
+           1  rapid   XY mm abs     0.0000     0.0000    15.0000    15.0000
+           3  rapid   XY mm abs    10.0000     0.0000    15.0000    10.0000
+           3  rapid   XY mm abs    10.0000     0.0000     2.0000    13.0000
+           3  line    XY mm abs    10.0000     0.0000    -5.0000     7.0000     100.00
+           3  rapid   XY mm abs    10.0000     0.0000    15.0000    20.0000
+           4  line    XY mm abs    10.0000     0.0000    -1.0000    16.0000     100.00
+           5  line    XY mm inc    15.0000     0.0000    -1.0000     5.0000     100.00
+           6  rapid   XY mm abs    15.0000     0.0000    15.0000    16.0000
+           8  rapid   XY mm abs    15.0000     0.0000    20.0000     5.0000
+          10  rapid   XY mm abs    10.0000     0.0000    20.0000     5.0000
+          10  rapid   XY mm abs    10.0000     0.0000     2.0000    18.0000
+          10  line    XY mm abs    10.0000     0.0000    -4.0000     6.0000     400.00
+          10  line    XY mm abs    10.0000     0.0000     2.0000     6.0000     400.00
+          10  rapid   XY mm abs    10.0000     0.0000    20.0000    18.0000
+
+                       segments     length
+      rapid                   9   120.0000
+      cutting                 5    40.0000
+      total                  14   160.0000
+
+      overall extent        min        max       size
+      X                  0.0000    15.0000    15.0000
+      Y                  0.0000     0.0000     0.0000
+      Z                 -5.0000    20.0000    25.0000
+
+      cutting extent        min        max       size
+      X                 10.0000    15.0000     5.0000
+      Y                  0.0000     0.0000     0.0000
+      Z                 -5.0000    15.0000    20.0000
+
+      OK: no problems found.
+
+      """,
+  })
+}
