@@ -99,6 +99,7 @@ data Model {
   exact_row_start: [Int; 3] = [0, 0, 0],
   has_used_g43: Bool = false,
   is_length_cancelled: Bool = false,
+  is_height_lost: Bool = false,
   cycle: OpenCycle? = none,
   retract: RetractCode = :g98,
   rapid: Walk = Walk {},
@@ -157,6 +158,8 @@ fn Model.go_straight(edit self, line: Int, move: Move) {
     @write_position(axis, start[axis], @at[axis])
   }
 
+  if move.to[2] is not none and @distance is :g90 { @is_height_lost = false }
+  if @motion is :g1 { @need_height() }
   @add_row(line, @motion, walk_through([start, @at]))
 }
 
@@ -202,6 +205,7 @@ fn Model.go_round(edit self, line: Int, move: Move) {
     for axis in [right, up] { @write("IJK"[axis], center[axis] - start[axis]) }
   }
 
+  @need_height()
   if stray.abs() > @tolerance.millimeters { return @reject_radii(line, radius, radius + stray) }
   if not uses_r
       and sweep < 18_000
@@ -493,6 +497,7 @@ fn Model.take_cam_step(edit self, line: Int, cam: CamStep) {
 
   if cam.tool is some(words) {
     @program += words.text
+    if words is not :g43 and @has_used_g43 { @is_height_lost = true }
     if words.applies { (@has_used_g43, @is_length_cancelled) = (true, false) }
     if words.cancels and @has_used_g43 { @is_length_cancelled = true }
   }
@@ -549,6 +554,15 @@ fn Model.refuse_g43_in_cycle(edit self, cam: CamStep) {
 fn Model.need_tool_length(edit self) {
   if @is_length_cancelled {
     @refuse("this move needs a tool length but G49 or M6 cancelled it with no G43 since")
+  }
+}
+
+fn Model.need_height(edit self) {
+  if @is_height_lost {
+    @refuse(
+      "the tool length may have changed at a G49 or M6 so this cut's height is unknown:"
+        + " it needs a G0 or G1 to a Z in G90 first with G43 in force"
+    )
   }
 }
 
