@@ -27,6 +27,7 @@
 12. Each row that I'm shown starts where the row above it ends, with `--moves-only` or without.
 13. `--moves-only` never changes which problems are listed, or the exit code, and no row is left out
     without it.
+14. While the tip's height is lost, only a hole or a G1 that finds it may cut.
 
 ## Other rules
 - Numbers are rounded to eight decimal places, and a code goes by its value, so `G1.000000001` is G1
@@ -54,7 +55,9 @@
 - G80 ends any cycle, and leaves in force the motion code from before it, or none if there was none.
 - A G0 to G3 on a G28's line sets the motion code for later lines. G53 counts only on its own line.
 - G49 and M6 cancel the tool length for their own line's move too. While it's cancelled, the Z of a
-  G28 in G90 is a problem like any other, and a Z in G91 isn't.
+  G28 in G90 is a problem like any other, and a rapid's Z in G91 isn't.
+- G49 and M6 lose the height before their own line's move, so `M6 G43 H2 G0 Z15` finds it again. An
+  arc from a lost height stops the path, and isn't checked for its radii.
 - A cycle lasts from its code's own line, so a G43 can't share that line. A G4 can't share a hole's
   line, but may stand between holes. So may G18, G19 and G91, if they're undone by the next hole.
 - A hole may start exactly at R.

@@ -104,6 +104,10 @@ home, and needs G90 and G0. Both need `--home` and an X, Y or Z, and can't take 
 shifts nothing. Once G43 has been used, G49 or M6 cancels the length until the next G43, which may
 share the M6's line. While it's cancelled, a hole is a problem, as is any other Z in G90 but G53's.
 
+Once an earlier line has had G43, each G49 or M6 also loses the tip's height, even beside a G43.
+Only a G0 or G1 move with a Z in G90, and the length in force, finds it again. G28, G53 and holes
+don't. Until then, any other G1, G2 or G3 move is a problem.
+
 **Drilling.** G73 and G81 to G85 begin a cycle, which lasts until G80 or G0 to G3. While it lasts,
 each line with a cycle code, X, Y, Z or R drills a hole. Z is the depth, and R the level where
 cutting begins. The first hole needs both, and they keep their real lengths until the cycle ends.
@@ -250,12 +254,13 @@ for every input. Two limits apply throughout:
     below that depth, and never moves sideways, or rapids downward, below R.
 11. **Home and tool length.** Without a home, the path stops at or before the first G28 or G53.
     While the tool length is cancelled, the path stops at a hole, or at a Z in G90 other than G53's.
-    Other moves are still traced, even a cut in G91.
 12. **No gaps.** Each line's segments lead without a gap from where the cutter was to where the line
     leaves it. So do those that `--moves-only` keeps.
 13. **Rows left out.** `--moves-only` leaves out just the segments that end exactly where they
     start, apart from accepted full circles. Without it, none is left out. Rules 5 and 8 hold either
     way, but it's only tested that the problems and the exit code are the same.
+14. **Lost height.** The height is lost and found just as described above. While it's lost, no cut
+    is traced but a hole, or a G1 with a Z in G90 and the length in force.
 
 It's also proved that no index or whole-number sum in the checker's own code goes out of range.
 

@@ -36,6 +36,7 @@ pub fn Checker.new(tolerance: Length, home: Point?) -> Checker {
     distance: :absolute,
     feed: none,
     tool_length: :unused,
+    is_height_lost: false,
     drilling: none,
     retract: :to_start,
   }
@@ -85,6 +86,18 @@ pub fn Checker.read(edit self, text: [u8]) -> List<Segment> {
       and if block.has_letter(words_on(text), 'Z') and @machine.modes.distance is :absolute {
         block.has_code(words_on(text), 'G', 53, 53)
       }
+  }
+
+  // From a lost height, nothing cuts but a hole, or a G1 that sends a tip of known length to a Z.
+  claim if is_height_in_doubt(text, old @machine.modes) {
+    every segment in result {
+      segment.motion is :rapid
+        or segment.modes.drilling is not none
+        or (segment.motion is :linear
+          and block.has_letter(words_on(text), 'Z')
+          and segment.modes.distance is :absolute
+          and segment.modes.tool_length is :in_force)
+    }
   }
 
   // A good line is traced, and nothing is found on it but a rejected arc or a cut with no feed.
@@ -245,6 +258,13 @@ spec fn is_good(text: [u8], before: Machine) -> Bool {
   _ = words.read_line(text) catch _ { return false }
   meant = block.read_block(words_on(text)) catch _ { return false }
   machine.is_well_formed(meant, before) and machine.is_within_100_km(before, meant)
+}
+
+// Says that the height was lost before the line, or is lost on it.
+spec fn is_height_in_doubt(text: [u8], before: Modes) -> Bool {
+  has_change =
+    block.has_code(words_on(text), 'G', 49, 49) or block.has_code(words_on(text), 'M', 6, 6)
+  before.is_height_lost or (before.tool_length is not :unused and has_change)
 }
 
 spec fn is_rejected(path: [Segment]) -> Bool {

@@ -16,6 +16,7 @@ pub data Modes {
   distance: Distance = :absolute,
   feed: Length? = none,  // This is per minute, and keeps its real speed when the units change.
   tool_length: ToolLength = :unused,
+  is_height_lost: Bool = false,  // If it's set, the position's Z may be an earlier tool's.
   drilling: Drilling? = none,
   retract: Retract = :to_start,
 }
@@ -76,6 +77,7 @@ pub type Machine {
 }
   // No hole leaves the cutter higher than its cycle began, so G98 never goes back to below R.
   claim if @modes.drilling is some(drilling) { @position.z <= drilling.start_height }
+  claim if @modes.is_height_lost { @modes.tool_length is not :unused }
 
 pub fn Machine.new(tolerance: Length, home: Point? = none) -> Machine {
   Machine { tolerance, home, position: home else space.origin }
@@ -177,7 +179,7 @@ pub spec fn is_well_formed(block: Block, machine: Machine) -> Bool {
     some(:from_home) => machine.home is not none
       and (block.motion else before.motion) == :rapid
       and (block.distance else before.distance) is :absolute
-    none => suits_motion_code(block, before)
+    none => suits_motion_code(block, before) and not cuts_from_lost_height(block, before)
   }
 }
 
@@ -285,6 +287,7 @@ spec fn are_in_force(now: Modes, before: Modes, block: Block) -> Bool {
     and now.distance == (block.distance else before.distance)
     and (now.tool_length is :cancelled) == is_length_cancelled(block, before)
     and (now.tool_length is :unused) == (before.tool_length is :unused and not block.applies_length)
+    and now.is_height_lost == leaves_height_lost(block, before)
     and now.retract == (block.retract else before.retract)
     and match block.feed {
       none => now.feed == before.feed
@@ -300,16 +303,20 @@ spec fn is_center(center: Point, start: Point, block: Block, units: Units) -> Bo
 
 fn Modes.after(self, block: Block, height: Length) -> Modes {
   units = block.units else @units
-  Modes {
+  var modes = Modes {
     motion: block.motion else @motion,
     plane: block.plane else @plane,
     units,
     distance: block.distance else @distance,
     feed: if block.feed is some(feed) { to_length(feed, units) } else { @feed },
     tool_length: @tool_length.after(block),
+    is_height_lost: @is_height_lost or @tool_length.is_ended_by(block),
     drilling: @drilling_after(block, units, height),
     retract: block.retract else @retract,
   }
+
+  if sets_height(block, modes) { modes.is_height_lost = false }
+  modes
 }
 
 fn Machine.plan_path(self, block: Block, modes: Modes) -> List<Segment> {
@@ -317,6 +324,10 @@ fn Machine.plan_path(self, block: Block, modes: Modes) -> List<Segment> {
   if modes.drilling is some(drilling) { return @plan_in_cycle(drilling, block, modes) }
   if not block.has_move() { return [] }
   check_tool_length(block, modes)
+  if modes.is_height_lost and modes.motion is some(:linear | :circular(_)) {
+    fail Problem.lost_height
+  }
+
   [@plan_segment(block, modes)]
 }
 

@@ -126,14 +126,47 @@ test "G49 or M6 cancels the length, for a Z in G90 on its own line or a later on
   ) fails Problem.no_tool_length
 }
 
-test "other moves need no length" {
-  move = each("G0 X1 Y1", "G2 I1", "G91 G0 Z5", "G91 G28 Z0", "G28 X0", "G0 G53 Z0")
+test "other rapids need no length" {
+  move = each("G0 X1 Y1", "G91 G0 Z5", "G91 G28 Z0", "G28 X0", "G0 G53 Z0")
   expect not segments_of("G43 H1\nG49 M6\n{move}", far_corner).is_empty()
 }
 
 test "nothing is cancelled before the first G43, or after the next" {
   start = each("G49\nM6", "G43 H1\nG49\nG43 H2", "G43 H1\nM6 G43 H2", "G43 H1\nG43 H2 M6")
   expect ends_of("{start}{each(" ", "\n")}G0 Z5") == [point(0, 0, 5)]
+}
+
+const cuts_from_here: List<Text> = [
+  "G1 X1", "G91 G1 X0", "G91 G1 Z-1", "G2 I1", "G91 G3 I1 Z-1", "G18 G2 I1", "G2 X9 I1",
+]
+
+test "after a G43, each G49 or M6 loses the height, even beside another G43" {
+  change = each("G49", "M6", "M6 G43 H2", "G49\nG43 H1", "M6\nG43 H2 G0 Z5\nG43 H3 M6")
+  expect segments_of(
+    "G43 H1\n{change}{each(" ", "\n")}{each(cuts_from_here)}"
+  ) fails Problem.lost_height
+}
+
+test "no height is lost on or before the first G43's line, or by a G43 alone" {
+  start = each("G49 M6", "M6\nG43 H1", "M6 G43 H1", "G43 H1\nG43 H2")
+  expect segments_of("{start}{each(" ", "\n")}{each(cuts_from_here)}").size == 1
+}
+
+test "a G0 or G1 to a Z in G90 finds the height, even on the line that lost it" {
+  move = each("G0 Z5", "G1 Z5", "Z0", "G80 X1 Z5")
+  program = "G0 G43 H1\nM6 G43 H2{each(" ", "\n")}{move}\n{each(cuts_from_here)}"
+  expect segments_of(program).size == 2
+}
+
+test "a helix doesn't find the height" {
+  expect segments_of("G43 H1\nM6 G43 H2\nG3 I1 Z-1") fails Problem.lost_height
+}
+
+test "other rapids and holes are traced, but don't find the height" {
+  move = each("G0 X1", "G91 G0 Z5", "G0 G28 Z5", "G1 G28 Z5", "G0 G53 Z0", "G81 Z-1 R0\nZ-2")
+  program = "G1 G43 H1\nM6 G43 H2\n{move}\nG80 G90"
+  expect segments_of(program, far_corner) succeeds
+  expect segments_of("{program}\nG1 X2", far_corner) fails Problem.lost_height
 }
 
 // This leaves the cutter at X1 Y0 Z10, in a cycle.

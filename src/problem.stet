@@ -24,6 +24,7 @@ pub type Problem =
   | length_without_offset
   | offset_without_length
   | no_tool_length
+  | lost_height
   | cycle_without_peck
   | peck_without_cycle
   | during_cycle(words: Text)
@@ -67,6 +68,8 @@ pub fn Problem.message(self) -> Text {
     :offset_without_length => "unsupported word H, on a line with no G43"
     :no_tool_length =>
       "this move needs a tool length, but G49 or M6 cancelled it, with no G43 since"
+    :lost_height => "the tool length may have changed at a G49 or M6, so this cut's height is"
+      + " unknown: it needs a G0 or G1 to a Z in G90 first, with G43 in force"
     :cycle_without_peck => "G73 and G83 need a Q above zero on their line"
     :peck_without_cycle => "unsupported word Q, on a line with no G73 or G83"
     :during_cycle(words) => "{words} can't be given while a drilling cycle lasts"
