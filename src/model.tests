@@ -9,6 +9,8 @@ type Degrees = Int where 1 <= it <= 360
 type Radius = Int where 1 <= it <= 100
 type Hundredths = Int where 0 <= it <= 99
 type Feed = Int where 0 <= it <= 5000
+type Speed = Int where 0 <= it <= 3
+type SpindleCode = m3 | m4 | m5
 
 // How many times 0.003 mm farther from its center an arc ends than it starts. That's never so near
 // a tolerance that rounding could decide.
@@ -59,6 +61,8 @@ data Step {
   units: UnitCode?,
   distance: DistanceCode?,
   feed: Feed?,
+  spindle: SpindleCode?,
+  speed: Speed?,
   move: Move?,
 }
 
@@ -90,6 +94,9 @@ data Model {
   units: UnitCode = :g21,
   distance: DistanceCode = :g90,
   feed: F64? = none,
+  has_started_spindle: Bool = false,
+  is_spindle_stopped: Bool = false,
+  is_speed_zero: Bool = false,
   home: [F64; 3]? = none,
   at: [F64; 3] = [0, 0, 0],
   // Only an exact position tells whether a row goes anywhere. These are in picometers, and follow
@@ -147,6 +154,17 @@ fn Model.write_settings(edit self, step: Step) {
   if step.feed is some(feed) {
     @feed = F64(feed) * @units.millimeters
     @program += "F{feed} "
+  }
+
+  if step.spindle is some(code) {
+    @is_spindle_stopped = code is :m5
+    if code is not :m5 { @has_started_spindle = true }
+    @program += "{code.name} "
+  }
+
+  if step.speed is some(speed) {
+    @is_speed_zero = speed == 0
+    @program += "S{speed} "
   }
 }
 
@@ -258,10 +276,8 @@ fn Model.add_row(edit self, line: Int, motion: MotionCode, walk: Walk?) {
     cells.push(@feed.map(feed => (feed / @shown.millimeters).to_fixed(2)) else "unset")
   }
 
-  if walk is not none and motion is not :g0 and (@feed else 0) == 0 {
-    _ = @problems.push_unique(
-      "line {line}: a cut has no feed: it needs an F above zero on this line or an earlier one"
-    )
+  if walk is not none and motion is not :g0 and @why_cut_is_unsafe() is some(reason) {
+    _ = @problems.push_unique("line {line}: {reason}")
   }
 
   ends_at_start = replace(edit @exact_row_start, @exact_at) == @exact_at
@@ -271,6 +287,19 @@ fn Model.add_row(edit self, line: Int, motion: MotionCode, walk: Walk?) {
   if walk is some(path) {
     if motion is :g0 { @rapid.add(path) } else { @cutting.add(path) }
   }
+}
+
+fn Model.why_cut_is_unsafe(self) -> Text? {
+  if (@feed else 0) == 0 {
+    return "a cut has no feed: it needs an F above zero on this line or an earlier one"
+  }
+
+  if (@is_spindle_stopped or @is_speed_zero) and @cycle?.code != :g84 {
+    return "a cut is made with the spindle stopped: it needs an M3 or M4 after an M5 or M6"
+      + " and an S above zero after an S0"
+  }
+
+  none
 }
 
 fn Model.reject_radii(edit self, line: Int, start_radius: F64, end_radius: F64) {
@@ -497,6 +526,7 @@ fn Model.take_cam_step(edit self, line: Int, cam: CamStep) {
 
   if cam.tool is some(words) {
     @program += words.text
+    if words is :m6 | :g43_with_m6 and @has_started_spindle { @is_spindle_stopped = true }
     if words is not :g43 and @has_used_g43 { @is_height_lost = true }
     if words.applies { (@has_used_g43, @is_length_cancelled) = (true, false) }
     if words.cancels and @has_used_g43 { @is_length_cancelled = true }
