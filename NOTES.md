@@ -28,6 +28,8 @@
 13. `--moves-only` never changes which problems are listed, or the exit code, and no row is left out
     without it.
 14. While the tip's height is lost, only a hole or a G1 that finds it may cut.
+15. A program that cuts with the spindle stopped never passes, and I still see its whole path. A G84
+    hole starts the spindle for itself.
 
 ## Other rules
 - Numbers are rounded to eight decimal places, and a code goes by its value, so `G1.000000001` is G1
@@ -47,6 +49,8 @@
   line, "no feed", even if its length is zero. It's shown and counted like any other cut. A rejected
   arc is reported only for its rejection, and a hole only once. A rapid needs no feed, and nor does
   a line that asks for no move.
+- A cut with the spindle stopped goes like one with no feed. M5 stops the spindle even if no M3 or M4
+  came first, and it's still stopped after a G84 hole.
 - A move to where the cutter already is gets a row, with a length of zero. `--moves-only` leaves it
   out of the rows, totals and extents. That goes by the real position and not the printed one, and
   each row of a G28 or a hole is judged by itself. Its line takes effect and is checked as usual.

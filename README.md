@@ -108,6 +108,11 @@ Once an earlier line has had G43, each G49 or M6 also loses the tip's height, ev
 Only a G0 or G1 move with a Z in G90, and the length in force, finds it again. G28, G53 and holes
 don't. Until then, any other G1, G2 or G3 move is a problem.
 
+**Spindle.** M5 stops the spindle, and so does M6 once there has been an M3 or M4. It stays stopped
+until the next M3 or M4, which may share the M6's line. It's also stopped while the S in force is
+zero. A cut or hole made then is a problem, except a G84 hole, since tapping starts it. A program
+that never mentions the spindle, like this one, is unaffected.
+
 **Drilling.** G73 and G81 to G85 begin a cycle, which lasts until G80 or G0 to G3. While it lasts,
 each line with a cycle code, X, Y, Z or R drills a hole. Z is the depth, and R the level where
 cutting begins. The first hole needs both, and they keep their real lengths until the cycle ends.
@@ -166,7 +171,8 @@ motion code or feed in force.
 | G98, G99 | Where the cutter goes after a hole |
 | F | Feed per minute |
 | M2, M30, a closing `%` | The end of the program |
-| G4 P, M0, M1, M3 to M9, M29, N, O, S, T | Dwell, pauses, spindle, tool change, coolant, rigid tapping and labels, which give no rows |
+| M3, M4, M5, S | The spindle's start, stop and speed |
+| G4 P, M0, M1, M6 to M9, M29, N, O, T | Dwell, pauses, tool change, coolant, rigid tapping and labels, which give no rows |
 | G40, G54, G91.1, G94 | These select what's assumed throughout |
 | `( )`, `;` | Comments |
 
@@ -261,6 +267,9 @@ for every input. Two limits apply throughout:
     way, but it's only tested that the problems and the exit code are the same.
 14. **Lost height.** The height is lost and found just as described above. While it's lost, no cut
     is traced but a hole, or a G1 with a Z in G90 and the length in force.
+15. **Spindle.** The spindle stops and starts just as described above. A cut or hole that's made
+    while it's stopped, other than G84's, is one problem on its line, unless it's a rejected arc or
+    its feed is at fault. No other traced line has that problem, and the path goes on.
 
 It's also proved that no index or whole-number sum in the checker's own code goes out of range.
 

@@ -38,6 +38,8 @@ pub data Block {
   units: Units? = none,
   distance: Distance? = none,
   feed: Number? = none,
+  spindle: Spindle? = none,
+  speed: Number? = none,
   target: PerAxis<Number?> = PerAxis { x: none, y: none, z: none },
   center: PerAxis<Number?> = PerAxis { x: none, y: none, z: none },  // I, J and K
   radius: Number? = none,
@@ -57,9 +59,7 @@ pub data Block {
   // The rest don't affect the path. They're kept so that rival words are noticed.
   sequence_number: Number? = none,
   program_number: Number? = none,
-  speed: Number? = none,
   tool: Number? = none,
-  spindle: Spindle? = none,
   is_coolant_on: Bool? = none,
 }
 

@@ -1,8 +1,8 @@
 // Checks a program a line at a time, and decides how far its path can be trusted.
 //
 // After a line that wasn't understood, nobody knows where the cutter is, so tracing stops there.
-// The later lines are still read, for whatever is wrong with their own words. A rejected arc or
-// a cut with no feed doesn't stop the tracing, since its end is known.
+// The later lines are still read, for whatever is wrong with their own words. A rejected arc, or
+// a cut with a bad feed or a stopped spindle, doesn't stop the tracing, since its end is known.
 import ./block { BadBlock, Block }
 import ./length { Length }
 import ./machine { Machine, Modes, Segment }
@@ -35,6 +35,8 @@ pub fn Checker.new(tolerance: Length, home: Point?) -> Checker {
     units: :mm,
     distance: :absolute,
     feed: none,
+    spindle: none,
+    speed: none,
     tool_length: :unused,
     is_height_lost: false,
     drilling: none,
@@ -100,19 +102,22 @@ pub fn Checker.read(edit self, text: [u8]) -> List<Segment> {
     }
   }
 
-  // A good line is traced, and nothing is found on it but a rejected arc or a cut with no feed.
+  // A good line is traced, and nothing is found on it but a rejected arc or an unsafe cut.
   claim if old @stopped_at is none and old @stage is not :ended(_) and is_good(text, old @machine) {
     @stopped_at is none
   }
 
-  claim if @stopped_at is none and not is_rejected(result) and not has_no_feed(result) {
+  claim if @stopped_at is none and not is_rejected(result) and why_unsafe(result) is none {
     @findings == old @findings
   }
 
   // Either is the only problem on its line.
-  claim if is_rejected(result) or has_no_feed(result) { @findings.size == old @findings.size + 1 }
-  claim if has_no_feed(result) and not is_rejected(result) {
-    @findings.last() == Finding { line: @line, problem: :no_feed }
+  claim if is_rejected(result) or why_unsafe(result) is not none {
+    @findings.size == old @findings.size + 1
+  }
+
+  claim if why_unsafe(result) is some(problem) and not is_rejected(result) {
+    @findings.last() == Finding { line: @line, problem }
   }
 
   // A block ends the program if it has M2 or M30, and not otherwise. None is traced after the end.
@@ -211,12 +216,12 @@ pub spec fn Checker.has_ended(self) -> Bool { @stage is :ended(_) }
 pub spec fn is_block(text: [u8]) -> Bool { words_on(text).size > 0 }
 
 // Says that the line was read in full, that its words are all supported, and that it has no
-// rejected arc, and no cut without a feed.
+// rejected arc, and no unsafe cut.
 pub spec fn is_clean(text: [u8], path: [Segment]) -> Bool {
   opaque
   is_understood(text)
     and not is_rejected(path)
-    and not has_no_feed(path)
+    and why_unsafe(path) is none
     and every word in words_on(text) { block.is_supported(word) }
 }
 
@@ -271,10 +276,24 @@ spec fn is_rejected(path: [Segment]) -> Bool {
   any segment in path { segment.shape is :rejected(_) }
 }
 
+// The first thing that's wrong with how the path is cut.
+spec fn why_unsafe(path: [Segment]) -> Problem? {
+  if has_no_feed(path) { return :no_feed }
+  if has_stopped_spindle(path) { :spindle_stopped } else { none }
+}
+
 // Says that there's a move other than a rapid, and that no feed above zero is in force for it.
 spec fn has_no_feed(path: [Segment]) -> Bool {
   any segment in path {
     segment.motion is :linear | :circular(_) and not (segment.modes.feed is some(feed) and feed > 0)
+  }
+}
+
+spec fn has_stopped_spindle(path: [Segment]) -> Bool {
+  any segment in path {
+    segment.motion is :linear | :circular(_)
+      and (segment.modes.spindle is some(:stopped) or segment.modes.speed is some(0))
+      and not (segment.modes.drilling is some(drilling) and drilling.cycle is :g84)
   }
 }
 
@@ -307,18 +326,20 @@ fn Checker.run(edit self, block: Block) -> List<Segment> {
   path
 }
 
-// A line's cuts share a feed, and an arc is alone on its line, so the first cut stands for all.
+// A line's cuts share their modes, and an arc is alone on its line, so the first stands for all.
 fn problem_with(path: [Segment]) -> Problem? {
   proved require machine.has_uniform_cuts(path)
-  claim (result is not none) == (is_rejected(path) or has_no_feed(path))
-  claim if has_no_feed(path) and not is_rejected(path) { result == :no_feed }
+  claim (result is not none) == (is_rejected(path) or why_unsafe(path) is not none)
+  claim if not is_rejected(path) { result == why_unsafe(path) }
   claim every segment in path {
     if segment.shape is :rejected(fault) { result == :rejected_arc(fault, segment.modes.units) }
   }
 
   cut = try path.first_where(segment => segment.motion is not :rapid)
   if cut.shape is :rejected(fault) { return :rejected_arc(fault, cut.modes.units) }
-  if cut.modes.feed is some(feed) and feed > 0 { none } else { :no_feed }
+  feed = cut.modes.feed else return :no_feed
+  if feed <= 0 { return :no_feed }
+  if cut.modes.is_spindle_stopped() { :spindle_stopped } else { none }
 }
 
 fn Checker.report(edit self, take problem: Problem) {

@@ -218,6 +218,27 @@ test "a rejected arc, or a cut after the path has stopped, isn't also said to ha
   expect findings.size == 1 and not findings[0].contains("no feed")
 }
 
+// A ` / ` stands for a line break. Gives each problem's line, and the words that tell its kind.
+fn faults_in(program: Str) -> Text {
+  kinds = ["no feed", "new F", "spindle", "arc rejected", "tool length"]
+  check(program.replace(" / ", "\n")).findings
+    .map(text => "{text.cut(':').0} {kinds.filter(kind => text.contains(kind)).join("+")}")
+    .join(", ")
+}
+
+test faults_in {
+  "G1 X1 F9 / M6 / X2 / S500 M6 / X3"           => ""
+  "M5 / G1 X0 F9 / G2 I1 / G81 Z-1 R0 / G85"    => "2 spindle, 3 spindle, 4 spindle, 5 spindle"
+  "M5 S0 / G0 X1 / G1 F9 / G4 P1"               => ""
+  "M3 G1 X1 F9 / X2 M5 / X3 S500 / X4 M4"       => "2 spindle, 3 spindle"
+  "M4 F9 / G1 X1 M6 / M3 M6 X2 / M6 M4 X3"      => "2 spindle"
+  "S0 G1 X1 F9 / M3 X2 / S1 X3 / S-0 X4"        => "1 spindle, 2 spindle, 4 spindle"
+  "M5 F9 / G84 Z-1 R0 / X1 / G81 / G84 / G1 X2" => "4 spindle, 6 spindle"
+  "S0 F9 / G84 Z-1 R0"                          => ""
+  "M5 / G1 X0 / G2 X10 I4 F9"                   => "2 no feed, 3 arc rejected"
+  "G43 H1 M3 / M6 / G1 X1 F9 / X2"              => "3 tool length"
+}
+
 const cut_off = "the file may be cut off: it opens with '%', but has no M2, M30 or closing '%'"
 const no_blocks = "the file has no blocks, so there's no program to check"
 

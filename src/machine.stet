@@ -1,9 +1,9 @@
 // Follows a program as a machine would: keeps the modal settings and the cutter's position, and
 // turns each block into the segments that it cuts.
-part machine_drilling, machine_home, machine_tool_length
+part machine_drilling, machine_home, machine_spindle, machine_tool_length
 
 import ./arc { Arc, Course, Fault }
-import ./block { Block, Cycle, Distance, HomeCode, Motion, Retract, asks_for_move }
+import ./block { Block, Cycle, Distance, HomeCode, Motion, Retract, Spindle, asks_for_move }
 import ./length { Length, Number, Units, exact_length }
 import ./problem { Problem }
 import ./space { Axis, Extent, PerAxis, Plane, Point }
@@ -15,6 +15,8 @@ pub data Modes {
   units: Units = :mm,
   distance: Distance = :absolute,
   feed: Length? = none,  // This is per minute, and keeps its real speed when the units change.
+  spindle: Spindle? = none,
+  speed: Number? = none,
   tool_length: ToolLength = :unused,
   is_height_lost: Bool = false,  // If it's set, the position's Z may be an earlier tool's.
   drilling: Drilling? = none,
@@ -285,6 +287,8 @@ spec fn are_in_force(now: Modes, before: Modes, block: Block) -> Bool {
     and now.plane == (block.plane else before.plane)
     and now.units == (block.units else before.units)
     and now.distance == (block.distance else before.distance)
+    and is_spindle_in_force(now.spindle, before.spindle, block)
+    and now.speed == (if block.speed is none { before.speed } else { block.speed })
     and (now.tool_length is :cancelled) == is_length_cancelled(block, before)
     and (now.tool_length is :unused) == (before.tool_length is :unused and not block.applies_length)
     and now.is_height_lost == leaves_height_lost(block, before)
@@ -309,6 +313,8 @@ fn Modes.after(self, block: Block, height: Length) -> Modes {
     units,
     distance: block.distance else @distance,
     feed: if block.feed is some(feed) { to_length(feed, units) } else { @feed },
+    spindle: @spindle_after(block),
+    speed: block.speed else @speed,
     tool_length: @tool_length.after(block),
     is_height_lost: @is_height_lost or @tool_length.is_ended_by(block),
     drilling: @drilling_after(block, units, height),

@@ -40,6 +40,7 @@ pub type Problem =
   | center_off_plane(Plane)
   | rejected_arc(Fault, Units)
   | no_feed
+  | spindle_stopped
   | after_the_end(last_line: Int)
   | cut_off
   | no_blocks
@@ -88,6 +89,8 @@ pub fn Problem.message(self) -> Text {
       "unsupported word {plane.normal.center_letter} on an arc in the {plane.label} plane"
     :rejected_arc(fault, units) => "arc rejected: {describe_fault(fault, units)}"
     :no_feed => "a cut has no feed: it needs an F above zero, on this line or an earlier one"
+    :spindle_stopped => "a cut is made with the spindle stopped: it needs an M3 or M4 after an M5"
+      + " or M6, and an S above zero after an S0"
     :after_the_end(last_line) => "the program ended on line {last_line}, so this would never run"
     :cut_off => "the file may be cut off: it opens with '%', but has no M2, M30 or closing '%'"
     :no_blocks => "the file has no blocks, so there's no program to check"
