@@ -1,5 +1,6 @@
 // All that's printed for programs that go home, set tool lengths and drill, as a CAM system's do.
 import server/scenarios { CommandResult, run_command }
+import ./helpers { stale_feed }
 import ./main as command
 
 fn expect_result(arguments: Str, program: Str, expected: CommandResult) {
@@ -231,6 +232,8 @@ test "a cycle keeps its levels through changes of units and cycle code" with sce
 
     """
   expect_result("-", program, CommandResult {
+    exit_code: 1,
+    stderr: "line 3: {stale_feed}\n",
     stdout: """
       Lengths: mm. Feeds: mm/min. Arc tolerance: 0.01 mm.
 
@@ -271,7 +274,7 @@ test "a cycle keeps its levels through changes of units and cycle code" with sce
       Y                  0.0000    10.0000    10.0000
       Z                 -8.0000     2.0000    10.0000
 
-      OK: no problems found.
+      FAILED: 1 problem.
 
       """,
   })

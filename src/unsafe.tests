@@ -1,6 +1,7 @@
 // All that's printed for programs that look sound but aren't safe to run, and for some that come
 // close.
 import server/scenarios { CommandResult, run_command }
+import ./helpers { stale_feed }
 import ./main as command
 
 fn expect_result(program: Str, expected: CommandResult) {
@@ -88,7 +89,8 @@ test "a helix may be a full circle too, by the step of its line's units" with sc
   expect_result(program, CommandResult {
     exit_code: 1,
     stderr: "line 2: arc rejected: it may be a full circle to a machine, since it ends less than"
-      + " 0.00010 in from its start along both axes of its plane\n",
+      + " 0.00010 in from its start along both axes of its plane\n"
+      + "line 4: {stale_feed}\n",
     stdout: """
       Lengths: mm. Feeds: mm/min. Arc tolerance: 0.01 mm.
 
@@ -115,7 +117,7 @@ test "a helix may be a full circle too, by the step of its line's units" with sc
       Y                 -2.5400     0.0000     2.5400
       Z                  0.0000     0.0000     0.0000
 
-      FAILED: 1 problem. The totals leave out 1 rejected arc.
+      FAILED: 2 problems. The totals leave out 1 rejected arc.
 
       """,
   })
@@ -341,6 +343,44 @@ test "cuts after M5, S0 or M6 fail the check, and their whole path is shown" wit
       Z                 -5.0000     2.0000     7.0000
 
       FAILED: 3 problems.
+
+      """,
+  })
+}
+
+test "a feed from other units fails the check, and is shown at its real speed" with scenarios {
+  program = "G21 G1 X10 F300\nG20 G1 X1\nG0 Y1\nG21 G1 X30\nG20 X2 F10\nG21 X60 M5\n"
+  expect_result(program, CommandResult {
+    exit_code: 1,
+    stderr: "line 2: {stale_feed}\nline 6: {stale_feed}\n",
+    stdout: """
+      Lengths: mm. Feeds: mm/min. Arc tolerance: 0.01 mm.
+
+        line  move    modes           to X       to Y       to Z     length       feed
+              start                 0.0000     0.0000     0.0000
+           1  line    XY mm abs    10.0000     0.0000     0.0000    10.0000     300.00
+           2  line    XY in abs    25.4000     0.0000     0.0000    15.4000     300.00
+           3  rapid   XY in abs    25.4000    25.4000     0.0000    25.4000
+           4  line    XY mm abs    30.0000    25.4000     0.0000     4.6000     300.00
+           5  line    XY in abs    50.8000    25.4000     0.0000    20.8000     254.00
+           6  line    XY mm abs    60.0000    25.4000     0.0000     9.2000     254.00
+
+                       segments     length
+      rapid                   1    25.4000
+      cutting                 5    60.0000
+      total                   6    85.4000
+
+      overall extent        min        max       size
+      X                  0.0000    60.0000    60.0000
+      Y                  0.0000    25.4000    25.4000
+      Z                  0.0000     0.0000     0.0000
+
+      cutting extent        min        max       size
+      X                  0.0000    60.0000    60.0000
+      Y                  0.0000    25.4000    25.4000
+      Z                  0.0000     0.0000     0.0000
+
+      FAILED: 2 problems.
 
       """,
   })
