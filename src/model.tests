@@ -94,6 +94,7 @@ data Model {
   units: UnitCode = :g21,
   distance: DistanceCode = :g90,
   feed: F64? = none,
+  feed_units: UnitCode = :g21,
   has_started_spindle: Bool = false,
   is_spindle_stopped: Bool = false,
   is_speed_zero: Bool = false,
@@ -153,6 +154,7 @@ fn Model.write_settings(edit self, step: Step) {
 
   if step.feed is some(feed) {
     @feed = F64(feed) * @units.millimeters
+    @feed_units = @units
     @program += "F{feed} "
   }
 
@@ -292,6 +294,10 @@ fn Model.add_row(edit self, line: Int, motion: MotionCode, walk: Walk?) {
 fn Model.why_cut_is_unsafe(self) -> Text? {
   if (@feed else 0) == 0 {
     return "a cut has no feed: it needs an F above zero on this line or an earlier one"
+  }
+
+  if @feed_units.label != @units.label {
+    return "a cut needs a new F since its feed was given in other units"
   }
 
   if (@is_spindle_stopped or @is_speed_zero) and @cycle?.code != :g84 {
