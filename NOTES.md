@@ -30,6 +30,8 @@
 14. While the tip's height is lost, only a hole or a G1 that finds it may cut.
 15. A program that cuts with the spindle stopped never passes, and I still see its whole path. A G84
     hole starts the spindle for itself.
+16. A program that cuts with a feed given in other units never passes, and I still see its whole
+    path.
 
 ## Other rules
 - Numbers are rounded to eight decimal places, and a code goes by its value, so `G1.000000001` is G1
@@ -44,13 +46,14 @@
   and nor is `M7 M8`.
 - These contradict each other too: G28 and G53, G43 and G49, G98 and G99, and a cycle code with
   another, G80 or G0 to G3. `G0 G80` and `M6 G43 H1` don't.
-- A feed keeps its real speed when the units change. A cut with no feed is shown as `unset`.
+- A feed that was given in other units is shown at its real speed. A cut with no feed is shown as
+  `unset`.
 - Each straight or circular cut with no feed in force, or a feed of zero, is one problem on its
   line, "no feed", even if its length is zero. It's shown and counted like any other cut. A rejected
   arc is reported only for its rejection, and a hole only once. A rapid needs no feed, and nor does
   a line that asks for no move.
-- A cut with the spindle stopped goes like one with no feed. M5 stops the spindle even if no M3 or M4
-  came first, and it's still stopped after a G84 hole.
+- A cut that needs a new F, or has the spindle stopped, goes like one with no feed.
+- M5 stops the spindle even if no M3 or M4 came first, and it's still stopped after a G84 hole.
 - A move to where the cutter already is gets a row, with a length of zero. `--moves-only` leaves it
   out of the rows, totals and extents. That goes by the real position and not the printed one, and
   each row of a G28 or a hole is judged by itself. Its line takes effect and is checked as usual.

@@ -18,7 +18,7 @@ Lengths: mm. Feeds: mm/min. Arc tolerance: 0.01 mm.
      6  line    XY mm abs    50.0000    10.0000    -1.0000    40.0000     300.00
      7  arc ccw XY mm abs    50.0000    30.0000    -1.0000    31.4159     300.00
           center X50.0000 Y20.0000, radius 10.0000, sweep 180.000 degrees
-     8  line    XY in inc    24.6000    30.0000    -1.0000    25.4000     300.00
+     8  line    XY in inc    24.6000    30.0000    -1.0000    25.4000     304.80
      9  rapid   XY mm abs    24.6000    30.0000     5.0000     6.0000
 
                  segments     length
@@ -143,11 +143,18 @@ step from its start along both axes of its plane, since a machine may cut a full
 step is 0.001 mm, or 0.0001 inch on a line in inches.
 
 A rejected arc is marked in the path and left out of the totals, and the path goes on from its end.
-A cut with no feed in force, or a feed of zero, is a problem too, but it's shown and counted as
-usual. With `--moves-only`, either loses its row if it goes nowhere, but its problem is still
-listed. After any other problem on a line the cutter could be anywhere, so the path stops at that
-line. Later lines are still checked for unsupported and malformed words, but their arcs aren't
-checked. A malformed word doesn't hide the unsupported codes beside it.
+Any other cut or hole is shown and counted as usual, but gets the first of these problems that
+applies:
+
+1. It has no feed in force, or a feed of zero.
+2. It needs a new F, since its feed was given in other units than its own line's. Switching units
+   and back between cuts needs none.
+3. The spindle is stopped.
+
+With `--moves-only`, such a cut or a rejected arc loses its row if it goes nowhere, but its problem
+is still listed. After any other problem on a line the cutter could be anywhere, so the path stops
+at that line. Later lines are still checked for unsupported and malformed words, but their arcs
+aren't checked. A malformed word doesn't hide the unsupported codes beside it.
 
 A file with no blocks fails, and so does a program that opens with `%` and runs out with no M2, M30
 or closing `%`, since it may have been cut off. Either is listed last, unless the path has already
@@ -242,7 +249,7 @@ for every input. Two limits apply throughout:
    the path has stopped.
 5. **Failing.** No segment is given at or after a line that wasn't understood. A check exits with 0
    only if it read all of its input, found no line malformed, and met no unsupported word, rejected
-   arc or cut with no feed.
+   arc, or cut that breaks rule 9, 15 or 16.
 6. **Extent.** The overall extent holds every segment that isn't rejected, and the cutting extent
    every such cut. That includes an arc's bulge, out to a billion millimeters, to within the
    difference between its radii plus 0.00000002 mm. They needn't hold a row that `--moves-only`
@@ -270,6 +277,9 @@ for every input. Two limits apply throughout:
 15. **Spindle.** The spindle stops and starts just as described above. A cut or hole that's made
     while it's stopped, other than G84's, is one problem on its line, unless it's a rejected arc or
     its feed is at fault. No other traced line has that problem, and the path goes on.
+16. **A feed's units.** A cut or hole whose feed was given in other units than its line's is one
+    problem on that line, unless it's a rejected arc or the feed is zero. No other traced line has
+    that problem, and the path goes on.
 
 It's also proved that no index or whole-number sum in the checker's own code goes out of range.
 

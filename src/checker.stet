@@ -279,13 +279,23 @@ spec fn is_rejected(path: [Segment]) -> Bool {
 // The first thing that's wrong with how the path is cut.
 spec fn why_unsafe(path: [Segment]) -> Problem? {
   if has_no_feed(path) { return :no_feed }
+  if has_stale_feed(path) { return :stale_feed }
   if has_stopped_spindle(path) { :spindle_stopped } else { none }
 }
 
 // Says that there's a move other than a rapid, and that no feed above zero is in force for it.
 spec fn has_no_feed(path: [Segment]) -> Bool {
   any segment in path {
-    segment.motion is :linear | :circular(_) and not (segment.modes.feed is some(feed) and feed > 0)
+    segment.motion is :linear | :circular(_)
+      and not (segment.modes.feed is some(feed) and feed.per_minute > 0)
+  }
+}
+
+spec fn has_stale_feed(path: [Segment]) -> Bool {
+  any segment in path {
+    segment.motion is :linear | :circular(_)
+      and segment.modes.feed is some(feed)
+      and feed.units != segment.modes.units
   }
 }
 
@@ -338,7 +348,8 @@ fn problem_with(path: [Segment]) -> Problem? {
   cut = try path.first_where(segment => segment.motion is not :rapid)
   if cut.shape is :rejected(fault) { return :rejected_arc(fault, cut.modes.units) }
   feed = cut.modes.feed else return :no_feed
-  if feed <= 0 { return :no_feed }
+  if feed.per_minute <= 0 { return :no_feed }
+  if feed.units != cut.modes.units { return :stale_feed }
   if cut.modes.is_spindle_stopped() { :spindle_stopped } else { none }
 }
 

@@ -79,7 +79,7 @@ test "a block after the end of the program is reported, and isn't traced" {
 }
 
 test "a rejected arc shows both radii in its line's units, and tracing goes on from its end" {
-  expect check("G2 X10 I4 F9\nG20 G91 X1 I0.499\nX1 I0.5") == Outcome {
+  expect check("G2 X10 I4 F9\nG20 G91 X1 I0.499\nX1 I0.5 F9") == Outcome {
     traced: [1, 2, 3],
     findings: [
       "1: arc rejected: start radius 4.0000 mm and end radius 6.0000 mm"
@@ -205,7 +205,7 @@ test "each cut with no feed is one problem, even if it goes nowhere, and tracing
 }
 
 test "a feed counts from its own line on, however small it is" {
-  expect check("G1 X1\nX2 F0.00000001\nG20 X3\nX4 F0\nF5\nG0 X5\nG1 X6").findings
+  expect check("G1 X1\nX2 F0.00000001\nG20 X3 F0.00000001\nX4 F0\nF5\nG0 X5\nG1 X6").findings
     == ["1: {no_feed}", "4: {no_feed}"]
 }
 
@@ -237,6 +237,12 @@ test faults_in {
   "S0 F9 / G84 Z-1 R0"                          => ""
   "M5 / G1 X0 / G2 X10 I4 F9"                   => "2 no feed, 3 arc rejected"
   "G43 H1 M3 / M6 / G1 X1 F9 / X2"              => "3 tool length"
+  "F9 / G20 G1 X0 / G2 I1 / G84 Z-1 R0 / X1 F9" => "2 new F, 3 new F, 4 new F"
+  "F9 G20 / G70 G1 X1 / G71 X2 / G0 X3"         => "3 new F"
+  "G1 X1 F9 / G20 G0 X1 / G21 G1 X2"            => ""
+  "G1 X1 F9 / G20 F9 / G21 X2"                  => "3 new F"
+  "F0 M5 / G20 G1 X1 / F9 / G21 X2 / X3 F9"     => "2 no feed, 4 new F, 5 spindle"
+  "F9 / G20 G2 X10 I4"                          => "2 arc rejected"
 }
 
 const cut_off = "the file may be cut off: it opens with '%', but has no M2, M30 or closing '%'"

@@ -14,7 +14,7 @@ pub data Modes {
   plane: Plane = :xy,
   units: Units = :mm,
   distance: Distance = :absolute,
-  feed: Length? = none,  // This is per minute, and keeps its real speed when the units change.
+  feed: Feed? = none,
   spindle: Spindle? = none,
   speed: Number? = none,
   tool_length: ToolLength = :unused,
@@ -22,6 +22,10 @@ pub data Modes {
   drilling: Drilling? = none,
   retract: Retract = :to_start,
 }
+
+// `units` are those that it was given in. When they change, some machines keep the feed's real
+// speed, and others its number.
+pub data Feed { per_minute: Length, units: Units }
 
 pub data Segment { motion: Motion, modes: Modes, start: Point, end: Point, shape: Shape }
 
@@ -295,7 +299,9 @@ spec fn are_in_force(now: Modes, before: Modes, block: Block) -> Bool {
     and now.retract == (block.retract else before.retract)
     and match block.feed {
       none => now.feed == before.feed
-      some(number) => now.feed is some(feed) and feed == exact_length(number, now.units)
+      some(number) => now.feed is some(feed)
+        and feed.per_minute == exact_length(number, now.units)
+        and feed.units == now.units
     }
 }
 
@@ -312,7 +318,11 @@ fn Modes.after(self, block: Block, height: Length) -> Modes {
     plane: block.plane else @plane,
     units,
     distance: block.distance else @distance,
-    feed: if block.feed is some(feed) { to_length(feed, units) } else { @feed },
+    feed: if block.feed is some(number) {
+      Feed { per_minute: to_length(number, units), units }
+    } else {
+      @feed
+    },
     spindle: @spindle_after(block),
     speed: block.speed else @speed,
     tool_length: @tool_length.after(block),

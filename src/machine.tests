@@ -25,7 +25,7 @@ test "a setting applies from its own line until it's changed" {
     plane: :yz,
     units: :inch,
     distance: :incremental,
-    feed: mm(254),
+    feed: Feed { per_minute: mm(254), units: :inch },
   }
 
   expect segments.map(segment => segment.modes)

@@ -40,6 +40,7 @@ pub type Problem =
   | center_off_plane(Plane)
   | rejected_arc(Fault, Units)
   | no_feed
+  | stale_feed
   | spindle_stopped
   | after_the_end(last_line: Int)
   | cut_off
@@ -89,6 +90,7 @@ pub fn Problem.message(self) -> Text {
       "unsupported word {plane.normal.center_letter} on an arc in the {plane.label} plane"
     :rejected_arc(fault, units) => "arc rejected: {describe_fault(fault, units)}"
     :no_feed => "a cut has no feed: it needs an F above zero, on this line or an earlier one"
+    :stale_feed => "a cut needs a new F, since its feed was given in other units"
     :spindle_stopped => "a cut is made with the spindle stopped: it needs an M3 or M4 after an M5"
       + " or M6, and an S above zero after an S0"
     :after_the_end(last_line) => "the program ended on line {last_line}, so this would never run"

@@ -45,7 +45,7 @@ fn Report.segment(self, line: Int, segment: Segment) -> Text {
     if segment.measure() is some(measures) { @measured(measures.length) } else { "REJECTED" }
   )
   if segment.motion is not :rapid {
-    numbers.push(if modes.feed is some(feed) { @units.format(feed, 2) } else { "unset" })
+    numbers.push(if modes.feed is some(feed) { @units.format(feed.per_minute, 2) } else { "unset" })
   }
 
   mode_names = "{modes.plane.label} {modes.units.symbol} {distance_name(modes.distance)}"

@@ -5,8 +5,8 @@ set -eu
 # Every other hole is in inches, and a hole's depth and R are given only once.
 awk 'BEGIN {
   print "G0 G43 H1 Z10\nG84 Z-5 R2 F100"
-  for (pair = 1; pair < 500000; pair++) print "G20 X1\nG21 X0"
-  print "G20 X1\nG80 G91 G28 Z0"
+  for (pair = 1; pair < 500000; pair++) print "G20 X1 F4\nG21 X0 F100"
+  print "G20 X1 F4\nG80 G91 G28 Z0"
 }' | "$PROGRAM" - --home 0,0,100 | tail -n 16 | tr -s " " > actual
 
 # Each hole has 16 of rapids up and down and 14 of cuts, and all but the first 25.4 to get there.

@@ -4,9 +4,9 @@ set -eu
 
 # Each round steps a ten-thousandth of an inch along X, and cuts a circle half in each unit.
 awk 'BEGIN {
-  print "G91 F100"
+  print "G91"
   for (round = 0; round < 250000; round++)
-    print "G20 G1 X0.0001\nG2 Y0.2 J0.1\nG21\nY-5.08 R2.54"
+    print "G20 G1 X0.0001 F4\nG2 Y0.2 J0.1\nG21 F100\nY-5.08 R2.54"
 }' > large.nc
 
 "$PROGRAM" --tolerance 0 large.nc > out
