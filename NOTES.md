@@ -32,6 +32,7 @@
     hole starts the spindle for itself.
 16. A program that cuts with a feed given in other units never passes, and I still see its whole
     path.
+17. A total doesn't drift, however many rows it adds up.
 
 ## Other rules
 - Numbers are rounded to eight decimal places, and a code goes by its value, so `G1.000000001` is G1

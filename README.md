@@ -41,6 +41,8 @@ OK: no problems found.
 
 Each row starts where the one above it ends. `modes` gives the plane, units and distance mode in
 force on that line. The numbers are all in the report's units, whichever the program was using.
+A total is the exact sum of its rows' lengths, each worked out to about 15 digits, and is rounded
+only to be printed.
 
 | Argument | Meaning |
 |-|-|
@@ -289,7 +291,7 @@ These are only tested:
 - that words after a block's `;` are reported
 - that a stray P or a bad G4 is named beside other problems
 - which problem is named for a line that stops the path, unless it has an unsupported word
-- lengths, sweeps, counts and total lengths
+- lengths, sweeps, counts and total lengths, including rule 17, that a total doesn't drift
 - that the extent holds a spiral without rule 6's allowance, and is no larger than it should be
 - that the options are read rightly and take effect, including the tolerance and home
 - all that's printed, including that each segment gets its row, the rows' line numbers, a rejected

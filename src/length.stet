@@ -74,13 +74,13 @@ pub fn Units.length(self, number: Number) -> Length? {
 }
 
 // Returns a length as a count of the last decimal place that's shown.
-pub fn Units.rounded(self, picometers: Int, places: Places) -> i128 {
-  scaled = i128(picometers) * 10.pow(places)
+pub fn Units.rounded(self, picometers: i128, places: Places) -> i128 {
+  scaled = picometers.checked_mul(10.pow(places)) else panic("no path is that long")
   scaled.div_round(@picometers, :half_up) else panic("a unit is longer than nothing")
 }
 
 // Writes a length without its unit. What rounds to zero has no minus sign.
-pub fn Units.format(self, picometers: Int, places: Places) -> Text {
+pub fn Units.format(self, picometers: i128, places: Places) -> Text {
   count = @rounded(picometers, places)
   digits = "{count.abs()}".pad_start(places + 1, '0')
   point = digits.size - places

@@ -92,7 +92,7 @@ pub fn verdict(checker: Checker) -> Text {
 }
 
 fn Report.tally(self, name: Str, tally: Tally) -> Text {
-  total_row(name, ["{tally.count}", @measured(tally.length)])
+  total_row(name, ["{tally.count}", @exact(tally.picometers())])
 }
 
 fn Report.extent(self, title: Str, tally: Tally) -> Text {
@@ -111,7 +111,7 @@ fn Report.coordinates(self, point: Point) -> List<Text> {
   Axis.all.map(axis => @exact(point.on(axis)))
 }
 
-fn Report.exact(self, picometers: Int) -> Text { @units.format(picometers, @units.places) }
+fn Report.exact(self, picometers: i128) -> Text { @units.format(picometers, @units.places) }
 
 // It's rounded as a count of last places, since a float holds a tie exactly only in that form.
 fn Report.measured(self, picometers: F64) -> Text {

@@ -1,9 +1,11 @@
 // Adds up segments as they come, so that a long program's path needn't be kept.
+import big
+import math { ExactSum }
 import ./machine { Measures, Segment }
 import ./space { Axis, Extent }
 
 // `length` is in picometers, and `extent` is none until there's a segment.
-pub data Tally { count: Int = 0, length: F64 = 0, extent: Extent? = none }
+pub data Tally { count: Int = 0, length: ExactSum = ExactSum.new(), extent: Extent? = none }
 
 pub data Totals { all: Tally = Tally {}, rapid: Tally = Tally {}, cutting: Tally = Tally {} }
 
@@ -42,6 +44,20 @@ spec fn covers(outer: Extent?, inner: Extent) -> Bool {
 fn Tally.add(edit self, measures: Measures) {
   Measures { length, extent } = measures
   @count += 1
-  @length += length
+  @length.add(length)
   @extent = if @extent is some(so_far) { space.union(so_far, extent) } else { extent }
+}
+
+// Drops any part of a picometer, which no report could show.
+pub fn Tally.picometers(self) -> i128 {
+  // Past nine kilometers one float can't hold every picometer, so a second has what it leaves out.
+  nearest = @length.value()
+  var rest = copy @length
+  rest.add(-nearest)
+  whole = to_integer(nearest).add(to_integer(rest.value()))
+  whole.to_i128() else panic("no program has rows enough to overflow a total")
+}
+
+fn to_integer(picometers: F64) -> big.Integer {
+  big.Integer.from_float(picometers.trunc()) else panic("every row's length is finite")
 }

@@ -12,9 +12,9 @@ expect totals_of("G0 G20").all.extent is none
 
 test "rapid and cutting moves are added up apart, and together" {
   totals = totals_of("G0 X3 Y4\nG1 Z-2\nX-1 Y7\nG0 Z8")
-  expect totals.rapid.count == 2 and totals.rapid.length.is_near(F64(mm(15)), 0.01)
-  expect totals.cutting.count == 2 and totals.cutting.length.is_near(F64(mm(7)), 0.01)
-  expect totals.all.count == 4 and totals.all.length.is_near(F64(mm(22)), 0.01)
+  expect totals.rapid.count == 2 and totals.rapid.length.value().is_near(F64(mm(15)), 0.01)
+  expect totals.cutting.count == 2 and totals.cutting.length.value().is_near(F64(mm(7)), 0.01)
+  expect totals.all.count == 4 and totals.all.length.value().is_near(F64(mm(22)), 0.01)
   expect totals.cutting.extent == space.extent_of(point(-1, 4, -2), point(3, 7, 0))
   expect totals.all.extent == space.extent_of(point(-1, 0, -2), point(3, 7, 8))
 }
