@@ -1,4 +1,4 @@
-import ./helpers { block_of }
+import ./helpers { block_of, mm }
 import ./machine { Machine }
 
 // Every half of a last place, up to fifty meters or more.
@@ -37,4 +37,20 @@ test "each total is the exact sum of its rows, rounded once" (program: Program) 
     exact_total(program.filter(rows => not rows.is_rapid)),
     exact_total(program),
   ]
+}
+
+fn total_of_many(arc: Str) -> Text {
+  var machine = Machine.new(mm(0.01)), totals = Totals {}
+  path = machine.run(block_of(arc))
+  for _ in 0..100_000 { totals.add_all(path) }
+  Report { units: :mm }.exact(totals.all.picometers())
+}
+
+// These were worked out to forty digits. The fourth is a half circle, and the last a spiral.
+test total_of_many {
+  "G2 I1 J1"           => "888576.5876"
+  "G2 X5 Y2 R3"        => "668477.9650"
+  "G2 X5 Y2 R-3"       => "1216477.6272"
+  "G3 X2 Y1 R1.118"    => "351240.7366"
+  "G3 X2.003 Z1 I1 J1" => "243959.9695"
 }
