@@ -273,3 +273,38 @@ test "a spiral bulges past its ends even where it passes no axis" {
   course = flat(:counterclockwise, point(1, 0, 0), point(1.0001, 0.141, 0))
   expect mm(1.0025) <= around(course, space.origin, mm(0.01), micron).extent().x.high <= mm(1.0051)
 }
+
+type Millimeters = Int where 1 <= it <= 50
+
+// A slip of a picometer on each row would show in a long program's total.
+fn is_precise(picometers: F64, millimeters: F64) -> Bool {
+  (picometers / (millimeters * 1e9) - 1).abs() < 1e-13
+}
+
+test "an arc's length doesn't depend on how its radius rounds" (
+  right: Millimeters,
+  up: Millimeters,
+  turn: Turn,
+) {
+  (x, y) = (F64(right), F64(up))
+  curve = around(flat(turn, point(x, y, 0), point(-y, x, 0)), space.origin, 0, micron)
+  expect is_precise(curve.length(), x.hypot(y) * pi * if turn is :clockwise { 1.5 } else { 0.5 })
+}
+
+test "nor on how its center rounds, if that's found from an R" (
+  right: Millimeters,
+  up: Millimeters,
+  given: Millimeters,
+  turn: Turn,
+  is_long: Bool,
+) {
+  (x, y) = (F64(right), F64(up))
+  signed_radius = mm(F64(if is_long { -given } else { given }))
+  curve = of_radius(flat(turn, space.origin, point(x, y, 0)), signed_radius, mm(50))
+  radius = max(F64(given), x.hypot(y) / 2)
+  short_sweep = 2 * (x.hypot(y) / 2 / radius).asin()
+  expect is_precise(
+    curve.length(),
+    radius * if is_long { 2 * pi - short_sweep } else { short_sweep },
+  )
+}
