@@ -25,6 +25,7 @@ pub type Arc {
   pub readonly center: Point,  // It's level with the start.
   pub readonly start_radius: Radius,
   pub readonly end_radius: Radius,
+  signed_radius: Length? = none,  // The R, if the center was found from one.
 }
   claim is_about(@start_radius, seen(@center, @course.start, @course.plane))
   claim is_about(@end_radius, seen(@center, @course.end, @course.plane))
@@ -143,14 +144,20 @@ fn Arc.spokes(self) -> (Offset, Offset) {
 }
 
 // In picometers. If the radii differ, the cutter is taken to spiral from one to the other.
+//
+// This doesn't use the rounded radii, or a rounded center, since a total would gather their error.
 pub fn Arc.length(self) -> F64 {
   normal = @course.plane.normal
   rise = F64(@course.end.on(normal) - @course.start.on(normal))
-  growth = F64(@end_radius - @start_radius)
+  if @signed_radius is some(radius) { return length_by_radius(@course, radius).hypot(rise) }
+
+  (start, end) = @spokes()
+  (first, last) = (F64(start.dot(start)).sqrt(), F64(end.dot(end)).sqrt())
+  growth = F64(end.dot(end) - start.dot(start)) / (first + last)
   sweep = @sweep()
 
   // The cutter goes outward and up at a steady rate, and round at one that grows with the radius.
-  mean_hypot(sweep * F64(@start_radius), sweep * growth, growth.hypot(rise))
+  mean_hypot(sweep * first, sweep * growth, growth.hypot(rise))
 }
 
 // The mean of `x.hypot(y)` as x goes from `first` to `first + change`, both of which are positive.

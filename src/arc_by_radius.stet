@@ -99,7 +99,16 @@ pub fn of_radius(course: Course, signed_radius: Length, tolerance: Length) -> Ar
   prove seen(center, course.start, plane) == Seen { right: -first, up: -second }
   prove seen(center, course.end, plane)
     == Seen { right: chord.first - first, up: chord.second - second }
-  Arc { course, center, start_radius: radius, end_radius: radius }
+  Arc { course, center, start_radius: radius, end_radius: radius, signed_radius }
+}
+
+// In picometers, within the plane. The chord and `height` make a right triangle with a diameter.
+fn length_by_radius(course: Course, signed_radius: Length) -> F64 {
+  chord = between(course.start, course.end, course.plane)
+  slack = max(4 * i128(signed_radius) * signed_radius - chord.dot(chord), 0)
+  (width, height) = (F64(chord.dot(chord)).sqrt(), F64(slack).sqrt())
+  half_sweep = width.atan2(if signed_radius > 0 { height } else { -height })
+  width.hypot(height) * half_sweep
 }
 
 fn shifted(position: Length, shift: Component) -> Length {
