@@ -1,0 +1,92 @@
+// DOS marked the end of a file with the byte 0x1a, which is ignored there and nowhere else.
+import server/scenarios { CommandResult, run_command }
+import ./main as command
+
+fn expect_result(program: Str, expected: CommandResult) {
+  scenarios.run(command.main, autostart: false, () => {
+    expect run_command("-", input: program) == expected
+  })
+}
+
+test "a good program passes with an end mark" with scenarios {
+  program = "%\r\nG0 Z5\r\nM30\r\n%\r\n\u{1a}"
+  expect_result(program, CommandResult {
+    stdout: """
+      Lengths: mm. Feeds: mm/min. Arc tolerance: 0.01 mm.
+
+        line  move    modes           to X       to Y       to Z     length       feed
+              start                 0.0000     0.0000     0.0000
+           2  rapid   XY mm abs     0.0000     0.0000     5.0000     5.0000
+
+                       segments     length
+      rapid                   1     5.0000
+      cutting                 0     0.0000
+      total                   1     5.0000
+
+      overall extent        min        max       size
+      X                  0.0000     0.0000     0.0000
+      Y                  0.0000     0.0000     0.0000
+      Z                  0.0000     5.0000     5.0000
+
+      OK: no problems found.
+
+      """,
+  })
+}
+
+test "an end mark doesn't end the program" with scenarios {
+  program = "%\nG0 Z5\u{1a}"
+  expect_result(program, CommandResult {
+    exit_code: 1,
+    stderr: "line 2: the file may be cut off: it opens with '%',"
+      + " but has no M2, M30 or closing '%'\n",
+    stdout: """
+      Lengths: mm. Feeds: mm/min. Arc tolerance: 0.01 mm.
+
+        line  move    modes           to X       to Y       to Z     length       feed
+              start                 0.0000     0.0000     0.0000
+           2  rapid   XY mm abs     0.0000     0.0000     5.0000     5.0000
+
+                       segments     length
+      rapid                   1     5.0000
+      cutting                 0     0.0000
+      total                   1     5.0000
+
+      overall extent        min        max       size
+      X                  0.0000     0.0000     0.0000
+      Y                  0.0000     0.0000     0.0000
+      Z                  0.0000     5.0000     5.0000
+
+      FAILED: 1 problem.
+
+      """,
+  })
+}
+
+test "an end mark in the middle stops the path" with scenarios {
+  program = "G0 Z5\n\u{1a}\nG0 X10\n"
+  expect_result(program, CommandResult {
+    exit_code: 1,
+    stderr: "line 2: unexpected byte 0x1a\n",
+    stdout: """
+      Lengths: mm. Feeds: mm/min. Arc tolerance: 0.01 mm.
+
+        line  move    modes           to X       to Y       to Z     length       feed
+              start                 0.0000     0.0000     0.0000
+           1  rapid   XY mm abs     0.0000     0.0000     5.0000     5.0000
+
+                       segments     length
+      rapid                   1     5.0000
+      cutting                 0     0.0000
+      total                   1     5.0000
+
+      overall extent        min        max       size
+      X                  0.0000     0.0000     0.0000
+      Y                  0.0000     0.0000     0.0000
+      Z                  0.0000     5.0000     5.0000
+
+      FAILED: 1 problem. The path and totals leave out everything from line 2 on.
+
+      """,
+  })
+}
