@@ -1,5 +1,5 @@
 // DOS marked the end of a file with the byte 0x1a, which is ignored there and nowhere else.
-import server/scenarios { CommandResult, run_command }
+import server/scenarios { CommandResult, run_command, write_file }
 import ./main as command
 
 fn expect_result(program: Str, expected: CommandResult) {
@@ -88,5 +88,41 @@ test "an end mark in the middle stops the path" with scenarios {
       FAILED: 1 problem. The path and totals leave out everything from line 2 on.
 
       """,
+  })
+}
+
+table Piece       | text: Str {
+  end_mark        | "\u{1a}"
+  line_feed       | "\n"
+  carriage_return | "\r"
+  dos_line_break  | "\r\n"
+  blank           | " "
+  percent_sign    | "%"
+  move            | "G0 X1"
+  comment         | ";"
+}
+
+type Pieces = List<Piece> where it.size <= 8
+
+test "a last end mark changes nothing, and any other is like any stray byte" (
+  pieces: Pieces,
+  has_byte_order_mark: Bool,
+) with scenarios {
+  start = if has_byte_order_mark { "\u{feff}" } else { "" }
+  text = start + pieces.map(piece => piece.text).join("")
+  scenarios.run(command.main, autostart: false, () => {
+    stray = run_command("-", input: text.replace("\u{1a}", "\u{19}"))
+    expected = CommandResult { ..stray, stderr: stray.stderr.replace("0x19", "0x1a") }
+    write_file("marked.nc", "{text}\u{1a}")
+    expect run_command("marked.nc") == expected
+    expect run_command("-", input: "{text}\u{1a}") == expected
+    if pieces.last() != :end_mark { expect run_command("-", input: text) == expected }
+  })
+}
+
+test "an end mark isn't last if even a line break follows it" with scenarios {
+  text = "{each("", "\u{feff}")}G0 X1\u{1a}{each("\n", "\r", "\r\n", " ", "\u{1a}", "\n\u{1a}")}"
+  scenarios.run(command.main, autostart: false, () => {
+    expect run_command("-", input: text).stderr == "line 1: unexpected byte 0x1a\n"
   })
 }
