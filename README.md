@@ -162,6 +162,8 @@ A file with no blocks fails, and so does a program that opens with `%` and runs 
 or closing `%`, since it may have been cut off. Either is listed last, unless the path has already
 stopped, and the whole path is still shown.
 
+If a file's very last byte is a DOS end mark, 0x1a, it's checked as if that weren't there.
+
 ## The supported subset
 
 A program starts at home, or at X0 Y0 Z0 without `--home`. It's in G17, G21, G90 and G98, with no
@@ -288,6 +290,7 @@ It's also proved that no index or whole-number sum in the checker's own code goe
 These are only tested:
 - reading a number's digits, telling what's malformed, and telling which lines are a `%`
 - that a line gives no words but those that were written, and none out of a comment
+- that an end mark is ignored as the file's last byte, and only there
 - that words after a block's `;` are reported
 - that a stray P or a bad G4 is named beside other problems
 - which problem is named for a line that stops the path, unless it has an unsupported word

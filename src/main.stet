@@ -5,6 +5,7 @@ must only panic explicitly
 import cli
 import io
 import ./checker { Checker }
+import ./end_mark
 import ./home { Home }
 import ./length { Units }
 import ./machine { Segment }
@@ -103,7 +104,7 @@ fn print_path(
   claim if succeeds { Report.path.calls.size == Checker.read.calls.size }
 
   var totals = Totals {}
-  while input.read_line() is some(line) {
+  while end_mark.read_line(edit input) is some(line) {
     invariant holds_each_segment(totals, moves_only)
     invariant if checker.findings.is_empty() {
       checker.has_block == has_read_block() and (checker.awaits_end() or not is_left_open())
@@ -135,10 +136,9 @@ fn read_rows(edit checker: Checker, line: [u8], moves_only: Bool) -> List<Segmen
 
 fn main() -> u8 {
   // The checker is given each line as it was read, and no other.
-  claim before Checker.read(_, text) { last io.Reader.read_line returned line and line == text }
-  claim before io.Reader.read_line(_, _) {
-    Checker.read.calls.size == io.Reader.read_line.calls.size
-  }
+  claim before Checker.read(_, text) { last end_mark.read_line returned line and line == text }
+  claim before end_mark.read_line(_) { Checker.read.calls.size == end_mark.read_line.calls.size }
+  claim never uses io.Reader.read_line except [end_mark.read_line]
 
   // The check passes only if the input was read to its end, and nothing was wrong with any line.
   claim if result == 0 and cli.report never called {
