@@ -1,9 +1,8 @@
 # Notes
 
 ## Open questions
-- Should `--moves-only` leave out a full circle? Its ticket leaves out any row that ends exactly
-  where it starts, as a full circle does. But the extents would then miss a real cut, against rule
-  6. So a full circle keeps its row, and counts as usual.
+- Should a G84 hole at S0 pass? The ticket lets off every G84 hole, since tapping starts the
+  spindle, so it does. But at S0 the tap still wouldn't turn.
 
 ## Rules that must always hold
 1. Switching between inches and millimeters never moves the cutter.

@@ -108,12 +108,12 @@ share the M6's line. While it's cancelled, a hole is a problem, as is any other 
 
 Once an earlier line has had G43, each G49 or M6 also loses the tip's height, even beside a G43.
 Only a G0 or G1 move with a Z in G90, and the length in force, finds it again. G28, G53 and holes
-don't. Until then, any other G1, G2 or G3 move is a problem.
+don't. Until then, any other G1, G2 or G3 move is a problem, and stops the path.
 
 **Spindle.** M5 stops the spindle, and so does M6 once there has been an M3 or M4. It stays stopped
 until the next M3 or M4, which may share the M6's line. It's also stopped while the S in force is
 zero. A cut or hole made then is a problem, except a G84 hole, since tapping starts it. A program
-that never mentions the spindle, like this one, is unaffected.
+that never mentions the spindle is unaffected.
 
 **Drilling.** G73 and G81 to G85 begin a cycle, which lasts until G80 or G0 to G3. While it lasts,
 each line with a cycle code, X, Y, Z or R drills a hole. Z is the depth, and R the level where
@@ -219,6 +219,15 @@ Some limits could matter on your machine:
 - No arc is checked after an unsupported code, so a G41 or G55 near the top fails the check and
   leaves the rest with no path.
 - `T1 T2 M6` fails, as any two rival words do, even if your machine accepts it.
+- A short arc passes if its ends are a step apart only because its radii differ, as in
+  `G2 X0.001 Y0.0004 I50`, though a machine may cut a full circle.
+- An arc with R may end less than a step from its start, though a machine can't place its center.
+- A tool change before any G43 loses no height, so a G43 that's missing from the first tool isn't
+  noticed.
+- A file that's cut off inside `M29` ends in `M2`, and so passes.
+- A tiny feed such as `F0.001` passes, though it's printed as zero.
+- A `%` in a comment is ignored, though some machines stop loading there.
+- An inch program with no G20 is read as millimeters, which also loosens its tolerance 25.4 times.
 
 ## What's proved, and what's tested
 
@@ -301,10 +310,12 @@ These are only tested:
   arc's two radii, and that the verdict, OK or FAILED, agrees with the exit code
 
 Generated programs are compared, word for word of the output, with a model that walks their paths a
-degree at a time. They have feeds or none, spirals, rejected arcs, missing ends, three tolerances
-and reports in both units. Others go home, change tools and drill, as far as their first mistake.
+degree at a time. They have feeds in either unit or none, spindle words, spirals, rejected arcs,
+missing ends, three tolerances and reports in both units. Others go home, change tools and drill, as
+far as their first mistake.
 Both kinds run with `--moves-only` or without. Programs that often stand still are run both ways,
 and their rows, problems and exit codes are compared.
 Single arcs, helixes and spirals are walked for their length and extent too, at any angle and with
-radii from a micron to ten meters. Scripts run a million lines, and a million holes.
+radii from a micron to ten meters. Totals of thousands of generated rows are compared with exact
+sums. Scripts run a million lines, and a million holes.
 Nothing has been compared with a real controller.

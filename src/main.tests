@@ -181,3 +181,18 @@ test "a home that isn't three lengths exits with 2" with scenarios {
     expect result.exit_code == 2 and result.stdout == "" and result.stderr.contains("--home")
   })
 }
+
+test "the doubtful programs that the README gives as limits pass" with scenarios {
+  with_tool(() => {
+    program = each(
+      "G2 X0.001 Y0.0004 I50 F100",
+      "G0 X10 Y10\nG20 G2 X0.3937 Y0.3937 R-1 F1",
+      "G49\nT1 M6\nG91 G1 Z-5 F100",
+      "%\nG0 Z5\nM2",
+      "G1 X10 F0.001",
+      "%\nG1 Z-5 F100\n(50% stepover)\nG0 Z5\nM30\n%",
+      "G2 X1 I0.497 F10",
+    )
+    expect run_command("-", input: program).exit_code == 0
+  })
+}
