@@ -226,13 +226,13 @@ Some limits could matter on your machine:
   noticed.
 - A file that's cut off inside `M29` ends in `M2`, and so passes.
 - A tiny feed such as `F0.001` passes, though it's printed as zero.
+- A G84 hole at S0 passes, as every G84 is taken to start the spindle, though the tap wouldn't turn.
 - A `%` in a comment is ignored, though some machines stop loading there.
 - An inch program with no G20 is read as millimeters, which also loosens its tolerance 25.4 times.
 
 ## What's proved, and what's tested
 
-The numbers are those of the rules in NOTES.md, and each item says how much of its rule is proved
-for every input. Two limits apply throughout:
+Each item says what's proved for every input. Two limits apply throughout:
 
 - The proofs start from each word's letter and number, and end at the exit code and at the segments,
   problems and extents that are worked out. Printing the report is only tested.
@@ -303,7 +303,7 @@ These are only tested:
 - that words after a block's `;` are reported
 - that a stray P or a bad G4 is named beside other problems
 - which problem is named for a line that stops the path, unless it has an unsupported word
-- lengths, sweeps, counts and total lengths, including rule 17, that a total doesn't drift
+- lengths, sweeps, counts and total lengths, including that a total doesn't drift
 - that the extent holds a spiral without rule 6's allowance, and is no larger than it should be
 - that the options are read rightly and take effect, including the tolerance and home
 - all that's printed, including that each segment gets its row, the rows' line numbers, a rejected

@@ -190,6 +190,7 @@ test "the doubtful programs that the README gives as limits pass" with scenarios
       "G49\nT1 M6\nG91 G1 Z-5 F100",
       "%\nG0 Z5\nM2",
       "G1 X10 F0.001",
+      "S0 M3\nG0 Z10\nG84 X5 Z-4 R2 F100",
       "%\nG1 Z-5 F100\n(50% stepover)\nG0 Z5\nM30\n%",
       "G2 X1 I0.497 F10",
     )
