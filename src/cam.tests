@@ -1,13 +1,7 @@
 // All that's printed for programs that go home, set tool lengths and drill, as a CAM system's do.
 import server/scenarios { CommandResult, run_command }
-import ./helpers { stale_feed }
-import ./main as command
-
-fn expect_result(arguments: Str, program: Str, expected: CommandResult) {
-  scenarios.run(command.main, autostart: false, () => {
-    expect run_command(arguments, input: program) == expected
-  })
-}
+import ./command/tool { expect_result }
+import ./messages
 
 test "a G28 with no home stops the path" with scenarios {
   program = """
@@ -18,7 +12,7 @@ test "a G28 with no home stops the path" with scenarios {
     """
   expect_result("-", program, CommandResult {
     exit_code: 1,
-    stderr: "line 2: G28 goes by machine zero, so give that with --home X,Y,Z\n",
+    stderr: "line 2: {messages.no_home("G28")}\n",
     stdout: """
       Lengths: mm. Feeds: mm/min. Arc tolerance: 0.01 mm.
 
@@ -104,8 +98,7 @@ test "a Z after a tool change with no G43 stops the path" with scenarios {
     """
   expect_result("- --home 0,0,100", program, CommandResult {
     exit_code: 1,
-    stderr: "line 6: this move needs a tool length, but G49 or M6 cancelled it,"
-      + " with no G43 since\n",
+    stderr: "line 6: {messages.no_tool_length}\n",
     stdout: """
       Lengths: mm. Feeds: mm/min. Arc tolerance: 0.01 mm.
 
@@ -142,7 +135,7 @@ test "a hole that starts below R stops the path" with scenarios {
     """
   expect_result("-", program, CommandResult {
     exit_code: 1,
-    stderr: "line 3: the cutter starts this hole below R, so it may be in the work\n",
+    stderr: "line 3: {messages.start_below_r}\n",
     stdout: """
       Lengths: mm. Feeds: mm/min. Arc tolerance: 0.01 mm.
 
@@ -184,7 +177,7 @@ test "a hole with no feed is one problem, and keeps its rows" with scenarios {
     """
   expect_result("-", program, CommandResult {
     exit_code: 1,
-    stderr: "line 2: a cut has no feed: it needs an F above zero, on this line or an earlier one\n",
+    stderr: "line 2: {messages.no_feed}\n",
     stdout: """
       Lengths: mm. Feeds: mm/min. Arc tolerance: 0.01 mm.
 
@@ -233,7 +226,7 @@ test "a cycle keeps its levels through changes of units and cycle code" with sce
     """
   expect_result("-", program, CommandResult {
     exit_code: 1,
-    stderr: "line 3: {stale_feed}\n",
+    stderr: "line 3: {messages.stale_feed}\n",
     stdout: """
       Lengths: mm. Feeds: mm/min. Arc tolerance: 0.01 mm.
 
@@ -291,7 +284,7 @@ test "a cycle's levels are forgotten when it ends" with scenarios {
     """
   expect_result("-", program, CommandResult {
     exit_code: 1,
-    stderr: "line 4: a cycle's first hole needs both a Z and an R\n",
+    stderr: "line 4: {messages.hole_without_levels}\n",
     stdout: """
       Lengths: mm. Feeds: mm/min. Arc tolerance: 0.01 mm.
 
@@ -404,14 +397,11 @@ test "a CAM program with two tools passes" with scenarios {
   })
 }
 
-const lost_height = "the tool length may have changed at a G49 or M6, so this cut's height is"
-  + " unknown: it needs a G0 or G1 to a Z in G90 first, with G43 in force"
-
 test "a cut after a tool change stops the path, even with no Z" with scenarios {
   program = "G43 H1 G0 Z15\nT2 M6\nG0 X10\nG1 X50 F100\n"
   expect_result("-", program, CommandResult {
     exit_code: 1,
-    stderr: "line 4: {lost_height}\n",
+    stderr: "line 4: {messages.lost_height}\n",
     stdout: """
       Lengths: mm. Feeds: mm/min. Arc tolerance: 0.01 mm.
 
@@ -440,7 +430,7 @@ test "a G43 alone doesn't find the new tool's height" with scenarios {
   program = "G43 H1 G0 Z15\nT2 M6\nG43 H2\nG91 G1 Z-30 F100\n"
   expect_result("-", program, CommandResult {
     exit_code: 1,
-    stderr: "line 4: {lost_height}\n",
+    stderr: "line 4: {messages.lost_height}\n",
     stdout: """
       Lengths: mm. Feeds: mm/min. Arc tolerance: 0.01 mm.
 

@@ -37,8 +37,7 @@ pub fn Checker.new(tolerance: Length, home: Point?) -> Checker {
     feed: none,
     spindle: none,
     speed: none,
-    tool_length: :unused,
-    is_height_lost: false,
+    tip: :no_length_yet,
     drilling: none,
     retract: :to_start,
   }
@@ -83,7 +82,7 @@ pub fn Checker.read(edit self, text: [u8]) -> List<Segment> {
   // No line is traced that needs a missing home. With the tool length cancelled, none is that
   // drills, or that has a Z in G90 without G53.
   claim if @stopped_at is none and block.has_home_code(words_on(text)) { @machine.home is not none }
-  claim if @stopped_at is none and @machine.modes.tool_length is :cancelled {
+  claim if @stopped_at is none and @machine.modes.tip is :length_cancelled {
     (@machine.modes.drilling is none or result.is_empty())
       and if block.has_letter(words_on(text), 'Z') and @machine.modes.distance is :absolute {
         block.has_code(words_on(text), 'G', 53, 53)
@@ -98,7 +97,7 @@ pub fn Checker.read(edit self, text: [u8]) -> List<Segment> {
         or (segment.motion is :linear
           and block.has_letter(words_on(text), 'Z')
           and segment.modes.distance is :absolute
-          and segment.modes.tool_length is :in_force)
+          and segment.modes.tip is :known | :height_lost)
     }
   }
 
@@ -269,7 +268,7 @@ spec fn is_good(text: [u8], before: Machine) -> Bool {
 spec fn is_height_in_doubt(text: [u8], before: Modes) -> Bool {
   has_change =
     block.has_code(words_on(text), 'G', 49, 49) or block.has_code(words_on(text), 'M', 6, 6)
-  before.is_height_lost or (before.tool_length is not :unused and has_change)
+  before.tip.is_height_lost() or (before.tip is not :no_length_yet and has_change)
 }
 
 spec fn is_rejected(path: [Segment]) -> Bool {

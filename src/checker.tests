@@ -1,5 +1,6 @@
 import ./helpers { mm }
 import ./length { Units }
+import ./messages
 
 // The line of each segment, and what was found.
 data Outcome { traced: List<Int> = [], findings: List<Text> = [], stopped_at: Int? = none }
@@ -82,26 +83,20 @@ test "a rejected arc shows both radii in its line's units, and tracing goes on f
   expect check("G2 X10 I4 F9\nG20 G91 X1 I0.499\nX1 I0.5 F9") == Outcome {
     traced: [1, 2, 3],
     findings: [
-      "1: arc rejected: start radius 4.0000 mm and end radius 6.0000 mm"
-        + " differ by more than the tolerance, 0.0100 mm",
-      "2: arc rejected: start radius 0.49900 in and end radius 0.50100 in"
-        + " differ by more than the tolerance, 0.00039 in",
+      "1: {messages.radii_differ("4.0000 mm", "6.0000 mm", "0.0100 mm")}",
+      "2: {messages.radii_differ("0.49900 in", "0.50100 in", "0.00039 in")}",
     ],
   }
 }
 
 test "both radii are shown even if one is zero" {
-  expect check("G2 X10 I0 J0").findings == [
-    "1: arc rejected: start radius 0.0000 mm and end radius 10.0000 mm"
-      + " differ by more than the tolerance, 0.0100 mm",
-  ]
+  expect check("G2 X10 I0 J0").findings
+    == ["1: {messages.radii_differ("0.0000 mm", "10.0000 mm", "0.0100 mm")}"]
 }
 
 test "radii that only just disagree are shown to enough places" {
-  expect check("G2 X10.010001 I5").findings == [
-    "1: arc rejected: start radius 5.000000 mm and end radius 5.010001 mm"
-      + " differ by more than the tolerance, 0.010000 mm",
-  ]
+  expect check("G2 X10.010001 I5").findings
+    == ["1: {messages.radii_differ("5.000000 mm", "5.010001 mm", "0.010000 mm")}"]
 }
 
 test "an R that's too short is shown beside the radius that's needed" {
@@ -139,10 +134,8 @@ test "an arc that may be a full circle is rejected, and tracing goes on from its
   expect check("G3 X0.0009 J5 F9\nG20 X0.0001 J1\nG0 Z1") == Outcome {
     traced: [1, 2, 3],
     findings: [
-      "1: arc rejected: it may be a full circle to a machine, since it ends less than 0.0010 mm"
-        + " from its start along both axes of its plane",
-      "2: arc rejected: it may be a full circle to a machine, since it ends less than 0.00010 in"
-        + " from its start along both axes of its plane",
+      "1: {messages.may_be_full_circle("0.0010 mm")}",
+      "2: {messages.may_be_full_circle("0.00010 in")}",
     ],
   }
 }
@@ -192,21 +185,19 @@ test "in any plane and units, only the short way round to an end within a step i
   expect verdict_on(line) == if is_rejected { "it may be a full circle" } else { "passes" }
 }
 
-const no_feed = "a cut has no feed: it needs an F above zero, on this line or an earlier one"
-
 test "each cut with no feed is one problem, even if it goes nowhere, and tracing goes on" {
   feed = each("", "F0", "F9\nF0", "F-0", "F0.000000004").lines()
   cut = each("G1 X1", "G1 X0", "G2 I1", "G3 X2 R1", "G91 G2 I1 Z-1")
   (first, second) = (feed.size + 1, feed.size + 3)
   expect check("{feed.map(line => "{line}\n").join("")}{cut}\nG90 G0 X0\n{cut}") == Outcome {
     traced: [first, first + 1, second],
-    findings: ["{first}: {no_feed}", "{second}: {no_feed}"],
+    findings: ["{first}: {messages.no_feed}", "{second}: {messages.no_feed}"],
   }
 }
 
 test "a feed counts from its own line on, however small it is" {
   expect check("G1 X1\nX2 F0.00000001\nG20 X3 F0.00000001\nX4 F0\nF5\nG0 X5\nG1 X6").findings
-    == ["1: {no_feed}", "4: {no_feed}"]
+    == ["1: {messages.no_feed}", "4: {messages.no_feed}"]
 }
 
 test "a rapid needs no feed, and nor does a line that gives no row" {
@@ -245,9 +236,6 @@ test faults_in {
   "F9 / G20 G2 X10 I4"                          => "2 arc rejected"
 }
 
-const cut_off = "the file may be cut off: it opens with '%', but has no M2, M30 or closing '%'"
-const no_blocks = "the file has no blocks, so there's no program to check"
-
 test "a program that % opens is reported wherever it breaks off, until it has its end" {
   program = "%\nG0 Z5\nG1 X125 F100\n{each("M2", "M30", "%")}"
   expect check(program) == Outcome { traced: [2, 3] }
@@ -256,12 +244,12 @@ test "a program that % opens is reported wherever it breaks off, until it has it
 
 test "a missing end is listed last, on the last line, and doesn't stop the path" {
   expect check("(job)\n%\nG1 X1\n\n(M30)")
-    == Outcome { traced: [3], findings: ["3: {no_feed}", "5: {cut_off}"] }
+    == Outcome { traced: [3], findings: ["3: {messages.no_feed}", "5: {messages.cut_off}"] }
 }
 
 test "a file with no block has only that problem" {
   (program, line) = each(("", 1), ("\n", 1), ("%", 1), ("%\n%", 2), ("(G0 X1)\n \n; G0 X1", 3))
-  expect check(program) == Outcome { findings: ["{line}: {no_blocks}"] }
+  expect check(program) == Outcome { findings: ["{line}: {messages.no_blocks}"] }
 }
 
 test "any word makes a block, and a fragment needs no end" {
@@ -295,9 +283,9 @@ test "a file's first line that isn't blank decides whether it needs an end" (lin
   if end is some(at) and body[at + 1..].any(line => line.is_block) {
     expect outcome.findings.size == 1 and outcome.findings[0].ends_with("would never run")
   } else if not body.any(line => line.is_block) {
-    expect outcome.findings == ["{last_line}: {no_blocks}"]
+    expect outcome.findings == ["{last_line}: {messages.no_blocks}"]
   } else if is_opened and end is none {
-    expect outcome.findings == ["{last_line}: {cut_off}"]
+    expect outcome.findings == ["{last_line}: {messages.cut_off}"]
   } else {
     expect outcome.findings.is_empty()
   }
@@ -307,7 +295,7 @@ test "a missing home stops the path, and after that only a G28's own words are c
   expect check("G0 X1\nG53 Z0\nG28 Z0\nG28") == Outcome {
     traced: [1],
     findings: [
-      "2: G53 goes by machine zero, so give that with --home X,Y,Z",
+      "2: {messages.no_home("G53")}",
       "4: unsupported form of G28: besides --home, it needs an X, Y or Z, and no I, J, K or R",
     ],
     stopped_at: 2,
@@ -319,19 +307,20 @@ test "G28 needs no feed, even under G1" {
 }
 
 test "each hole with no feed is one problem, however many cuts it has" {
-  expect check("G84 Z-1 R0\nG83 Q1 F0\nX2 F5").findings == ["1: {no_feed}", "2: {no_feed}"]
+  expect check("G84 Z-1 R0\nG83 Q1 F0\nX2 F5").findings
+    == ["1: {messages.no_feed}", "2: {messages.no_feed}"]
 }
 
-fn last_message_for(line: Str) -> Text {
+fn message_in_cycle(line: Str) -> Text {
   check("G81 Z-1 R0 F9\n{line}", space.origin).findings.join("\n").trim_prefix("2: ")
 }
 
-test last_message_for {
-  "G28 Z0"    => "G28 can't be given while a drilling cycle lasts"
-  "G43 H1"    => "G43 can't be given while a drilling cycle lasts"
-  "X1 K2"     => "I, J or K can't be given while a drilling cycle lasts"
-  "G91 X1"    => "a hole needs G17 and G90 in force"
-  "Z0"        => "a hole needs a Z below R"
-  "G1 G53 Z0" => "G53 needs G90 and G0 in force"
+test message_in_cycle {
+  "G28 Z0"    => messages.during_cycle("G28")
+  "G43 H1"    => messages.during_cycle("G43")
+  "X1 K2"     => messages.during_cycle("I, J or K")
+  "G91 X1"    => messages.hole_modes
+  "Z0"        => messages.hole_without_depth
+  "G1 G53 Z0" => messages.from_home_modes
   "M29 S500"  => ""
 }

@@ -1,16 +1,11 @@
 // DOS marked the end of a file with the byte 0x1a, which is ignored there and nowhere else.
 import server/scenarios { CommandResult, run_command, write_file }
-import ./main as command
-
-fn expect_result(program: Str, expected: CommandResult) {
-  scenarios.run(command.main, autostart: false, () => {
-    expect run_command("-", input: program) == expected
-  })
-}
+import ./command/tool { expect_result, with_tool }
+import ./messages
 
 test "a good program passes with an end mark" with scenarios {
   program = "%\r\nG0 Z5\r\nM30\r\n%\r\n\u{1a}"
-  expect_result(program, CommandResult {
+  expect_result("-", program, CommandResult {
     stdout: """
       Lengths: mm. Feeds: mm/min. Arc tolerance: 0.01 mm.
 
@@ -36,10 +31,9 @@ test "a good program passes with an end mark" with scenarios {
 
 test "an end mark doesn't end the program" with scenarios {
   program = "%\nG0 Z5\u{1a}"
-  expect_result(program, CommandResult {
+  expect_result("-", program, CommandResult {
     exit_code: 1,
-    stderr: "line 2: the file may be cut off: it opens with '%',"
-      + " but has no M2, M30 or closing '%'\n",
+    stderr: "line 2: {messages.cut_off}\n",
     stdout: """
       Lengths: mm. Feeds: mm/min. Arc tolerance: 0.01 mm.
 
@@ -65,7 +59,7 @@ test "an end mark doesn't end the program" with scenarios {
 
 test "an end mark in the middle stops the path" with scenarios {
   program = "G0 Z5\n\u{1a}\nG0 X10\n"
-  expect_result(program, CommandResult {
+  expect_result("-", program, CommandResult {
     exit_code: 1,
     stderr: "line 2: unexpected byte 0x1a\n",
     stdout: """
@@ -110,7 +104,7 @@ test "a last end mark changes nothing, and any other is like any stray byte" (
 ) with scenarios {
   start = if has_byte_order_mark { "\u{feff}" } else { "" }
   text = start + pieces.map(piece => piece.text).join("")
-  scenarios.run(command.main, autostart: false, () => {
+  with_tool(() => {
     stray = run_command("-", input: text.replace("\u{1a}", "\u{19}"))
     expected = CommandResult { ..stray, stderr: stray.stderr.replace("0x19", "0x1a") }
     write_file("marked.nc", "{text}\u{1a}")
@@ -122,7 +116,7 @@ test "a last end mark changes nothing, and any other is like any stray byte" (
 
 test "an end mark isn't last if even a line break follows it" with scenarios {
   text = "{each("", "\u{feff}")}G0 X1\u{1a}{each("\n", "\r", "\r\n", " ", "\u{1a}", "\n\u{1a}")}"
-  scenarios.run(command.main, autostart: false, () => {
+  with_tool(() => {
     expect run_command("-", input: text).stderr == "line 1: unexpected byte 0x1a\n"
   })
 }

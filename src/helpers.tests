@@ -14,5 +14,3 @@ pub fn mm(millimeters: F64) -> Length {
 }
 
 pub fn point(x: F64, y: F64, z: F64) -> Point { PerAxis { x: mm(x), y: mm(y), z: mm(z) } }
-
-pub const stale_feed = "a cut needs a new F, since its feed was given in other units"

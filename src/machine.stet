@@ -1,6 +1,6 @@
 // Follows a program as a machine would: keeps the modal settings and the cutter's position, and
 // turns each block into the segments that it cuts.
-part machine_drilling, machine_home, machine_spindle, machine_tool_length
+part machine_drilling, machine_home, machine_spindle, machine_tip
 
 import ./arc { Arc, Course, Fault }
 import ./block { Block, Cycle, Distance, HomeCode, Motion, Retract, Spindle, asks_for_move }
@@ -17,8 +17,7 @@ pub data Modes {
   feed: Feed? = none,
   spindle: Spindle? = none,
   speed: Number? = none,
-  tool_length: ToolLength = :unused,
-  is_height_lost: Bool = false,  // If it's set, the position's Z may be an earlier tool's.
+  tip: Tip = :no_length_yet,
   drilling: Drilling? = none,
   retract: Retract = :to_start,
 }
@@ -83,7 +82,6 @@ pub type Machine {
 }
   // No hole leaves the cutter higher than its cycle began, so G98 never goes back to below R.
   claim if @modes.drilling is some(drilling) { @position.z <= drilling.start_height }
-  claim if @modes.is_height_lost { @modes.tool_length is not :unused }
 
 pub fn Machine.new(tolerance: Length, home: Point? = none) -> Machine {
   Machine { tolerance, home, position: home else space.origin }
@@ -293,9 +291,7 @@ spec fn are_in_force(now: Modes, before: Modes, block: Block) -> Bool {
     and now.distance == (block.distance else before.distance)
     and is_spindle_in_force(now.spindle, before.spindle, block)
     and now.speed == (if block.speed is none { before.speed } else { block.speed })
-    and (now.tool_length is :cancelled) == is_length_cancelled(block, before)
-    and (now.tool_length is :unused) == (before.tool_length is :unused and not block.applies_length)
-    and now.is_height_lost == leaves_height_lost(block, before)
+    and is_tip_in_force(now.tip, before, block)
     and now.retract == (block.retract else before.retract)
     and match block.feed {
       none => now.feed == before.feed
@@ -312,12 +308,15 @@ spec fn is_center(center: Point, start: Point, block: Block, units: Units) -> Bo
 }
 
 fn Modes.after(self, block: Block, height: Length) -> Modes {
+  motion = block.motion else @motion
   units = block.units else @units
-  var modes = Modes {
-    motion: block.motion else @motion,
+  distance = block.distance else @distance
+  drilling = @drilling_after(block, units, height)
+  Modes {
+    motion,
     plane: block.plane else @plane,
     units,
-    distance: block.distance else @distance,
+    distance,
     feed: if block.feed is some(number) {
       Feed { per_minute: to_length(number, units), units }
     } else {
@@ -325,26 +324,40 @@ fn Modes.after(self, block: Block, height: Length) -> Modes {
     },
     spindle: @spindle_after(block),
     speed: block.speed else @speed,
-    tool_length: @tool_length.after(block),
-    is_height_lost: @is_height_lost or @tool_length.is_ended_by(block),
-    drilling: @drilling_after(block, units, height),
+    tip: @tip.after(block, can_find_height(block, motion, distance, drilling)),
+    drilling,
     retract: block.retract else @retract,
   }
-
-  if sets_height(block, modes) { modes.is_height_lost = false }
-  modes
 }
 
+type Move = by_home(code: HomeCode, home: Point) | hole(Drilling) | by_motion_code
+
 fn Machine.plan_path(self, block: Block, modes: Modes) -> List<Segment> {
-  if block.home_code is some(code) { return @plan_by_home(code, block, modes) }
-  if modes.drilling is some(drilling) { return @plan_in_cycle(drilling, block, modes) }
-  if not block.has_move() { return [] }
-  check_tool_length(block, modes)
-  if modes.is_height_lost and modes.motion is some(:linear | :circular(_)) {
-    fail Problem.lost_height
+  move = @move_for(block, modes) else return []
+  if modes.tip_problem(block) is some(problem) { fail problem }
+  match move {
+    :by_home(code, home) => @plan_by_home(code, home, block, modes)
+    :hole(drilling) => @plan_hole(drilling, block, modes)
+    :by_motion_code => [@plan_segment(block, modes)]
+  }
+}
+
+// Returns none if the block only changes settings. Fails if it needs a missing home, or has words
+// that can't be given in a cycle.
+fn Machine.move_for(self, block: Block, modes: Modes) -> Move? {
+  if block.home_code is some(code) {
+    home = @home else fail Problem.no_home(code)
+    if modes.drilling is not none { fail Problem.during_cycle(code.label) }
+    return :by_home(code, home)
   }
 
-  [@plan_segment(block, modes)]
+  if modes.drilling is some(drilling) {
+    if block.applies_length { fail Problem.during_cycle("G43") }
+    if block.has_offset() { fail Problem.during_cycle("I, J or K") }
+    return if block.has_move() { :hole(drilling) } else { none }
+  }
+
+  if block.has_move() { :by_motion_code } else { none }
 }
 
 fn straight(motion: Motion, modes: Modes, start: Point, end: Point) -> Segment {

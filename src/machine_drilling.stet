@@ -117,11 +117,7 @@ fn Modes.drilling_after(self, block: Block, units: Units, height: Length) -> Dri
   drilling
 }
 
-fn Machine.plan_in_cycle(self, drilling: Drilling, block: Block, modes: Modes) -> List<Segment> {
-  if block.applies_length { fail Problem.during_cycle("G43") }
-  if block.has_offset() { fail Problem.during_cycle("I, J or K") }
-  if not block.has_move() { return [] }
-  if modes.tool_length is :cancelled { fail Problem.no_tool_length }
+fn Machine.plan_hole(self, drilling: Drilling, block: Block, modes: Modes) -> List<Segment> {
   if modes.plane != :xy or modes.distance != :absolute { fail Problem.hole_modes }
   depth = drilling.depth else fail Problem.hole_without_levels
   r_level = drilling.r_level else fail Problem.hole_without_levels

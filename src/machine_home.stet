@@ -26,10 +26,13 @@ spec fn is_move_from_home(path: [Segment], before: Machine, block: Block) -> Boo
   }
 }
 
-fn Machine.plan_by_home(self, code: HomeCode, block: Block, modes: Modes) -> List<Segment> {
-  home = @home else fail Problem.no_home(code)
-  if modes.drilling is not none { fail Problem.during_cycle(code.label) }
-
+fn Machine.plan_by_home(
+  self,
+  code: HomeCode,
+  home: Point,
+  block: Block,
+  modes: Modes,
+) -> List<Segment> {
   // This is home on the axes that are named, and where the cutter is on the others.
   base: Point = PerAxis {
     x: if block.target.x is none { @position.x } else { home.x },
@@ -39,7 +42,6 @@ fn Machine.plan_by_home(self, code: HomeCode, block: Block, modes: Modes) -> Lis
 
   match code {
     :return_home => {
-      check_tool_length(block, modes)
       via = locate(@position, block.target, modes.units, modes.distance)
       [straight(:rapid, modes, @position, via), straight(:rapid, modes, via, base)]
     }

@@ -1,8 +1,13 @@
 // These tests run the real main on a simulated machine.
 import server/scenarios { CommandResult, run_command, start_command, write_file }
+import ./command/tool { with_tool }
+import ./messages
 
-fn with_tool(scene: fn()) {
-  scenarios.run(main, autostart: false, files: [("part.nc", "G0 X25.4\n")], scene)
+fn with_part_file(scene: fn()) {
+  with_tool(() => {
+    write_file("part.nc", "G0 X25.4\n")
+    scene()
+  })
 }
 
 test "the report has each segment's line, modes, end and length, and the totals" with scenarios {
@@ -41,7 +46,7 @@ test "the report has each segment's line, modes, end and length, and the totals"
 }
 
 test "the report's units don't change how the program is read" with scenarios {
-  with_tool(() => {
+  with_part_file(() => {
     result = run_command("part.nc --report-units inch")
     expect result.stdout.starts_with("Lengths: in. Feeds: in/min.")
     expect result.stdout.contains("rapid   XY mm abs    1.00000    0.00000    0.00000    1.00000\n")
@@ -70,7 +75,7 @@ test "an unsupported code fails the check, and the report says what's left out" 
 }
 
 test "a program that can't be checked exits with 2" with scenarios {
-  with_tool(() => {
+  with_part_file(() => {
     expect run_command("x")
       == CommandResult { exit_code: 2, stderr: "toolpath: \"x\": no such file or folder\n" }
     expect run_command(each("", "part.nc -u cm", "part.nc -t -1", "part.nc -t 1cm")).exit_code == 2
@@ -78,7 +83,7 @@ test "a program that can't be checked exits with 2" with scenarios {
 }
 
 test "a reader that goes away ends the tool with 141" with scenarios {
-  with_tool(() => {
+  with_part_file(() => {
     process = start_command("part.nc")
     process.close_output()
     expect process.wait_for_exit(1m) == 141
@@ -127,8 +132,7 @@ test "the README's CAM program passes, but only with a home" with scenarios {
     result = run_command("bracket.nc --home -300,-200,6in")
     expect result.exit_code == 0
     expect result.stdout.contains("total                  14   835.1298\n")
-    expect run_command("bracket.nc").stderr
-      == "line 4: G28 goes by machine zero, so give that with --home X,Y,Z\n"
+    expect run_command("bracket.nc").stderr == "line 4: {messages.no_home("G28")}\n"
   })
 }
 
@@ -161,12 +165,12 @@ test "an empty file fails on line 1, and a final line break doesn't add a line" 
     write_file("empty.nc", text)
     result = run_command("empty.nc")
     expect result.exit_code == 1 and result.stdout.ends_with("FAILED: 1 problem.\n")
-    expect result.stderr == "line {line}: the file has no blocks, so there's no program to check\n"
+    expect result.stderr == "line {line}: {messages.no_blocks}\n"
   })
 }
 
 test "the cutter starts at home, which is shown in the report's units" with scenarios {
-  with_tool(() => {
+  with_part_file(() => {
     result = run_command("part.nc -u inch {each("--home ", "--home=")}-25.4,0mm,0in")
     expect result.stdout.lines()[3..5] == [
       "        start               -1.00000    0.00000    0.00000",
@@ -176,7 +180,7 @@ test "the cutter starts at home, which is shown in the report's units" with scen
 }
 
 test "a home that isn't three lengths exits with 2" with scenarios {
-  with_tool(() => {
+  with_part_file(() => {
     result = run_command("part.nc --home{each("", " 1,2", " -1,2,3,4", " 1,2,3cm", "=")}")
     expect result.exit_code == 2 and result.stdout == "" and result.stderr.contains("--home")
   })

@@ -1,12 +1,7 @@
 // All that's printed with --moves-only, which leaves out the rows that go nowhere.
 import server/scenarios { CommandResult, run_command }
-import ./main as command
-
-fn expect_result(arguments: Str, program: Str, expected: CommandResult) {
-  scenarios.run(command.main, autostart: false, () => {
-    expect run_command(arguments, input: program) == expected
-  })
-}
+import ./command/tool { expect_result, with_tool }
+import ./messages
 
 const bracket: Str = embed "../examples/bracket.nc"
 
@@ -212,7 +207,7 @@ test "a cut that's left out still needs a feed" with scenarios {
   program = "G0 X5\nG1 X5\nX9 F100\n"
   expect_result("- --moves-only", program, CommandResult {
     exit_code: 1,
-    stderr: "line 2: a cut has no feed: it needs an F above zero, on this line or an earlier one\n",
+    stderr: "line 2: {messages.no_feed}\n",
     stdout: """
       Lengths: mm. Feeds: mm/min. Arc tolerance: 0.01 mm.
 
@@ -243,7 +238,7 @@ test "a cut that's left out still needs a feed" with scenarios {
 }
 
 test "a full circle keeps its row, so the extents still hold it" with scenarios {
-  scenarios.run(command.main, autostart: false, () => {
+  with_tool(() => {
     program =
       each("G2 I5 F9", "G3 X0 Y0 J-5 F9", "G18 G20 G91 G2 X0 K1 F9", "G2 Z-1 I5 F9", "G2 I5")
     result = run_command("- --moves-only", input: program)
@@ -259,8 +254,7 @@ test "a rejected arc loses its row only if it ends where it starts, and still fa
     exit_code: 1,
     stderr: "line 1: arc rejected: R can't place the center of an arc that ends where it starts\n"
       + "line 2: arc rejected: its radius is zero\n"
-      + "line 3: arc rejected: start radius 4.0000 mm and end radius 6.0000 mm differ by more than"
-      + " the tolerance, 0.0100 mm\n",
+      + "line 3: {messages.radii_differ("4.0000 mm", "6.0000 mm", "0.0100 mm")}\n",
     stdout: """
       Lengths: mm. Feeds: mm/min. Arc tolerance: 0.01 mm.
 
@@ -280,7 +274,7 @@ test "a rejected arc loses its row only if it ends where it starts, and still fa
 }
 
 test "the option is in the help, and takes no value" with scenarios {
-  scenarios.run(command.main, autostart: false, () => {
+  with_tool(() => {
     expect run_command("--help").stdout.contains("--moves-only")
     expect run_command("--moves-only -", input: "G0 X1").exit_code == 0
     expect run_command("- --moves-only=yes", input: "G0 X1").exit_code == 2
@@ -314,7 +308,7 @@ test "the option changes no problem or verdict, and drops just the rows that sta
   var program = "%\n"
   for (setting, move) in lines { program += "{settings[setting]}\n{moves[move]}\n" }
   if ending { program += "M30\n" }
-  scenarios.run(command.main, autostart: false, () => {
+  with_tool(() => {
     all = run_command("- --home 0,0,1", input: program)
     fewer = run_command("- --home 0,0,1 --moves-only", input: program)
     expect fewer.stderr == all.stderr and fewer.exit_code == all.exit_code

@@ -1,21 +1,14 @@
 // All that's printed for programs that look sound but aren't safe to run, and for some that come
 // close.
 import server/scenarios { CommandResult, run_command }
-import ./helpers { stale_feed }
-import ./main as command
-
-fn expect_result(program: Str, expected: CommandResult) {
-  scenarios.run(command.main, autostart: false, () => {
-    expect run_command("-", input: program) == expected
-  })
-}
+import ./command/tool { expect_result, with_tool }
+import ./messages
 
 test "an arc that may be a full circle is left out of the totals" with scenarios {
   program = "G0 X10 Y10\nG20 G3 X0.3937 Y0.3937 I0.5 F10\nG21 G0 Z5\nM30\n"
-  expect_result(program, CommandResult {
+  expect_result("-", program, CommandResult {
     exit_code: 1,
-    stderr: "line 2: arc rejected: it may be a full circle to a machine, since it ends less than"
-      + " 0.00010 in from its start along both axes of its plane\n",
+    stderr: "line 2: {messages.may_be_full_circle("0.00010 in")}\n",
     stdout: """
       Lengths: mm. Feeds: mm/min. Arc tolerance: 0.01 mm.
 
@@ -44,7 +37,7 @@ test "an arc that may be a full circle is left out of the totals" with scenarios
 test "ends a step apart, nearly full and full circles, and arcs with an R all pass" with scenarios {
   program =
     "G0 X10\nG3 X10 Y0.001 I-10 F100\nG0 Y0\nG2 X10 Y0.0005 I-10\nG0 Y0\nG3 I-10\nG3 Y0.0006 R10\n"
-  expect_result(program, CommandResult {
+  expect_result("-", program, CommandResult {
     stdout: """
       Lengths: mm. Feeds: mm/min. Arc tolerance: 0.01 mm.
 
@@ -86,11 +79,10 @@ test "ends a step apart, nearly full and full circles, and arcs with an R all pa
 test "a helix may be a full circle too, by the step of its line's units" with scenarios {
   program =
     "G18 G0 X25.402\nG20 G3 X1 Y-0.1 Z0 K0.5 F10\nG21 G0 X25.402 Y0\nG3 X25.4 Y-2.54 Z0 K12.7\n"
-  expect_result(program, CommandResult {
+  expect_result("-", program, CommandResult {
     exit_code: 1,
-    stderr: "line 2: arc rejected: it may be a full circle to a machine, since it ends less than"
-      + " 0.00010 in from its start along both axes of its plane\n"
-      + "line 4: {stale_feed}\n",
+    stderr: "line 2: {messages.may_be_full_circle("0.00010 in")}\n"
+      + "line 4: {messages.stale_feed}\n",
     stdout: """
       Lengths: mm. Feeds: mm/min. Arc tolerance: 0.01 mm.
 
@@ -125,12 +117,11 @@ test "a helix may be a full circle too, by the step of its line's units" with sc
 
 test "cuts with no feed fail the check, and their whole path is shown" with scenarios {
   program = "G0 X5\nG1\nX10\nY10 F200\nF0\nG3 X20 I5\nG2 X30 I4\nG0 Z5\n"
-  expect_result(program, CommandResult {
+  expect_result("-", program, CommandResult {
     exit_code: 1,
-    stderr: "line 3: a cut has no feed: it needs an F above zero, on this line or an earlier one\n"
-      + "line 6: a cut has no feed: it needs an F above zero, on this line or an earlier one\n"
-      + "line 7: arc rejected: start radius 4.0000 mm and end radius 6.0000 mm"
-      + " differ by more than the tolerance, 0.0100 mm\n",
+    stderr: "line 3: {messages.no_feed}\n"
+      + "line 6: {messages.no_feed}\n"
+      + "line 7: {messages.radii_differ("4.0000 mm", "6.0000 mm", "0.0100 mm")}\n",
     stdout: """
       Lengths: mm. Feeds: mm/min. Arc tolerance: 0.01 mm.
 
@@ -167,10 +158,9 @@ test "cuts with no feed fail the check, and their whole path is shown" with scen
 
 test "a copy that broke off fails the check, and its whole path is shown" with scenarios {
   program = "%\nG0 Z5\nG1 Z-1 F100\nX12"
-  expect_result(program, CommandResult {
+  expect_result("-", program, CommandResult {
     exit_code: 1,
-    stderr: "line 4: the file may be cut off: it opens with '%',"
-      + " but has no M2, M30 or closing '%'\n",
+    stderr: "line 4: {messages.cut_off}\n",
     stdout: """
       Lengths: mm. Feeds: mm/min. Arc tolerance: 0.01 mm.
 
@@ -203,9 +193,9 @@ test "a copy that broke off fails the check, and its whole path is shown" with s
 
 test "a file with no block fails the check" with scenarios {
   program = "%\n(nothing was posted)\n"
-  expect_result(program, CommandResult {
+  expect_result("-", program, CommandResult {
     exit_code: 1,
-    stderr: "line 2: the file has no blocks, so there's no program to check\n",
+    stderr: "line 2: {messages.no_blocks}\n",
     stdout: """
       Lengths: mm. Feeds: mm/min. Arc tolerance: 0.01 mm.
 
@@ -225,7 +215,7 @@ test "a file with no block fails the check" with scenarios {
 
 test "a path that has stopped isn't also said to be cut off" with scenarios {
   program = "%\nG0 X5\nG41\nG1 X20\n"
-  expect_result(program, CommandResult {
+  expect_result("-", program, CommandResult {
     exit_code: 1,
     stderr: "line 3: unsupported code G41\n",
     stdout: """
@@ -254,7 +244,7 @@ test "a path that has stopped isn't also said to be cut off" with scenarios {
 test "a program with an end and a feed passes, with a bare X100 and a G28 in a comment"
     with scenarios {
   program = "%\n; G28\nG0 X100\nG1 Y10 F250\nM30\n"
-  expect_result(program, CommandResult {
+  expect_result("-", program, CommandResult {
     stdout: """
       Lengths: mm. Feeds: mm/min. Arc tolerance: 0.01 mm.
 
@@ -284,13 +274,10 @@ test "a program with an end and a feed passes, with a bare X100 and a G28 in a c
   })
 }
 
-const spindle_stopped = "a cut is made with the spindle stopped: it needs an M3 or M4 after an M5"
-  + " or M6, and an S above zero after an S0"
-
 test "a plunge after M5 fails the check" with scenarios {
-  scenarios.run(command.main, autostart: false, () => {
+  with_tool(() => {
     result = run_command("-", input: "S1000 M3\nM5\nG1 Z-5 F100\n")
-    expect result.exit_code == 1 and result.stderr == "line 3: {spindle_stopped}\n"
+    expect result.exit_code == 1 and result.stderr == "line 3: {messages.spindle_stopped}\n"
   })
 }
 
@@ -308,9 +295,9 @@ test "cuts after M5, S0 or M6 fail the check, and their whole path is shown" wit
     G80
 
     """
-  expect_result(program, CommandResult {
+  expect_result("-", program, CommandResult {
     exit_code: 1,
-    stderr: [3, 5, 9].map(line => "line {line}: {spindle_stopped}\n").join(""),
+    stderr: [3, 5, 9].map(line => "line {line}: {messages.spindle_stopped}\n").join(""),
     stdout: """
       Lengths: mm. Feeds: mm/min. Arc tolerance: 0.01 mm.
 
@@ -350,9 +337,9 @@ test "cuts after M5, S0 or M6 fail the check, and their whole path is shown" wit
 
 test "a feed from other units fails the check, and is shown at its real speed" with scenarios {
   program = "G21 G1 X10 F300\nG20 G1 X1\nG0 Y1\nG21 G1 X30\nG20 X2 F10\nG21 X60 M5\n"
-  expect_result(program, CommandResult {
+  expect_result("-", program, CommandResult {
     exit_code: 1,
-    stderr: "line 2: {stale_feed}\nline 6: {stale_feed}\n",
+    stderr: "line 2: {messages.stale_feed}\nline 6: {messages.stale_feed}\n",
     stdout: """
       Lengths: mm. Feeds: mm/min. Arc tolerance: 0.01 mm.
 
