@@ -1,7 +1,6 @@
-// These tests run the real main on a simulated machine.
+// The command's options, exit codes and layout. Its other tests are in command/, by subject.
 import server/scenarios { CommandResult, run_command, start_command, write_file }
 import ./command/tool { with_tool }
-import ./messages
 
 fn with_part_file(scene: fn()) {
   with_tool(() => {
@@ -90,85 +89,6 @@ test "a reader that goes away ends the tool with 141" with scenarios {
   })
 }
 
-test "an arc's row has its center, radius and sweep, and a rejected one is marked" with scenarios {
-  with_tool(() => {
-    result = run_command("-", input: "G2 X10.004 I5 F90\nG3 X20 I1")
-    expect result.exit_code == 1
-    expect result.stdout.lines()[4..7] == [
-      "     1  arc cw  XY mm abs    10.0040     0.0000     0.0000    15.7142      90.00",
-      "          center X5.0000 Y0.0000, radius 5.0000 to 5.0040, sweep 180.000 degrees",
-      "     2  arc ccw XY mm abs    20.0000     0.0000     0.0000   REJECTED      90.00",
-    ]
-    expect result.stdout.ends_with("FAILED: 1 problem. The totals leave out 1 rejected arc.\n")
-    expect result.stderr.starts_with(
-      "line 2: arc rejected: start radius 1.0000 mm and end radius 8.9960"
-    )
-  })
-}
-
-test "the user's tolerance decides, in either unit, whatever the program's units" with scenarios {
-  with_tool(() => {
-    // The radii differ by a thousandth of an inch.
-    program = each("G2 X10.0254 I5 F9", "G20 G2 X2.001 I1 F9")
-    for (options, exit_code) in [
-      ("", 1),
-      ("-t 0.0254", 0),
-      ("-t 0.02539999mm", 1),
-      ("--tolerance 0.001in", 0),
-      ("--tolerance 0.00099999in", 1),
-      ("-u inch -t 0.001", 1),
-    ] {
-      expect run_command("- {options}".trim(), input: program).exit_code == u8(exit_code)
-    }
-  })
-}
-
-const plate: [u8] = embed "../examples/plate.nc"
-const bracket: [u8] = embed "../examples/bracket.nc"
-
-test "the README's CAM program passes, but only with a home" with scenarios {
-  with_tool(() => {
-    write_file("bracket.nc", bracket)
-    result = run_command("bracket.nc --home -300,-200,6in")
-    expect result.exit_code == 0
-    expect result.stdout.contains("total                  14   835.1298\n")
-    expect run_command("bracket.nc").stderr == "line 4: {messages.no_home("G28")}\n"
-  })
-}
-
-test "the README's example passes" with scenarios {
-  with_tool(() => {
-    write_file("plate.nc", plate)
-    result = run_command("plate.nc")
-    expect result.exit_code == 0
-    expect result.stdout.contains("total                   6   123.8159\n")
-  })
-}
-
-test "the tolerance doesn't change a step, and radii that disagree come first" with scenarios {
-  with_tool(() => {
-    for (tolerance, program, message) in [
-      ("5", "G3 X0.0005 Y0.0005 J5 F9", "line 1: arc rejected: it may be a full circle"),
-      ("0.0001", "G3 X0.0005 J5 F9", "line 1: arc rejected: it may be a full circle"),
-      ("0.0001", "G3 X0.0005 Y0.0005 J5 F9", "line 1: arc rejected: start radius 5.0000 mm"),
-    ] {
-      expect run_command("- -t {tolerance}", input: program).stderr.starts_with(message)
-    }
-
-    expect run_command("- -t 5", input: "G3 X0.001 J5 F9").exit_code == 0
-  })
-}
-
-test "an empty file fails on line 1, and a final line break doesn't add a line" with scenarios {
-  with_tool(() => {
-    (text, line) = each(("", 1), ("\u{feff}", 1), ("\n", 1), ("%\r\n\r\n", 2), ("%\n\n ", 3))
-    write_file("empty.nc", text)
-    result = run_command("empty.nc")
-    expect result.exit_code == 1 and result.stdout.ends_with("FAILED: 1 problem.\n")
-    expect result.stderr == "line {line}: {messages.no_blocks}\n"
-  })
-}
-
 test "the cutter starts at home, which is shown in the report's units" with scenarios {
   with_part_file(() => {
     result = run_command("part.nc -u inch {each("--home ", "--home=")}-25.4,0mm,0in")
@@ -183,21 +103,5 @@ test "a home that isn't three lengths exits with 2" with scenarios {
   with_part_file(() => {
     result = run_command("part.nc --home{each("", " 1,2", " -1,2,3,4", " 1,2,3cm", "=")}")
     expect result.exit_code == 2 and result.stdout == "" and result.stderr.contains("--home")
-  })
-}
-
-test "the doubtful programs that the README gives as limits pass" with scenarios {
-  with_tool(() => {
-    program = each(
-      "G2 X0.001 Y0.0004 I50 F100",
-      "G0 X10 Y10\nG20 G2 X0.3937 Y0.3937 R-1 F1",
-      "G49\nT1 M6\nG91 G1 Z-5 F100",
-      "%\nG0 Z5\nM2",
-      "G1 X10 F0.001",
-      "S0 M3\nG0 Z10\nG84 X5 Z-4 R2 F100",
-      "%\nG1 Z-5 F100\n(50% stepover)\nG0 Z5\nM30\n%",
-      "G2 X1 I0.497 F10",
-    )
-    expect run_command("-", input: program).exit_code == 0
   })
 }

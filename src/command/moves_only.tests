@@ -1,9 +1,9 @@
 // All that's printed with --moves-only, which leaves out the rows that go nowhere.
 import server/scenarios { CommandResult, run_command }
-import ./command/tool { expect_result, with_tool }
-import ./messages
+import ../messages
+import ./tool { expect_result, with_tool }
 
-const bracket: Str = embed "../examples/bracket.nc"
+const bracket: Str = embed "../../examples/bracket.nc"
 
 test "a CAM program loses its idle returns home, and its first hole's first rapid" with scenarios {
   expect_result("- --home -300,-200,6in --moves-only", bracket, CommandResult {

@@ -1,7 +1,7 @@
 // DOS marked the end of a file with the byte 0x1a, which is ignored there and nowhere else.
 import server/scenarios { CommandResult, run_command, write_file }
-import ./command/tool { expect_result, with_tool }
-import ./messages
+import ../messages
+import ./tool { expect_result, with_tool }
 
 test "a good program passes with an end mark" with scenarios {
   program = "%\r\nG0 Z5\r\nM30\r\n%\r\n\u{1a}"
