@@ -1,6 +1,6 @@
 // The command's options, exit codes and layout. Its other tests are in command/, by subject.
 import server/scenarios { CommandResult, run_command, start_command, write_file }
-import ./command/tool { with_tool }
+import ./command/tool { expect_result, with_tool }
 
 fn with_part_file(scene: fn()) {
   with_tool(() => {
@@ -99,9 +99,44 @@ test "the cutter starts at home, which is shown in the report's units" with scen
   })
 }
 
+test "a tolerance that isn't a length exits with 2" with scenarios {
+  with_tool(() => {
+    result = run_command("- -t 1cm", input: "G0 X1\n")
+    expect result.exit_code == 2 and result.stdout == "" and result.stderr.contains("length")
+  })
+}
+
 test "a home that isn't three lengths exits with 2" with scenarios {
   with_part_file(() => {
     result = run_command("part.nc --home{each("", " 1,2", " -1,2,3,4", " 1,2,3cm", "=")}")
     expect result.exit_code == 2 and result.stdout == "" and result.stderr.contains("--home")
+  })
+}
+
+test "words after a block's semicolon stop the path, and a remark there doesn't" with scenarios {
+  program = "g0 z5 ; clear the clamp\nG0 X1; G1 Z-5\nG0 X2\n"
+  expect_result("-", program, CommandResult {
+    exit_code: 1,
+    stderr: "line 2: the words after ';' are a comment on some machines, and run on others\n",
+    stdout: """
+      Lengths: mm. Feeds: mm/min. Arc tolerance: 0.01 mm.
+
+        line  move    modes           to X       to Y       to Z     length       feed
+              start                 0.0000     0.0000     0.0000
+           1  rapid   XY mm abs     0.0000     0.0000     5.0000     5.0000
+
+                       segments     length
+      rapid                   1     5.0000
+      cutting                 0     0.0000
+      total                   1     5.0000
+
+      overall extent        min        max       size
+      X                  0.0000     0.0000     0.0000
+      Y                  0.0000     0.0000     0.0000
+      Z                  0.0000     5.0000     5.0000
+
+      FAILED: 1 problem. The path and totals leave out everything from line 2 on.
+
+      """,
   })
 }

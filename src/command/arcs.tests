@@ -160,3 +160,74 @@ test "the tolerance doesn't change a step, and radii that disagree come first" w
     expect run_command("- -t 5", input: "G3 X0.001 J5 F9").exit_code == 0
   })
 }
+
+test "radii may differ by exactly the tolerance, and by no more" with scenarios {
+  program = "G2 X10.0254 I5 F100\nG1 X0 Y10\nG2 X10.0255 I5\n"
+  expect_result("- -t 0.001in", program, CommandResult {
+    exit_code: 1,
+    stderr: "line 3: {messages.radii_differ("5.0000 mm", "5.0255 mm", "0.0254 mm")}\n",
+    stdout: """
+      Lengths: mm. Feeds: mm/min. Arc tolerance: 0.0254 mm.
+
+        line  move    modes           to X       to Y       to Z     length       feed
+              start                 0.0000     0.0000     0.0000
+           1  arc cw  XY mm abs    10.0254     0.0000     0.0000    15.7479     100.00
+                center X5.0000 Y0.0000, radius 5.0000 to 5.0254, sweep 180.000 degrees
+           2  line    XY mm abs     0.0000    10.0000     0.0000    14.1601     100.00
+           3  arc cw  XY mm abs    10.0255    10.0000     0.0000   REJECTED     100.00
+
+                       segments     length
+      rapid                   0     0.0000
+      cutting                 2    29.9080
+      total                   2    29.9080
+
+      overall extent        min        max       size
+      X                  0.0000    10.0254    10.0254
+      Y                  0.0000    10.0000    10.0000
+      Z                  0.0000     0.0000     0.0000
+
+      cutting extent        min        max       size
+      X                  0.0000    10.0254    10.0254
+      Y                  0.0000    10.0000    10.0000
+      Z                  0.0000     0.0000     0.0000
+
+      FAILED: 1 problem. The totals leave out 1 rejected arc.
+
+      """,
+  })
+}
+
+test "the sign of an R picks the long or the short way round, in a helix too" with scenarios {
+  program = "G0 X2 Y5\nG19 G3 Y0 Z5 R-5 F100\nG2 X6 Y-5 Z0 R5\n"
+  expect_result("-", program, CommandResult {
+    stdout: """
+      Lengths: mm. Feeds: mm/min. Arc tolerance: 0.01 mm.
+
+        line  move    modes           to X       to Y       to Z     length       feed
+              start                 0.0000     0.0000     0.0000
+           1  rapid   XY mm abs     2.0000     5.0000     0.0000     5.3852
+           2  arc ccw YZ mm abs     2.0000     0.0000     5.0000    23.5619     100.00
+                center Y5.0000 Z5.0000, radius 5.0000, sweep 270.000 degrees
+           3  arc cw  YZ mm abs     6.0000    -5.0000     0.0000     8.8139     100.00
+                center Y-5.0000 Z5.0000, radius 5.0000, sweep 90.000 degrees
+
+                       segments     length
+      rapid                   1     5.3852
+      cutting                 2    32.3759
+      total                   3    37.7610
+
+      overall extent        min        max       size
+      X                  0.0000     6.0000     6.0000
+      Y                 -5.0000    10.0000    15.0000
+      Z                  0.0000    10.0000    10.0000
+
+      cutting extent        min        max       size
+      X                  2.0000     6.0000     4.0000
+      Y                 -5.0000    10.0000    15.0000
+      Z                  0.0000    10.0000    10.0000
+
+      OK: no problems found.
+
+      """,
+  })
+}

@@ -84,3 +84,40 @@ test "a G28 with no home stops the path" with scenarios {
       """,
   })
 }
+
+test "a report in inches shows home, arcs and feeds in inches" with scenarios {
+  program = "G20 G0 X1 Y0 Z0.1\nG1 Z-0.25 F12\nG3 X0 Y1 I-1\nG21 G1 X-12.7 F254\nG91 G28 Z0\n"
+  expect_result("- -u inch --home -10in,0,127", program, CommandResult {
+    stdout: """
+      Lengths: in. Feeds: in/min. Arc tolerance: 0.0003937 in.
+
+        line  move    modes           to X       to Y       to Z     length       feed
+              start              -10.00000    0.00000    5.00000
+           1  rapid   XY in abs    1.00000    0.00000    0.10000   12.04201
+           2  line    XY in abs    1.00000    0.00000   -0.25000    0.35000      12.00
+           3  arc ccw XY in abs    0.00000    1.00000   -0.25000    1.57080      12.00
+                center X0.00000 Y0.00000, radius 1.00000, sweep 90.000 degrees
+           4  line    XY mm abs   -0.50000    1.00000   -0.25000    0.50000      10.00
+           5  rapid   XY mm inc   -0.50000    1.00000   -0.25000    0.00000
+           5  rapid   XY mm inc   -0.50000    1.00000    5.00000    5.25000
+
+                       segments     length
+      rapid                   3   17.29201
+      cutting                 3    2.42080
+      total                   6   19.71281
+
+      overall extent        min        max       size
+      X               -10.00000    1.00000   11.00000
+      Y                 0.00000    1.00000    1.00000
+      Z                -0.25000    5.00000    5.25000
+
+      cutting extent        min        max       size
+      X                -0.50000    1.00000    1.50000
+      Y                 0.00000    1.00000    1.00000
+      Z                -0.25000    0.10000    0.35000
+
+      OK: no problems found.
+
+      """,
+  })
+}

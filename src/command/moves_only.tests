@@ -323,3 +323,38 @@ test "the option changes no problem or verdict, and drops just the rows that sta
     expect rows_of(fewer.stdout) == kept
   })
 }
+
+test "full circles in two planes are kept, among rows that are left out" with scenarios {
+  program = "G0 X10\nG1 X10 F100\nG3 I-10\nG18 G2 K4\nG0 X10\n"
+  expect_result("- --moves-only", program, CommandResult {
+    stdout: """
+      Lengths: mm. Feeds: mm/min. Arc tolerance: 0.01 mm.
+
+        line  move    modes           to X       to Y       to Z     length       feed
+              start                 0.0000     0.0000     0.0000
+           1  rapid   XY mm abs    10.0000     0.0000     0.0000    10.0000
+           3  arc ccw XY mm abs    10.0000     0.0000     0.0000    62.8319     100.00
+                center X0.0000 Y0.0000, radius 10.0000, sweep 360.000 degrees
+           4  arc cw  ZX mm abs    10.0000     0.0000     0.0000    25.1327     100.00
+                center X10.0000 Z4.0000, radius 4.0000, sweep 360.000 degrees
+
+                       segments     length
+      rapid                   1    10.0000
+      cutting                 2    87.9646
+      total                   3    97.9646
+
+      overall extent        min        max       size
+      X                -10.0000    14.0000    24.0000
+      Y                -10.0000    10.0000    20.0000
+      Z                  0.0000     8.0000     8.0000
+
+      cutting extent        min        max       size
+      X                -10.0000    14.0000    24.0000
+      Y                -10.0000    10.0000    20.0000
+      Z                  0.0000     8.0000     8.0000
+
+      OK: no problems found.
+
+      """,
+  })
+}

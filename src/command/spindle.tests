@@ -63,3 +63,39 @@ test "cuts after M5, S0 or M6 fail the check, and their whole path is shown" wit
       """,
   })
 }
+
+test "a G84 hole passes, even at S0" with scenarios {
+  program = "S0 M3\nG0 Z10\nG84 X5 Z-4 R2 F100\nG80\n"
+  expect_result("-", program, CommandResult {
+    stdout: """
+      Lengths: mm. Feeds: mm/min. Arc tolerance: 0.01 mm.
+
+        line  move    modes           to X       to Y       to Z     length       feed
+              start                 0.0000     0.0000     0.0000
+           2  rapid   XY mm abs     0.0000     0.0000    10.0000    10.0000
+           3  rapid   XY mm abs     5.0000     0.0000    10.0000     5.0000
+           3  rapid   XY mm abs     5.0000     0.0000     2.0000     8.0000
+           3  line    XY mm abs     5.0000     0.0000    -4.0000     6.0000     100.00
+           3  line    XY mm abs     5.0000     0.0000     2.0000     6.0000     100.00
+           3  rapid   XY mm abs     5.0000     0.0000    10.0000     8.0000
+
+                       segments     length
+      rapid                   4    31.0000
+      cutting                 2    12.0000
+      total                   6    43.0000
+
+      overall extent        min        max       size
+      X                  0.0000     5.0000     5.0000
+      Y                  0.0000     0.0000     0.0000
+      Z                 -4.0000    10.0000    14.0000
+
+      cutting extent        min        max       size
+      X                  5.0000     5.0000     0.0000
+      Y                  0.0000     0.0000     0.0000
+      Z                 -4.0000     2.0000     6.0000
+
+      OK: no problems found.
+
+      """,
+  })
+}

@@ -130,3 +130,31 @@ test "an empty file fails on line 1, and a final line break doesn't add a line" 
     expect result.stderr == "line {line}: {messages.no_blocks}\n"
   })
 }
+
+test "a block after the end stops the path" with scenarios {
+  program = "%\nG0 Z5\nM30\nG1 Z-5 F100\n%\n"
+  expect_result("-", program, CommandResult {
+    exit_code: 1,
+    stderr: "line 4: the program ended on line 3, so this would never run\n",
+    stdout: """
+      Lengths: mm. Feeds: mm/min. Arc tolerance: 0.01 mm.
+
+        line  move    modes           to X       to Y       to Z     length       feed
+              start                 0.0000     0.0000     0.0000
+           2  rapid   XY mm abs     0.0000     0.0000     5.0000     5.0000
+
+                       segments     length
+      rapid                   1     5.0000
+      cutting                 0     0.0000
+      total                   1     5.0000
+
+      overall extent        min        max       size
+      X                  0.0000     0.0000     0.0000
+      Y                  0.0000     0.0000     0.0000
+      Z                  0.0000     5.0000     5.0000
+
+      FAILED: 1 problem. The path and totals leave out everything from line 4 on.
+
+      """,
+  })
+}
