@@ -51,9 +51,60 @@ pub fn Checker.new(tolerance: Length, home: Point?) -> Checker {
 // Where the cutter is, after the last line that was traced.
 pub fn Checker.position(self) -> Point { @machine.position }
 
-// Reads the program's next line, and returns its segments if they can be trusted.
+// Reads the program's next line, and returns its segments if they can be trusted. Its claims are
+// grouped by the rule that they serve, and each group begins with that rule's name.
 pub fn Checker.read(edit self, text: [u8]) -> List<Segment> {
-  // While tracing goes on, the machine and the segments do just what the line's words ask.
+  // Lines are counted, and nothing that was found is lost.
+  claim @line == old @line + 1
+  claim @findings.size >= old @findings.size and @findings[..old @findings.size] == old @findings
+
+  // Stopping: tracing goes on only past a line that was read in full, and has only supported words.
+  claim if @stopped_at is none { is_understood(text) }
+
+  // Before the program's end, a good line doesn't stop it.
+  claim if old @stopped_at is none and old @stage is not :ended(_) and is_good(text, old @machine) {
+    @stopped_at is none
+  }
+
+  // Once it has stopped, it never starts again, and there are no more segments.
+  claim if old @stopped_at is not none { @stopped_at == old @stopped_at }
+  claim if @stopped_at is not none { result.is_empty() }
+
+  // Failing: a line that isn't understood gets a problem, even after tracing has stopped.
+  claim if @findings.size == old @findings.size { is_understood(text) }
+
+  // Every unsupported word is named on its line, even a malformed line, or after tracing stops.
+  claim every word in words_on(text) {
+    block.is_supported(word)
+      or @findings.has(Finding { line: @line, problem: block.unsupported(word) })
+  }
+
+  // Nothing can be wrong with a line unless the check fails. The exit code's proof rests on this.
+  claim is_clean(text, result) or not @findings.is_empty()
+
+  // Rejected arcs and unsafe cuts: a line with either has just one problem, and any other line
+  // that's traced has none.
+  claim if is_rejected(result) or why_unsafe(result) is not none {
+    @findings.size == old @findings.size + 1
+  }
+
+  claim if @stopped_at is none and not is_rejected(result) and why_unsafe(result) is none {
+    @findings == old @findings
+  }
+
+  // That problem is the arc's rejection, or else the first thing that's wrong with the cut.
+  claim every segment in result {
+    if segment.shape is :rejected(fault) {
+      @findings.last()
+        == Finding { line: @line, problem: :rejected_arc(fault, segment.modes.units) }
+    }
+  }
+
+  claim if why_unsafe(result) is some(problem) and not is_rejected(result) {
+    @findings.last() == Finding { line: @line, problem }
+  }
+
+  // Segments: while tracing goes on, they and the machine do just what the line's words ask.
   claim if @stopped_at is none {
     block.is_meaning(block_on(text), words_on(text))
       and machine.is_step(old @machine, block_on(text), @machine, result)
@@ -62,15 +113,15 @@ pub fn Checker.read(edit self, text: [u8]) -> List<Segment> {
   // The cutter gets from one place to the next only along the segments, even once tracing stops.
   claim machine.is_unbroken(result, old @machine.position, @machine.position)
 
-  // Whatever else a line does, such as switch units, it can't move an axis that it doesn't name,
-  // except that a hole may leave the cutter at another height.
+  // Units: whatever else a line does, such as switch units, it can't move an axis that it doesn't
+  // name, except that a hole may leave the cutter at another height.
   claim block.has_letter(words_on(text), 'X') or @machine.position.x == old @machine.position.x
   claim block.has_letter(words_on(text), 'Y') or @machine.position.y == old @machine.position.y
   claim block.has_letter(words_on(text), 'Z')
     or @machine.position.z == old @machine.position.z
     or (@machine.modes.drilling is not none and block.names_hole(words_on(text)))
 
-  // Every hole is cut straight down, and nothing else in a cycle goes into the work.
+  // Holes: each is cut straight down, and nothing else in a cycle goes into the work.
   claim if @stopped_at is none
       and @machine.modes.drilling is not none
       and block.names_hole(words_on(text)) {
@@ -79,9 +130,10 @@ pub fn Checker.read(edit self, text: [u8]) -> List<Segment> {
 
   claim every segment in result { machine.spares_the_work(segment) }
 
-  // No line is traced that needs a missing home. With the tool length cancelled, none is that
-  // drills, or that has a Z in G90 without G53.
+  // Home and the tool's tip: no line is traced that needs a missing home.
   claim if @stopped_at is none and block.has_home_code(words_on(text)) { @machine.home is not none }
+
+  // With the tool length cancelled, none is that drills, or that has a Z in G90 without G53.
   claim if @stopped_at is none and @machine.modes.tip is :length_cancelled {
     (@machine.modes.drilling is none or result.is_empty())
       and if block.has_letter(words_on(text), 'Z') and @machine.modes.distance is :absolute {
@@ -101,65 +153,20 @@ pub fn Checker.read(edit self, text: [u8]) -> List<Segment> {
     }
   }
 
-  // A good line is traced, and nothing is found on it but a rejected arc or an unsafe cut.
-  claim if old @stopped_at is none and old @stage is not :ended(_) and is_good(text, old @machine) {
-    @stopped_at is none
-  }
-
-  claim if @stopped_at is none and not is_rejected(result) and why_unsafe(result) is none {
-    @findings == old @findings
-  }
-
-  // Either is the only problem on its line.
-  claim if is_rejected(result) or why_unsafe(result) is not none {
-    @findings.size == old @findings.size + 1
-  }
-
-  claim if why_unsafe(result) is some(problem) and not is_rejected(result) {
-    @findings.last() == Finding { line: @line, problem }
-  }
-
-  // A block ends the program if it has M2 or M30, and not otherwise. None is traced after the end.
-  claim if @stopped_at is none and words_on(text).size > 0 {
-    old @stage is not :ended(_) and (@stage is :ended(_)) == block.has_end(words_on(text))
-  }
-
-  claim if old @stage is :ended(_) { @stage is :ended(_) }
-
-  // Only a line with words counts as a block, and only a `%` before any block calls for an end.
+  // Whole files: only a line with words counts as a block, and only a `%` before any block calls
+  // for an end.
   claim if @stopped_at is none {
     @has_block == (old @has_block or is_block(text))
       and @stage == stage_after(old @stage, text, @line)
   }
 
-  // Once tracing has stopped, it never starts again.
-  claim if old @stopped_at is not none { @stopped_at == old @stopped_at }
-  claim if @stopped_at is not none { result.is_empty() }
-
-  // A line that's passed was read in full, and has only supported words.
-  claim if @findings.size == old @findings.size { is_understood(text) }
-  claim if @stopped_at is none { is_understood(text) }
-
-  // Every unsupported word is named on its line, even a malformed line, or after tracing stops.
-  claim every word in words_on(text) {
-    block.is_supported(word)
-      or @findings.has(Finding { line: @line, problem: block.unsupported(word) })
+  // A block ends the program if it has M2 or M30, and not otherwise. None is traced after the end,
+  // and the program never starts again.
+  claim if @stopped_at is none and words_on(text).size > 0 {
+    old @stage is not :ended(_) and (@stage is :ended(_)) == block.has_end(words_on(text))
   }
 
-  claim @line == old @line + 1
-
-  // Nothing can be wrong with a line unless the check fails.
-  claim is_clean(text, result) or not @findings.is_empty()
-
-  // A rejected arc is always reported on its line, and nothing that was found is lost.
-  claim every segment in result {
-    if segment.shape is :rejected(fault) {
-      @findings.last()
-        == Finding { line: @line, problem: :rejected_arc(fault, segment.modes.units) }
-    }
-  }
-
-  claim @findings.size >= old @findings.size and @findings[..old @findings.size] == old @findings
+  claim if old @stage is :ended(_) { @stage is :ended(_) }
 
   @line += 1
   @follow(text) catch failure {
