@@ -42,11 +42,11 @@ pub data Block {
   speed: Number? = none,
   target: PerAxis<Number?> = PerAxis { x: none, y: none, z: none },
   center: PerAxis<Number?> = PerAxis { x: none, y: none, z: none },  // I, J and K
-  radius: Number? = none,
+  r_word: Number? = none,  // an arc's radius, or a hole's R level
   home_code: HomeCode? = none,
-  applies_length: Bool = false,   // G43
-  cancels_length: Bool = false,   // G49
-  length_offset: Number? = none,  // H
+  applies_length: Bool = false,     // G43
+  cancels_length: Bool = false,     // G49
+  length_register: Number? = none,  // H, where the machine keeps the tool's length
   changes_tool: Bool = false,
   cycle: Cycle? = none,
   is_pecking: Bool = false,  // G73 or G83
@@ -165,9 +165,9 @@ pub spec fn obeys(block: Block, word: Word) -> Bool {
     'I' => block.center.x == number
     'J' => block.center.y == number
     'K' => block.center.z == number
-    'R' => block.radius == number
+    'R' => block.r_word == number
     'F' => block.feed == number
-    'H' => block.length_offset == number
+    'H' => block.length_register == number
     'P' => block.dwell_time == number
     'Q' => block.peck == number
     'N' => block.sequence_number == number
@@ -222,19 +222,21 @@ pub spec fn is_meaning(block: Block, words: [Word]) -> Bool {
 }
 
 spec fn adds_nothing(block: Block, words: [Word]) -> Bool {
-  (block.motion is none or has_code(words, 'G', 0, 3))
-    and (block.plane is none or has_code(words, 'G', 17, 19))
-    and (block.units is none or has_code(words, 'G', 20, 21) or has_code(words, 'G', 70, 71))
-    and (block.distance is none or has_code(words, 'G', 90, 91))
+  (block.motion is none or has_code_between(words, 'G', 0, 3))
+    and (block.plane is none or has_code_between(words, 'G', 17, 19))
+    and (block.units is none
+      or has_code_between(words, 'G', 20, 21)
+      or has_code_between(words, 'G', 70, 71))
+    and (block.distance is none or has_code_between(words, 'G', 90, 91))
     and (block.home_code is none or has_home_code(words))
-    and (not block.applies_length or has_code(words, 'G', 43, 43))
-    and (not block.cancels_length or has_code(words, 'G', 49, 49))
-    and (not block.changes_tool or has_code(words, 'M', 6, 6))
+    and (not block.applies_length or has_code(words, 'G', 43))
+    and (not block.cancels_length or has_code(words, 'G', 49))
+    and (not block.changes_tool or has_code(words, 'M', 6))
     and (block.cycle is none or has_cycle_code(words))
-    and (not block.is_pecking or has_code(words, 'G', 73, 73) or has_code(words, 'G', 83, 83))
-    and (not block.ends_cycle or has_code(words, 'G', 80, 80))
-    and (block.retract is none or has_code(words, 'G', 98, 99))
-    and (not block.is_dwell or has_code(words, 'G', 4, 4))
+    and (not block.is_pecking or has_code(words, 'G', 73) or has_code(words, 'G', 83))
+    and (not block.ends_cycle or has_code(words, 'G', 80))
+    and (block.retract is none or has_code_between(words, 'G', 98, 99))
+    and (not block.is_dwell or has_code(words, 'G', 4))
     and (not block.ends_program or has_end(words))
     and (block.target.x is none or has_letter(words, 'X'))
     and (block.target.y is none or has_letter(words, 'Y'))
@@ -242,26 +244,24 @@ spec fn adds_nothing(block: Block, words: [Word]) -> Bool {
     and (block.center.x is none or has_letter(words, 'I'))
     and (block.center.y is none or has_letter(words, 'J'))
     and (block.center.z is none or has_letter(words, 'K'))
-    and (block.radius is none or has_letter(words, 'R'))
+    and (block.r_word is none or has_letter(words, 'R'))
     and (block.feed is none or has_letter(words, 'F'))
-    and (block.length_offset is none or has_letter(words, 'H'))
+    and (block.length_register is none or has_letter(words, 'H'))
     and (block.dwell_time is none or has_letter(words, 'P'))
     and (block.peck is none or has_letter(words, 'Q'))
     and (block.sequence_number is none or has_letter(words, 'N'))
     and (block.program_number is none or has_letter(words, 'O'))
     and (block.speed is none or has_letter(words, 'S'))
     and (block.tool is none or has_letter(words, 'T'))
-    and (block.spindle is none or has_code(words, 'M', 3, 5))
-    and (block.is_coolant_on is none or has_code(words, 'M', 7, 9))
+    and (block.spindle is none or has_code_between(words, 'M', 3, 5))
+    and (block.is_coolant_on is none or has_code_between(words, 'M', 7, 9))
 }
 
 pub spec fn has_letter(words: [Word], letter: u8) -> Bool {
   any word in words { word.letter == letter }
 }
 
-pub spec fn has_end(words: [Word]) -> Bool {
-  has_code(words, 'M', 2, 2) or has_code(words, 'M', 30, 30)
-}
+pub spec fn has_end(words: [Word]) -> Bool { has_code(words, 'M', 2) or has_code(words, 'M', 30) }
 
 // Says that the words would drill a hole, if a cycle lasts.
 pub spec fn names_hole(words: [Word]) -> Bool {
@@ -269,14 +269,18 @@ pub spec fn names_hole(words: [Word]) -> Bool {
 }
 
 pub spec fn has_home_code(words: [Word]) -> Bool {
-  has_code(words, 'G', 28, 28) or has_code(words, 'G', 53, 53)
+  has_code(words, 'G', 28) or has_code(words, 'G', 53)
 }
 
 spec fn has_cycle_code(words: [Word]) -> Bool {
-  has_code(words, 'G', 73, 73) or has_code(words, 'G', 81, 85)
+  has_code(words, 'G', 73) or has_code_between(words, 'G', 81, 85)
 }
 
-pub spec fn has_code(words: [Word], letter: u8, first: Int, last: Int) -> Bool {
+pub spec fn has_code(words: [Word], letter: u8, code: Int) -> Bool {
+  has_code_between(words, letter, code, code)
+}
+
+spec fn has_code_between(words: [Word], letter: u8, first: Int, last: Int) -> Bool {
   any word in words {
     word.letter == letter and first * 100_000_000 <= word.number <= last * 100_000_000
   }
@@ -284,7 +288,7 @@ pub spec fn has_code(words: [Word], letter: u8, first: Int, last: Int) -> Bool {
 
 // Says that the block has an X, Y, Z, I, J, K or R.
 pub spec fn asks_for_move(block: Block) -> Bool {
-  block.radius is not none or any axis: Axis {
+  block.r_word is not none or any axis: Axis {
     block.target.on(axis) is not none or block.center.on(axis) is not none
   }
 }
@@ -319,10 +323,10 @@ spec fn has_no_stray_minus(words: [Word]) -> Bool {
 // Says that each word has those that it needs beside it, and none that it can't take.
 spec fn has_good_form(block: Block) -> Bool {
   has_no_rival_codes(block)
-    and has_no_odd_dwell(block)
-    and has_no_odd_home_code(block)
-    and has_no_odd_length(block)
-    and has_no_odd_peck(block)
+    and has_good_dwell(block)
+    and has_good_home_form(block)
+    and has_good_h(block)
+    and has_good_peck(block)
 }
 
 // A Block has room for both sides of these clashes, so that neither's other words are blamed.
@@ -331,25 +335,25 @@ spec fn has_no_rival_codes(block: Block) -> Bool {
     and if block.cycle is not none { block.motion is none and not block.ends_cycle }
 }
 
-spec fn has_no_odd_length(block: Block) -> Bool {
-  offset = block.length_offset else return not block.applies_length
-  block.applies_length and offset > 0 and offset % 100_000_000 == 0
+spec fn has_good_h(block: Block) -> Bool {
+  register = block.length_register else return not block.applies_length
+  block.applies_length and register > 0 and register % 100_000_000 == 0
 }
 
-spec fn has_no_odd_peck(block: Block) -> Bool {
+spec fn has_good_peck(block: Block) -> Bool {
   peck = block.peck else return not block.is_pecking
   block.is_pecking and peck > 0
 }
 
-spec fn has_no_odd_home_code(block: Block) -> Bool {
+spec fn has_good_home_form(block: Block) -> Bool {
   if block.home_code is not none {
     asks_for_move(block)
-      and block.radius is none
+      and block.r_word is none
       and every axis: Axis { block.center.on(axis) is none }
   }
 }
 
-spec fn has_no_odd_dwell(block: Block) -> Bool {
+spec fn has_good_dwell(block: Block) -> Bool {
   if not block.is_dwell { return block.dwell_time is none or block.cycle is not none }
   block.dwell_time is not none
     and block.feed is none
@@ -400,8 +404,8 @@ pub fn read_block(words: [Word]) -> Block {
   }
 
   if block.dwell_problem() is some(problem) { problems.push(problem) }
-  if block.home_problem() is some(problem) { problems.push(problem) }
-  if block.length_problem() is some(problem) { problems.push(problem) }
+  if block.home_form_problem() is some(problem) { problems.push(problem) }
+  if block.h_problem() is some(problem) { problems.push(problem) }
   if block.peck_problem() is some(problem) { problems.push(problem) }
   if not problems.is_empty() { fail BadBlock { problems } }
   block
@@ -423,12 +427,11 @@ pub fn problems_with_each(words: [Word]) -> List<Problem> {
 }
 
 // A center alone asks for a move too, which is a full circle, and a cycle code alone drills.
-pub fn Block.has_move(self) -> Bool { has_any(@target) or @has_center() or @cycle is not none }
+pub fn Block.has_move(self) -> Bool { has_any(@target) or @has_center_or_r() or @cycle is not none }
 
-// An R stands for a center, as I, J and K do.
-pub fn Block.has_center(self) -> Bool { @has_offset() or @radius is not none }
+pub fn Block.has_center_or_r(self) -> Bool { @has_center() or @r_word is not none }
 
-pub fn Block.has_offset(self) -> Bool { has_any(@center) }
+pub fn Block.has_center(self) -> Bool { has_any(@center) }
 
 fn has_any(numbers: PerAxis<Number?>) -> Bool {
   numbers.x is not none or numbers.y is not none or numbers.z is not none
@@ -445,18 +448,18 @@ fn Block.dwell_problem(self) -> Problem? {
 }
 
 // Machines disagree on which axes a bare G28 moves.
-fn Block.home_problem(self) -> Problem? {
+fn Block.home_form_problem(self) -> Problem? {
   code = try @home_code
-  if has_any(@target) and not @has_center() { none } else { :unsupported_home_form(code) }
+  if has_any(@target) and not @has_center_or_r() { none } else { :unsupported_home_form(code) }
 }
 
-fn Block.length_problem(self) -> Problem? {
+fn Block.h_problem(self) -> Problem? {
   if not @applies_length {
-    return if @length_offset is none { none } else { :offset_without_length }
+    return if @length_register is none { none } else { :h_without_g43 }
   }
 
-  is_good = @length_offset is some(offset) and offset > 0 and offset % length.one == 0
-  if is_good { none } else { :length_without_offset }
+  is_good = @length_register is some(register) and register > 0 and register % length.one == 0
+  if is_good { none } else { :g43_without_h }
 }
 
 fn Block.peck_problem(self) -> Problem? {
@@ -476,8 +479,8 @@ fn Block.add(edit self, word: Word) {
     'I' => set_once(edit @center.x, word.number, word)
     'J' => set_once(edit @center.y, word.number, word)
     'K' => set_once(edit @center.z, word.number, word)
-    'R' => set_once(edit @radius, word.number, word)
-    'H' => set_once(edit @length_offset, word.number, word)
+    'R' => set_once(edit @r_word, word.number, word)
+    'H' => set_once(edit @length_register, word.number, word)
     'Q' => set_once(edit @peck, word.number, word)
     'P' => {
       // Even a negative time is kept, so that its G4 isn't also said to lack a P.

@@ -105,7 +105,7 @@ test "G28 and G53 need an X, Y or Z, and can't take a center, an R or each other
 
 test "G43 needs a whole H above zero, and H needs G43" {
   expect block_of(each("G43 H1", "H01. G43 G43 H1"))
-    == Block { applies_length: true, length_offset: one }
+    == Block { applies_length: true, length_register: one }
   expect problems_of("G43 {each("", "Z5", "H0", "H-1", "H1.5", "H0.00000001")}")
     == ["G43 needs a whole H above zero on its line"]
   expect problems_of(each("H1", "G49 H0", "H-1")) == ["unsupported word H, on a line with no G43"]

@@ -137,7 +137,7 @@ pub fn Checker.read(edit self, text: [u8]) -> List<Segment> {
   claim if @stopped_at is none and @machine.modes.tip is :length_cancelled {
     (@machine.modes.drilling is none or result.is_empty())
       and if block.has_letter(words_on(text), 'Z') and @machine.modes.distance is :absolute {
-        block.has_code(words_on(text), 'G', 53, 53)
+        block.has_code(words_on(text), 'G', 53)
       }
   }
 
@@ -273,8 +273,7 @@ spec fn is_good(text: [u8], before: Machine) -> Bool {
 
 // Says that the height was lost before the line, or is lost on it.
 spec fn is_height_in_doubt(text: [u8], before: Modes) -> Bool {
-  has_change =
-    block.has_code(words_on(text), 'G', 49, 49) or block.has_code(words_on(text), 'M', 6, 6)
+  has_change = block.has_code(words_on(text), 'G', 49) or block.has_code(words_on(text), 'M', 6)
   before.tip.is_height_lost() or (before.tip is not :no_length_yet and has_change)
 }
 

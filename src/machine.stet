@@ -194,16 +194,16 @@ spec fn suits_motion_code(block: Block, before: Modes) -> Bool {
   motion = (block.motion else before.motion) else return false
   PerAxis { x: i, y: j, z: k } = block.center
   if motion is not :circular(_) {
-    return i is none and j is none and k is none and block.radius is none
+    return i is none and j is none and k is none and block.r_word is none
   }
 
-  (has_center, off_plane) = match block.plane else before.plane {
+  (has_center_in_plane, off_plane) = match block.plane else before.plane {
     :xy => (i is not none or j is not none, k)
     :zx => (k is not none or i is not none, j)
     :yz => (j is not none or k is not none, i)
   }
 
-  has_center == (block.radius is none) and (off_plane else 0) == 0
+  has_center_in_plane == (block.r_word is none) and (off_plane else 0) == 0
 }
 
 pub spec fn is_within_100_km(machine: Machine, block: Block) -> Bool {
@@ -211,7 +211,7 @@ pub spec fn is_within_100_km(machine: Machine, block: Block) -> Bool {
   units = block.units else machine.modes.units
   machine.tolerance <= limit
     and exact_length(block.feed else 0, units).abs() <= limit
-    and exact_length(block.radius else 0, units).abs() <= limit
+    and exact_length(block.r_word else 0, units).abs() <= limit
     and every axis: Axis {
       machine.position.on(axis).abs() <= limit
         and (machine.home else space.origin).on(axis).abs() <= limit
@@ -236,7 +236,7 @@ spec fn has_right_shape(segment: Segment, block: Block, tolerance: Length) -> Bo
   :circular(turn) = segment.motion else return segment.shape is :straight
   Modes { plane, units, .. } = segment.modes
   course = Course { plane, turn, start: segment.start, end: segment.end }
-  if block.radius is some(number) {
+  if block.r_word is some(number) {
     return match segment.shape {
       :straight => false
       :arc(curve) => arc.is_arc_of(curve, course, exact_length(number, units), tolerance)
@@ -353,7 +353,7 @@ fn Machine.move_for(self, block: Block, modes: Modes) -> Move? {
 
   if modes.drilling is some(drilling) {
     if block.applies_length { fail Problem.during_cycle("G43") }
-    if block.has_offset() { fail Problem.during_cycle("I, J or K") }
+    if block.has_center() { fail Problem.during_cycle("I, J or K") }
     return if block.has_move() { :hole(drilling) } else { none }
   }
 
@@ -372,7 +372,7 @@ fn Machine.plan_segment(self, block: Block, modes: Modes) -> Segment {
     course = Course { plane: modes.plane, turn, start, end }
     Shape.arc(@plan_arc(course, block, modes.units)) catch Fault(fault) { :rejected(fault) }
   } else {
-    if block.has_center() { fail Problem.center_without_arc }
+    if block.has_center_or_r() { fail Problem.center_without_arc }
     :straight
   }
 
@@ -386,13 +386,14 @@ fn Machine.plan_arc(self, course: Course, block: Block, units: Units) -> Arc {
     fail Problem.center_off_plane(plane)
   }
 
-  has_offset = block.center.on(plane.first) is not none or block.center.on(plane.second) is not none
-  if block.radius is some(radius) {
-    if has_offset { fail Problem.center_and_radius }
+  has_center_in_plane =
+    block.center.on(plane.first) is not none or block.center.on(plane.second) is not none
+  if block.r_word is some(radius) {
+    if has_center_in_plane { fail Problem.center_and_radius }
     return arc.of_radius(course, to_length(radius, units), @tolerance)
   }
 
-  if not has_offset { fail Problem.arc_without_center(plane) }
+  if not has_center_in_plane { fail Problem.arc_without_center(plane) }
 
   // A center is given from the arc's start, even when positions are absolute.
   center = locate(course.start, block.center, units, :incremental)

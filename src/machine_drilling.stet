@@ -26,7 +26,7 @@ spec fn depth_for(block: Block, before: Modes) -> Int? {
 }
 
 spec fn r_level_for(block: Block, before: Modes) -> Int? {
-  if block.radius is some(number) { return exact_length(number, block.units else before.units) }
+  if block.r_word is some(number) { return exact_length(number, block.units else before.units) }
   if before.drilling is some(drilling) and drilling.r_level is some(level) { level } else { none }
 }
 
@@ -113,7 +113,7 @@ fn Modes.drilling_after(self, block: Block, units: Units, height: Length) -> Dri
     else Drilling { cycle: try block.cycle, depth: none, r_level: none, start_height: height }
   if block.cycle is some(cycle) { drilling.cycle = cycle }
   if block.target.z is some(number) { drilling.depth = to_length(number, units) }
-  if block.radius is some(number) { drilling.r_level = to_length(number, units) }
+  if block.r_word is some(number) { drilling.r_level = to_length(number, units) }
   drilling
 }
 

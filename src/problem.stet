@@ -21,8 +21,8 @@ pub type Problem =
   | unsupported_home_form(HomeCode)
   | no_home(HomeCode)
   | from_home_modes
-  | length_without_offset
-  | offset_without_length
+  | g43_without_h
+  | h_without_g43
   | no_tool_length
   | lost_height
   | cycle_without_peck
@@ -66,8 +66,8 @@ pub fn Problem.message(self) -> Text {
       "unsupported form of {code.label}: besides --home, it needs an X, Y or Z, and no I, J, K or R"
     :no_home(code) => "{code.label} goes by machine zero, so give that with --home X,Y,Z"
     :from_home_modes => "G53 needs G90 and G0 in force"
-    :length_without_offset => "G43 needs a whole H above zero on its line"
-    :offset_without_length => "unsupported word H, on a line with no G43"
+    :g43_without_h => "G43 needs a whole H above zero on its line"
+    :h_without_g43 => "unsupported word H, on a line with no G43"
     :no_tool_length =>
       "this move needs a tool length, but G49 or M6 cancelled it, with no G43 since"
     :lost_height => "the tool length may have changed at a G49 or M6, so this cut's height is"
