@@ -5,7 +5,8 @@
 // a cut with a bad feed or a stopped spindle, doesn't stop the tracing, since its end is known.
 import ./block { BadBlock, Block }
 import ./length { Length }
-import ./machine { Machine, Modes, Segment }
+import ./machine { Machine, Segment }
+import ./modes { Modes }
 import ./problem { Problem }
 import ./space { Point }
 import ./words { BadLine, Word }

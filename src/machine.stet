@@ -1,30 +1,13 @@
 // Follows a program as a machine would: keeps the modal settings and the cutter's position, and
 // turns each block into the segments that it cuts.
-part machine_drilling, machine_home, machine_spindle, machine_tip
+part machine_drilling, machine_home
 
 import ./arc { Arc, Course, Fault }
 import ./block { Block, Cycle, Distance, HomeCode, Motion, Retract, Spindle, asks_for_move }
 import ./length { Length, Number, Units, exact_length }
+import ./modes { Drilling, Modes, asks_for_hole, to_length }
 import ./problem { Problem }
 import ./space { Axis, Extent, PerAxis, Plane, Point }
-
-// The settings that stay in force until they're changed, with their values at the start.
-pub data Modes {
-  motion: Motion? = none,  // A cycle leaves this alone, so that it's in force again after G80.
-  plane: Plane = :xy,
-  units: Units = :mm,
-  distance: Distance = :absolute,
-  feed: Feed? = none,
-  spindle: Spindle? = none,
-  speed: Number? = none,
-  tip: Tip = :no_length_yet,
-  drilling: Drilling? = none,
-  retract: Retract = :to_start,
-}
-
-// `units` are those that it was given in. When they change, some machines keep the feed's real
-// speed, and others its number.
-pub data Feed { per_minute: Length, units: Units }
 
 pub data Segment { motion: Motion, modes: Modes, start: Point, end: Point, shape: Shape }
 
@@ -131,8 +114,8 @@ pub spec fn is_step(before: Machine, block: Block, after: Machine, path: [Segmen
   after.tolerance == before.tolerance
     and after.home == before.home
     and is_well_formed(block, before)
-    and are_in_force(after.modes, before.modes, block)
-    and is_drilling_in_force(after.modes.drilling, before, block)
+    and modes.are_in_force(after.modes, before.modes, block)
+    and modes.is_drilling_in_force(after.modes.drilling, before.modes, block, before.position.z)
     and is_unbroken(path, before.position, after.position)
     and (every segment in path { segment.modes == after.modes })
     and match block.home_code {
@@ -176,14 +159,17 @@ spec fn is_straight(segment: Segment, motion: Motion) -> Bool {
 // Says that the block has all that it needs from the user and from earlier lines.
 pub spec fn is_well_formed(block: Block, machine: Machine) -> Bool {
   before = machine.modes
-  if needs_tool_length(block, before) and is_length_cancelled(block, before) { return false }
-  if is_in_cycle(block, before) { return suits_cycle(block, machine) }
+  if modes.needs_tool_length(block, before) and modes.is_length_cancelled(block, before) {
+    return false
+  }
+
+  if modes.is_in_cycle(block, before) { return suits_cycle(block, machine) }
   match block.home_code {
     some(:return_home) => machine.home is not none
     some(:from_home) => machine.home is not none
       and (block.motion else before.motion) == :rapid
       and (block.distance else before.distance) is :absolute
-    none => suits_motion_code(block, before) and not cuts_from_lost_height(block, before)
+    none => suits_motion_code(block, before) and not modes.cuts_from_lost_height(block, before)
   }
 }
 
@@ -283,50 +269,9 @@ spec fn is_fault_around(
   }
 }
 
-// Each setting is the block's if it gives one, and otherwise stays as it was.
-spec fn are_in_force(now: Modes, before: Modes, block: Block) -> Bool {
-  now.motion == (if block.motion is none { before.motion } else { block.motion })
-    and now.plane == (block.plane else before.plane)
-    and now.units == (block.units else before.units)
-    and now.distance == (block.distance else before.distance)
-    and is_spindle_in_force(now.spindle, before.spindle, block)
-    and now.speed == (if block.speed is none { before.speed } else { block.speed })
-    and is_tip_in_force(now.tip, before, block)
-    and now.retract == (block.retract else before.retract)
-    and match block.feed {
-      none => now.feed == before.feed
-      some(number) => now.feed is some(feed)
-        and feed.per_minute == exact_length(number, now.units)
-        and feed.units == now.units
-    }
-}
-
 spec fn is_center(center: Point, start: Point, block: Block, units: Units) -> Bool {
   every axis: Axis {
     center.on(axis) == start.on(axis) + exact_length(block.center.on(axis) else 0, units)
-  }
-}
-
-fn Modes.after(self, block: Block, height: Length) -> Modes {
-  motion = block.motion else @motion
-  units = block.units else @units
-  distance = block.distance else @distance
-  drilling = @drilling_after(block, units, height)
-  Modes {
-    motion,
-    plane: block.plane else @plane,
-    units,
-    distance,
-    feed: if block.feed is some(number) {
-      Feed { per_minute: to_length(number, units), units }
-    } else {
-      @feed
-    },
-    spindle: @spindle_after(block),
-    speed: block.speed else @speed,
-    tip: @tip.after(block, can_find_height(block, motion, distance, drilling)),
-    drilling,
-    retract: block.retract else @retract,
   }
 }
 
@@ -415,8 +360,4 @@ fn locate_on_axis(start: Length, word: Number?, units: Units, distance: Distance
     :absolute => given
     :incremental => Length.of(start + given) else fail Problem.out_of_range
   }
-}
-
-fn to_length(number: Number, units: Units) -> Length {
-  units.length(number) else fail Problem.out_of_range
 }

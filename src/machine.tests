@@ -1,4 +1,5 @@
 import ./helpers { block_of, mm, point }
+import ./modes { Feed }
 
 fn segments_of(program: Str, home: Point? = none) -> List<Segment> {
   var machine = Machine.new(0, home)

@@ -3,7 +3,7 @@
 // The path is the tip's, so a tool length that G43 applies shifts nothing. G49 or M6 cancels that
 // length, which leaves every Z of the program in doubt. It also loses the tip's height, until a
 // move finds it by going to a Z with a length in force.
-part of machine
+part of modes
 
 pub type Tip =
   | no_length_yet     // There's been no G43, so there's nothing to cancel or lose.
@@ -30,7 +30,7 @@ fn can_find_height(block: Block, motion: Motion?, distance: Distance, drilling: 
 }
 
 // Says why too little is known of the tip for the block's move, if these are its line's modes.
-fn Modes.tip_problem(self, block: Block) -> Problem? {
+pub fn Modes.tip_problem(self, block: Block) -> Problem? {
   needs_length =
     @drilling is not none or (has_absolute_z(block, @distance) and block.home_code != :from_home)
   needs_height = goes_by_motion_code(block, @drilling) and @motion is some(:linear | :circular(_))
@@ -87,7 +87,7 @@ spec fn leaves_height_lost(block: Block, before: Modes) -> Bool {
 }
 
 // This is for a block that goes by the motion code, and so isn't a G28, a G53 or a hole.
-spec fn cuts_from_lost_height(block: Block, before: Modes) -> Bool {
+pub spec fn cuts_from_lost_height(block: Block, before: Modes) -> Bool {
   asks_for_move(block)
     and (block.motion else before.motion) != :rapid
     and leaves_height_lost(block, before)

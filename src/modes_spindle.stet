@@ -1,6 +1,6 @@
 // Whether the spindle is stopped. A program that hasn't mentioned it may have had it started by
 // hand, so only the program's own words count against it.
-part of machine
+part of modes
 
 // M6 stops a spindle that the program has started, unless an M3 or M4 shares its line.
 spec fn is_spindle_in_force(now: Spindle?, before: Spindle?, block: Block) -> Bool {
