@@ -5,9 +5,10 @@
 // a cut with a bad feed or a stopped spindle, doesn't stop the tracing, since its end is known.
 import ./block { BadBlock, Block }
 import ./length { Length }
-import ./machine { Machine, Segment }
+import ./machine { Machine }
 import ./modes { Modes }
 import ./problem { Problem }
+import ./segment { Segment, has_uniform_cuts, is_unbroken }
 import ./space { Point }
 import ./words { BadLine, Word }
 
@@ -112,7 +113,7 @@ pub fn Checker.read(edit self, text: [u8]) -> List<Segment> {
   }
 
   // The cutter gets from one place to the next only along the segments, even once tracing stops.
-  claim machine.is_unbroken(result, old @machine.position, @machine.position)
+  claim is_unbroken(result, old @machine.position, @machine.position)
 
   // Units: whatever else a line does, such as switch units, it can't move an axis that it doesn't
   // name, except that a hole may leave the cutter at another height.
@@ -344,7 +345,7 @@ fn Checker.run(edit self, block: Block) -> List<Segment> {
 
 // A line's cuts share their modes, and an arc is alone on its line, so the first stands for all.
 fn problem_with(path: [Segment]) -> Problem? {
-  proved require machine.has_uniform_cuts(path)
+  proved require has_uniform_cuts(path)
   claim (result is not none) == (is_rejected(path) or why_unsafe(path) is not none)
   claim if not is_rejected(path) { result == why_unsafe(path) }
   claim every segment in path {

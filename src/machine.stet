@@ -7,55 +7,8 @@ import ./block { Block, Cycle, Distance, HomeCode, Motion, Retract, Spindle, ask
 import ./length { Length, Number, Units, exact_length }
 import ./modes { Drilling, Modes, asks_for_hole, to_length }
 import ./problem { Problem }
+import ./segment { Segment, Shape, has_uniform_cuts, is_straight, is_unbroken, straight }
 import ./space { Axis, Extent, PerAxis, Plane, Point }
-
-pub data Segment { motion: Motion, modes: Modes, start: Point, end: Point, shape: Shape }
-
-// A rejected arc has no path, but its end is known, so the program can be followed on from there.
-pub type Shape = straight | arc(Arc) | rejected(Fault)
-
-// `length` is in picometers.
-pub data Measures { length: F64, extent: Extent }
-
-// Returns none for a rejected arc.
-pub fn Segment.measure(self) -> Measures? {
-  claim (result is none) == (@shape is :rejected(_))
-  claim if @shape is :straight and result is some(measures) {
-    space.holds(measures.extent, @start) and space.holds(measures.extent, @end)
-  }
-
-  claim if @shape is :arc(curve) and result is some(measures) { curve.fits_in(measures.extent) }
-
-  match @shape {
-    :straight => Measures {
-      length: space.distance(@start, @end),
-      extent: space.extent_of(@start, @end),
-    }
-    :arc(curve) => Measures { length: curve.length(), extent: curve.extent() }
-    :rejected(_) => none
-  }
-}
-
-// An accepted arc that ends where it starts is a full circle, so it does go somewhere.
-pub fn Segment.goes_nowhere(self) -> Bool {
-  claim result == not is_move(self)
-
-  @start == @end and @shape is not :arc(_)
-}
-
-pub spec fn is_move(segment: Segment) -> Bool {
-  segment.shape is :arc(_) or any axis: Axis { segment.start.on(axis) != segment.end.on(axis) }
-}
-
-pub spec fn moves_in(path: [Segment]) -> [Segment] { path.filter(segment => is_move(segment)) }
-
-// Leaving out the segments that go nowhere makes no gap.
-pub proof fn moves_are_unbroken(path: [Segment], start: Point, end: Point) {
-  require is_unbroken(path, start, end)
-  claim is_unbroken(moves_in(path), start, end)
-
-  if path.last() is some(last) { moves_are_unbroken(path[..path.size - 1], start, last.start) }
-}
 
 pub type Machine {
   pub readonly tolerance: Length,  // How far an arc's radii may differ.
@@ -128,32 +81,12 @@ pub spec fn is_step(before: Machine, block: Block, after: Machine, path: [Segmen
     }
 }
 
-// Says that the segments share their modes, and that only a lone cut may be rejected.
-pub spec fn has_uniform_cuts(path: [Segment]) -> Bool {
-  every segment in path {
-    segment.modes == path[0].modes
-      and if segment.shape is :rejected(_) { path.size == 1 and segment.motion is not :rapid }
-  }
-}
-
-// Says that each segment starts where the one before it ends, all the way from `start` to `end`.
-pub spec fn is_unbroken(path: [Segment], start: Point, end: Point) -> Bool {
-  if path.is_empty() { return end == start }
-  path[0].start == start
-    and path[path.size - 1].end == end
-    and every at in 1..path.size { path[at].start == path[at - 1].end }
-}
-
 // There's one segment, even for a full circle, and it follows the motion code.
 spec fn is_plain_move(path: [Segment], before: Machine, block: Block) -> Bool {
   [segment] = path else return false
   segment.modes.motion == segment.motion
     and is_target(segment.end, before.position, block, segment.modes)
     and has_right_shape(segment, block, before.tolerance)
-}
-
-spec fn is_straight(segment: Segment, motion: Motion) -> Bool {
-  segment.motion == motion and segment.shape is :straight
 }
 
 // Says that the block has all that it needs from the user and from earlier lines.
@@ -303,10 +236,6 @@ fn Machine.move_for(self, block: Block, modes: Modes) -> Move? {
   }
 
   if block.has_move() { :by_motion_code } else { none }
-}
-
-fn straight(motion: Motion, modes: Modes, start: Point, end: Point) -> Segment {
-  Segment { motion, modes, start, end, shape: :straight }
 }
 
 fn Machine.plan_segment(self, block: Block, modes: Modes) -> Segment {

@@ -8,8 +8,9 @@ import ./checker { Checker }
 import ./end_mark
 import ./home { Home }
 import ./length { Units }
-import ./machine { Segment }
+import ./moves_only { goes_nowhere, moves_are_unbroken, moves_in }
 import ./report { Report }
+import ./segment { Segment, is_unbroken }
 import ./tolerance { Tolerance }
 import ./totals { Totals }
 
@@ -121,16 +122,15 @@ fn print_path(
 // The checker isn't told of `moves_only`, so it finds the same problems either way.
 fn read_rows(edit checker: Checker, line: [u8], moves_only: Bool) -> List<Segment> {
   // Only what goes nowhere is left out, and only on request.
-  claim last Checker.read returned path
-    and result == if moves_only { machine.moves_in(path) } else { path }
+  claim last Checker.read returned path and result == if moves_only { moves_in(path) } else { path }
 
   // The rows lead without a gap from where the last line left the cutter to where this one does.
-  claim machine.is_unbroken(result, old checker.position(), checker.position())
+  claim is_unbroken(result, old checker.position(), checker.position())
 
   spec start = checker.position()
   var rows = checker.read(line)
-  proof machine.moves_are_unbroken(rows, start, checker.position())
-  if moves_only { rows.retain(segment => not segment.goes_nowhere()) }
+  proof moves_are_unbroken(rows, start, checker.position())
+  if moves_only { rows.retain(segment => not goes_nowhere(segment)) }
   rows
 }
 

@@ -3,7 +3,7 @@ import ./arc { Arc }
 import ./block { Distance, Motion }
 import ./checker { Checker }
 import ./length { Length, Units }
-import ./machine { Segment }
+import ./segment { Segment }
 import ./space { Axis, Plane, Point }
 import ./totals { Tally, Totals }
 

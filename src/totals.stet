@@ -1,7 +1,7 @@
 // Adds up segments as they come, so that a long program's path needn't be kept.
 import big
 import math { ExactSum }
-import ./machine { Measures, Segment }
+import ./segment { Measures, Segment }
 import ./space { Axis, Extent }
 
 // `length` is in picometers, and `extent` is none until there's a segment.
