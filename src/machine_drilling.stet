@@ -1,6 +1,42 @@
 // The path of each hole in a drilling cycle.
 part of machine
 
+fn Machine.plan_hole(self, drilling: Drilling, block: Block, modes: Modes) -> List<Segment> {
+  if modes.plane != :xy or modes.distance != :absolute { fail Problem.hole_modes }
+  depth = drilling.depth else fail Problem.hole_without_levels
+  r_level = drilling.r_level else fail Problem.hole_without_levels
+  if depth >= r_level { fail Problem.hole_without_depth }
+  if @position.z < r_level { fail Problem.start_below_r }
+
+  above: Point = PerAxis {
+    x: locate_on_axis(@position.x, block.target.x, modes.units, :absolute),
+    y: locate_on_axis(@position.y, block.target.y, modes.units, :absolute),
+    z: @position.z,
+  }
+
+  top: Point = PerAxis { ..above, z: r_level }
+  bottom: Point = PerAxis { ..above, z: depth }
+  end: Point = if modes.retract is :to_r {
+    top
+  } else {
+    PerAxis { ..above, z: drilling.start_height }
+  }
+
+  way_in: List<Segment> = [
+    straight(:rapid, modes, @position, above),
+    straight(:rapid, modes, above, top),
+    straight(:linear, modes, top, bottom),
+  ]
+
+  way_out: List<Segment> = if drilling.cycle.cuts_back {
+    [straight(:linear, modes, bottom, top), straight(:rapid, modes, top, end)]
+  } else {
+    [straight(:rapid, modes, bottom, end)]
+  }
+
+  way_in + way_out
+}
+
 spec fn suits_cycle(block: Block, machine: Machine) -> Bool {
   before = machine.modes
   block.home_code is none
@@ -65,40 +101,4 @@ pub spec fn spares_the_work(segment: Segment) -> Bool {
 
 spec fn is_vertical(segment: Segment) -> Bool {
   segment.start.x == segment.end.x and segment.start.y == segment.end.y
-}
-
-fn Machine.plan_hole(self, drilling: Drilling, block: Block, modes: Modes) -> List<Segment> {
-  if modes.plane != :xy or modes.distance != :absolute { fail Problem.hole_modes }
-  depth = drilling.depth else fail Problem.hole_without_levels
-  r_level = drilling.r_level else fail Problem.hole_without_levels
-  if depth >= r_level { fail Problem.hole_without_depth }
-  if @position.z < r_level { fail Problem.start_below_r }
-
-  above: Point = PerAxis {
-    x: locate_on_axis(@position.x, block.target.x, modes.units, :absolute),
-    y: locate_on_axis(@position.y, block.target.y, modes.units, :absolute),
-    z: @position.z,
-  }
-
-  top: Point = PerAxis { ..above, z: r_level }
-  bottom: Point = PerAxis { ..above, z: depth }
-  end: Point = if modes.retract is :to_r {
-    top
-  } else {
-    PerAxis { ..above, z: drilling.start_height }
-  }
-
-  way_in: List<Segment> = [
-    straight(:rapid, modes, @position, above),
-    straight(:rapid, modes, above, top),
-    straight(:linear, modes, top, bottom),
-  ]
-
-  way_out: List<Segment> = if drilling.cycle.cuts_back {
-    [straight(:linear, modes, bottom, top), straight(:rapid, modes, top, end)]
-  } else {
-    [straight(:rapid, modes, bottom, end)]
-  }
-
-  way_in + way_out
 }
