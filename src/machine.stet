@@ -3,12 +3,12 @@
 part machine_arc, machine_drilling, machine_home, machine_spec
 
 import ./arc { Arc, Course, Fault }
-import ./block { Block, Cycle, Distance, HomeCode, Motion, Retract, Spindle, asks_for_move }
+import ./block { Block, Distance, HomeCode, asks_for_move }
 import ./length { Length, Number, Units, exact_length }
 import ./modes { Drilling, Modes, asks_for_hole, to_length }
 import ./problem { Problem }
 import ./segment { Segment, Shape, has_uniform_cuts, is_straight, is_unbroken, straight }
-import ./space { Axis, Extent, PerAxis, Plane, Point }
+import ./space { Axis, PerAxis, Point }
 
 pub type Machine {
   pub readonly tolerance: Length,  // How far an arc's radii may differ.

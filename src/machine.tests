@@ -1,3 +1,4 @@
+import ./block { Motion }
 import ./helpers { block_of, mm, point }
 import ./modes { Feed }
 
