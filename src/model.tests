@@ -2,78 +2,16 @@
 // walks it a degree at a time in floats, and then writes the program that should cut it, and the
 // report that should come of that. It calls none of the checker's code.
 import server/scenarios { run_command }
-import ./main as command
-
-type Coordinate = Int where -200 <= it <= 200
-type Degrees = Int where 1 <= it <= 360
-type Radius = Int where 1 <= it <= 100
-type Hundredths = Int where 0 <= it <= 99
-type Feed = Int where 0 <= it <= 5000
-type Speed = Int where 0 <= it <= 3
-type SpindleCode = m3 | m4 | m5
-
-// How many times 0.003 mm farther from its center an arc ends than it starts. That's never so near
-// a tolerance that rounding could decide.
-type Stray = Int where -5 <= it <= 5
+import ./command/tool { with_tool }
+import ./messages
+import ./model/codes { CycleCode, DistanceCode, HomeCode, MotionCode, PlaneCode, RetractCode, Unit }
+import ./model/compare { expect_lines }
+import ./model/steps { CamStep, Coordinate, Hole, Move, Step }
 
 table ToleranceOption | text: Str      | millimeters: F64 {
   usual               | ""             | 0.01
   tight               | " -t 0.005"    | 0.005
   in_inches           | " -t 0.0005in" | 0.0127
-}
-
-// `last_place` is that of the lengths that are printed.
-table ReportUnits | label: Str | millimeters: F64 | last_place: F64 {
-  mm              | "mm"       | 1                | 0.0001
-  inch            | "in"       | 25.4             | 0.00001
-}
-
-table MotionCode | label: Str | direction: F64 {
-  g0             | "rapid"    | 0
-  g1             | "line"     | 0
-  g2             | "arc cw"   | -1
-  g3             | "arc ccw"  | 1
-}
-
-// Seen from the positive end of `depth`, `right` points right and `up` points up.
-table PlaneCode | label: Str | right: Int | up: Int | depth: Int {
-  g17           | "XY"       | 0          | 1       | 2
-  g18           | "ZX"       | 2          | 0       | 1
-  g19           | "YZ"       | 1          | 2       | 0
-}
-
-// `step` is in millimeters too.
-table UnitCode | label: Str | millimeters: F64 | step: F64 {
-  g21          | "mm"       | 1                | 0.001
-  g20          | "in"       | 25.4             | 0.00254
-  g71          | "mm"       | 1                | 0.001
-  g70          | "in"       | 25.4             | 0.00254
-}
-
-table DistanceCode | label: Str {
-  g90              | "abs"
-  g91              | "inc"
-}
-
-data Step {
-  motion: MotionCode?,
-  plane: PlaneCode?,
-  units: UnitCode?,
-  distance: DistanceCode?,
-  feed: Feed?,
-  spindle: SpindleCode?,
-  speed: Speed?,
-  move: Move?,
-}
-
-// A straight move uses only `to`, in millimeters. An arc uses it only for a helix's depth.
-data Move {
-  to: [Coordinate?; 3],
-  radius: (Radius, Hundredths),        // The hundredths are added,
-  start_angle: (Degrees, Hundredths),  // and these are taken off.
-  sweep: (Degrees, Hundredths),
-  stray: Stray?,
-  uses_r: Bool,
 }
 
 // `stray` is the most by which an arc's radii differed, which is how much too large the box may be.
@@ -87,14 +25,14 @@ data Walk {
 
 data Model {
   tolerance: ToleranceOption,
-  shown: ReportUnits,
+  shown: Unit,
   moves_only: Bool,
   motion: MotionCode = :g0,
   plane: PlaneCode = :g17,
-  units: UnitCode = :g21,
+  units: Unit = :mm,
   distance: DistanceCode = :g90,
   feed: F64? = none,
-  feed_units: UnitCode = :g21,
+  feed_units: Unit = :mm,
   has_started_spindle: Bool = false,
   is_spindle_stopped: Bool = false,
   is_speed_zero: Bool = false,
@@ -143,7 +81,7 @@ fn Model.write_settings(edit self, step: Step) {
   }
 
   if step.units is some(code) {
-    @units = code
+    @units = code.unit
     @program += "{code.name} "
   }
 
@@ -227,15 +165,11 @@ fn Model.go_round(edit self, line: Int, move: Move) {
 
   @need_height()
   if stray.abs() > @tolerance.millimeters { return @reject_radii(line, radius, radius + stray) }
+  (step, step_label) = step_in(@units)
   if not uses_r
       and sweep < 18_000
-      and [right, up].all(axis => (@at[axis] - start[axis]).abs() < @units.step) {
-    step = if @units.label == "in" { "0.00010 in" } else { "0.0010 mm" }
-    return @reject(
-      line,
-      "it may be a full circle to a machine since it ends less than {step} from its start"
-        + " along both axes of its plane",
-    )
+      and [right, up].all(axis => (@at[axis] - start[axis]).abs() < step) {
+    return @reject(line, messages.may_be_full_circle(step_label))
   }
 
   @add_row(line, @motion, Walk { ..walk_through(stops), stray: stray.abs() })
@@ -292,36 +226,29 @@ fn Model.add_row(edit self, line: Int, motion: MotionCode, walk: Walk?) {
 }
 
 fn Model.why_cut_is_unsafe(self) -> Text? {
-  if (@feed else 0) == 0 {
-    return "a cut has no feed: it needs an F above zero on this line or an earlier one"
-  }
+  if (@feed else 0) == 0 { return messages.no_feed }
+  if @feed_units != @units { return messages.stale_feed }
+  is_still = (@is_spindle_stopped or @is_speed_zero) and @cycle?.code != :g84
+  if is_still { messages.spindle_stopped } else { none }
+}
 
-  if @feed_units.label != @units.label {
-    return "a cut needs a new F since its feed was given in other units"
-  }
-
-  if (@is_spindle_stopped or @is_speed_zero) and @cycle?.code != :g84 {
-    return "a cut is made with the spindle stopped: it needs an M3 or M4 after an M5 or M6"
-      + " and an S above zero after an S0"
-  }
-
-  none
+// In millimeters, and as a message gives it.
+table step_in(unit: Unit) -> (F64, Str) {
+  :mm   => (0.001, "0.0010 mm")
+  :inch => (0.00254, "0.00010 in")
 }
 
 fn Model.reject_radii(edit self, line: Int, start_radius: F64, end_radius: F64) {
-  units: ReportUnits = if @units.label == "in" { :inch } else { :mm }
-  @reject(
-    line,
-    "start radius {units.near(start_radius)} {units.label}"
-      + " and end radius {units.near(end_radius)} {units.label} differ by more than the tolerance"
-      + " {units.near(@tolerance.millimeters)} {units.label}",
+  lengths = [start_radius, end_radius, @tolerance.millimeters].map(
+    length => "{@units.near(length)} {@units.label}"
   )
+  @reject(line, messages.radii_differ(lengths[0], lengths[1], lengths[2]))
 }
 
 fn Model.reject(edit self, line: Int, reason: Str) {
   @add_row(line, @motion, none)
   @rejected += 1
-  @problems.push("line {line}: arc rejected: {reason}")
+  @problems.push("line {line}: {reason}")
 }
 
 fn Model.write_position(edit self, axis: Int, from: F64, to: F64) {
@@ -332,9 +259,9 @@ fn Model.write_position(edit self, axis: Int, from: F64, to: F64) {
 }
 
 // The picometers that a length comes to, once it's written to eight places in these units.
-fn UnitCode.as_written(self, millimeters: F64) -> Int {
+fn Unit.as_written(self, millimeters: F64) -> Int {
   digits = (millimeters / @millimeters).to_fixed(8).replace(".", "")
-  (digits.to_int() else panic("expected digits")) * if @label == "in" { 254 } else { 10 }
+  (digits.to_int() else panic("expected digits")) * @eighth_place
 }
 
 fn Model.write(edit self, letter: u8, millimeters: F64) {
@@ -391,98 +318,13 @@ fn Model.report(self) -> List<Text> {
   lines
 }
 
-fn ReportUnits.near(self, millimeters: F64) -> Text { @range(millimeters, millimeters) }
+fn Unit.near(self, millimeters: F64) -> Text { @range(millimeters, millimeters) }
 
 // Stands for a printed length in this range. The program's numbers and the report's are rounded,
 // and a degree's chord is 13 parts in a million shorter than its arc.
-fn ReportUnits.range(self, low: F64, high: F64) -> Text {
+fn Unit.range(self, low: F64, high: F64) -> Text {
   error = (0.00015 + 0.000013 * min(low.abs(), high.abs())) / @millimeters + @last_place / 2
   "{low / @millimeters - error}~{high / @millimeters + error}"
-}
-
-// Compares word by word. An expected word such as `1.9~2.1` stands for any number in that range.
-fn expect_lines(printed: Str, expected: [Text]) {
-  lines = printed.lines().filter(line => not line.is_blank())
-  expect lines.size == expected.size
-  for at, line in lines {
-    (found, wanted) = (cells_of(line), expected[at].words().list())
-    expect found.size == wanted.size
-    for column, cell in wanted {
-      if cell.cut('~') is (low, some(high)) {
-        expect number_in(low) <= number_in(found[column]) <= number_in(high)
-      } else {
-        expect found[column] == cell
-      }
-    }
-  }
-}
-
-fn number_in(text: Str) -> F64 { text.to_float() else panic("expected a number") }
-
-// Parts a center's letters from its numbers, and gives both radii even if they're shown as one.
-fn cells_of(line: Str) -> List<Text> {
-  var text = line.replace(",", "")
-  if not text.contains("center") { return text.words().map(word => "{word}") }
-  for letter in ["X", "Y", "Z"] { text = text.replace(letter, "{letter} ") }
-  var cells = text.words().map(word => "{word}")
-  if cells[7] != "to" {
-    cells.insert(7, cells[6])
-    cells.insert(7, "to")
-  }
-
-  cells
-}
-
-table Ending   | text: Str {
-  missing      | ""
-  m2           | "M2"
-  m30          | "M30\n"
-  percent_sign | "%\n"
-}
-
-type Steps = List<Step> where it.size <= 12
-
-test "the report matches a path that was walked step by step" (
-  steps: Steps,
-  tolerance: ToleranceOption,
-  shown: ReportUnits,
-  moves_only: Bool,
-  is_opened: Bool,
-  ending: Ending,
-) with scenarios {
-  var model = Model {
-    tolerance,
-    shown,
-    moves_only,
-    program: if is_opened { "%\nG0\n" } else { "\nG0\n" },
-  }
-
-  for index, step in steps { model.take_step(index + 3, step) }
-  model.program += ending.text
-  if is_opened and ending is :missing {
-    model.problems.push(
-      "line {steps.size + 2}: the file may be cut off: it opens with '%' but has no M2 M30 or closing '%'"
-    )
-  }
-
-  scenarios.run(command.main, autostart: false, () => {
-    result = run_command(model.arguments(), input: model.program)
-    expect_lines(result.stdout, model.report())
-    expect_lines(result.stderr, model.problems)
-    expect result.exit_code == if model.problems.is_empty() { 0 } else { 1 }
-  })
-}
-
-// The rest of the model writes what a CAM system does: it goes home, changes tools and drills.
-
-type RetractCode = g98 | g99
-type CycleCode = g73 | g81 | g82 | g83 | g84 | g85
-
-table ToolWords | text: Str    | applies: Bool | cancels: Bool {
-  g43           | "G43 H1 "    | true          | false
-  g43_with_m6   | "G43 H2 M6 " | true          | false
-  m6            | "M6 "        | false         | true
-  g49           | "G49 "       | false         | true
 }
 
 data OpenCycle {
@@ -493,36 +335,8 @@ data OpenCycle {
   exact_first_height: Int,
 }
 
-// These two overlap a little, so that most holes go down, and a few don't.
-type Depth = Int where -9 <= it <= -2
-type RLevel = Int where -3 <= it <= 1
-
 // This is exact in both units, and is never a height that another kind of move ends at.
 fn height_of(level: Int) -> F64 { 1.27 * F64(level) + 0.00254 }
-
-data Hole {
-  code: CycleCode?,
-  over: [Coordinate?; 2],
-  depth: Depth?,
-  r_level: RLevel?,
-  dwells: Bool,
-}
-
-// A `new_hole` has its G17, G90, code and levels. A `next_hole` takes its chance without them.
-type Action =
-  | plain
-  | g28([Coordinate?; 3])
-  | g53([Coordinate?; 3])
-  | new_hole(Hole, CycleCode, Depth, RLevel)
-  | next_hole(Hole)
-
-data CamStep {
-  step: Step,
-  tool: ToolWords?,
-  retract: RetractCode?,
-  ends_cycle: Bool,
-  action: Action,
-}
 
 fn Model.take_cam_step(edit self, line: Int, cam: CamStep) {
   if cam.retract is some(code) {
@@ -548,7 +362,7 @@ fn Model.take_cam_step(edit self, line: Int, cam: CamStep) {
     :g28(to) | :g53(to) => {
       if cam.ends_cycle { @end_cycle() }
       @write_settings(step)
-      @go_by_home(line, if cam.action is :g28(_) { "G28" } else { "G53" }, to)
+      @go_by_home(line, if cam.action is :g28(_) { :g28 } else { :g53 }, to)
       @program += "\n"
       return @refuse_g43_in_cycle(cam)
     }
@@ -583,42 +397,31 @@ fn Model.refuse(edit self, reason: Str) {
 
 fn Model.refuse_g43_in_cycle(edit self, cam: CamStep) {
   if @cycle is not none and cam.tool is some(words) and words.applies {
-    @refuse("G43 can't be given while a drilling cycle lasts")
+    @refuse(messages.during_cycle("G43"))
   }
 }
 
 fn Model.need_tool_length(edit self) {
-  if @is_length_cancelled {
-    @refuse("this move needs a tool length but G49 or M6 cancelled it with no G43 since")
-  }
+  if @is_length_cancelled { @refuse(messages.no_tool_length) }
 }
 
 fn Model.need_height(edit self) {
-  if @is_height_lost {
-    @refuse(
-      "the tool length may have changed at a G49 or M6 so this cut's height is unknown:"
-        + " it needs a G0 or G1 to a Z in G90 first with G43 in force"
-    )
-  }
+  if @is_height_lost { @refuse(messages.lost_height) }
 }
 
-fn Model.go_by_home(edit self, line: Int, code: Str, to: [Coordinate?; 3]) {
+fn Model.go_by_home(edit self, line: Int, code: HomeCode, to: [Coordinate?; 3]) {
   if to.all(position => position is none) { return }
-  @program += "{code} "
-  if @home is none {
-    @refuse("{code} goes by machine zero so give that with --home XYZ")
-  }
+  @program += "{code.label} "
+  if @home is none { @refuse(messages.no_home(code.label)) }
 
-  if @cycle is not none {
-    @refuse("{code} can't be given while a drilling cycle lasts")
-  }
+  if @cycle is not none { @refuse(messages.during_cycle(code.label)) }
 
   home = @home else @at
   var named = copy @at, homed = copy @at
   for axis, position in to {
     named[axis] = F64(position else continue)
     homed[axis] = home[axis]
-    if code == "G28" {
+    if code is :g28 {
       @write_position(axis, @at[axis], named[axis])
     } else {
       @write("XYZ"[axis], named[axis] - home[axis])
@@ -627,7 +430,7 @@ fn Model.go_by_home(edit self, line: Int, code: Str, to: [Coordinate?; 3]) {
   }
 
   @go_to(line, :g0, named)
-  if code == "G28" {
+  if code is :g28 {
     for axis, position in to {
       if position is not none { @exact_at[axis] = @exact_home[axis] }
     }
@@ -635,7 +438,7 @@ fn Model.go_by_home(edit self, line: Int, code: Str, to: [Coordinate?; 3]) {
     return @go_to(line, :g0, homed)
   }
 
-  if @motion is not :g0 or @distance is :g91 { @refuse("G53 needs G90 and G0 in force") }
+  if @motion is not :g0 or @distance is :g91 { @refuse(messages.from_home_modes) }
 }
 
 fn Model.write_hole(edit self, hole: Hole) {
@@ -664,13 +467,10 @@ fn Model.write_hole(edit self, hole: Hole) {
 fn Model.drill(edit self, line: Int, hole: Hole) {
   OpenCycle { code, depth, r_level, first_height, exact_first_height } = @cycle else return
   @need_tool_length()
-  if @plane is not :g17 or @distance is :g91 { @refuse("a hole needs G17 and G90 in force") }
-  (some(bottom), some(top)) =
-    (depth, r_level) else return @refuse("a cycle's first hole needs both a Z and an R")
-  if bottom >= top { @refuse("a hole needs a Z below R") }
-  if @at[2] < top - 0.000001 {
-    @refuse("the cutter starts this hole below R so it may be in the work")
-  }
+  if @plane is not :g17 or @distance is :g91 { @refuse(messages.hole_modes) }
+  (some(bottom), some(top)) = (depth, r_level) else return @refuse(messages.hole_without_levels)
+  if bottom >= top { @refuse(messages.hole_without_depth) }
+  if @at[2] < top - 0.000001 { @refuse(messages.start_below_r) }
 
   x = hole.over[0].map(position => F64(position)) else @at[0]
   y = hole.over[1].map(position => F64(position)) else @at[1]
@@ -697,6 +497,48 @@ fn Model.go_to(edit self, line: Int, motion: MotionCode, take end: [F64; 3]) {
   @add_row(line, motion, walk_through([start, @at]))
 }
 
+fn expect_agreement(model: Model, arguments: Str) {
+  with_tool(() => {
+    result = run_command(arguments, input: model.program)
+    expect_lines(result.stdout, model.report())
+    expect_lines(result.stderr, model.problems)
+    expect result.exit_code == if model.problems.is_empty() { 0 } else { 1 }
+  })
+}
+
+table Ending   | text: Str {
+  missing      | ""
+  m2           | "M2"
+  m30          | "M30\n"
+  percent_sign | "%\n"
+}
+
+type Steps = List<Step> where it.size <= 12
+
+test "the report matches a path that was walked step by step" (
+  steps: Steps,
+  tolerance: ToleranceOption,
+  shown: Unit,
+  moves_only: Bool,
+  is_opened: Bool,
+  ending: Ending,
+) with scenarios {
+  var model = Model {
+    tolerance,
+    shown,
+    moves_only,
+    program: if is_opened { "%\nG0\n" } else { "\nG0\n" },
+  }
+
+  for index, step in steps { model.take_step(index + 3, step) }
+  model.program += ending.text
+  if is_opened and ending is :missing {
+    model.problems.push("line {steps.size + 2}: {messages.cut_off}")
+  }
+
+  expect_agreement(model, model.arguments())
+}
+
 type CamSteps = List<CamStep> where it.size <= 30
 type Mistakes = Int where 0 <= it <= 20
 
@@ -705,7 +547,7 @@ test "a CAM program's report matches the model, as far as its first mistake" (
   steps: CamSteps,
   home: [Coordinate; 3]?,
   mended: Mistakes,
-  shown: ReportUnits,
+  shown: Unit,
   moves_only: Bool,
 ) with scenarios {
   var model = Model { tolerance: :usual, shown, moves_only, program: "G0\n" }, mistakes = 0
@@ -714,7 +556,7 @@ test "a CAM program's report matches the model, as far as its first mistake" (
     arguments += " --home {x},{y}mm,{(F64(z) / 25.4).to_fixed(8)}in"
     model.at = [F64(x), F64(y), F64(z)]
     model.home = model.at
-    model.exact_home = [x * 1_000_000_000, y * 1_000_000_000, UnitCode.g20.as_written(F64(z))]
+    model.exact_home = [x * 1_000_000_000, y * 1_000_000_000, Unit.inch.as_written(F64(z))]
     model.exact_at = model.exact_home
     model.exact_row_start = model.exact_home
   }
@@ -737,10 +579,5 @@ test "a CAM program's report matches the model, as far as its first mistake" (
     }
   }
 
-  scenarios.run(command.main, autostart: false, () => {
-    result = run_command(arguments, input: model.program)
-    expect_lines(result.stdout, model.report())
-    expect_lines(result.stderr, model.problems)
-    expect result.exit_code == if model.problems.is_empty() { 0 } else { 1 }
-  })
+  expect_agreement(model, arguments)
 }
