@@ -4,23 +4,16 @@
 import server/scenarios { run_command }
 import ./command/tool { with_tool }
 import ./messages
+import ./model/arcs { ChosenArc, choose_arc }
 import ./model/codes { CycleCode, DistanceCode, HomeCode, MotionCode, PlaneCode, RetractCode, Unit }
 import ./model/compare { expect_lines }
 import ./model/steps { CamStep, Coordinate, Hole, Move, Step }
+import ./model/walk { Place, Point, Walk, chosen, origin, place, walk_through, zero }
 
 table ToleranceOption | text: Str      | millimeters: F64 {
   usual               | ""             | 0.01
   tight               | " -t 0.005"    | 0.005
   in_inches           | " -t 0.0005in" | 0.0127
-}
-
-// `stray` is the most by which an arc's radii differed, which is how much too large the box may be.
-data Walk {
-  count: Int = 0,
-  length: F64 = 0,
-  low: [F64; 3] = [F64.infinity(); 3],
-  high: [F64; 3] = [-F64.infinity(); 3],
-  stray: F64 = 0,
 }
 
 data Model {
@@ -36,13 +29,8 @@ data Model {
   has_started_spindle: Bool = false,
   is_spindle_stopped: Bool = false,
   is_speed_zero: Bool = false,
-  home: [F64; 3]? = none,
-  at: [F64; 3] = [0, 0, 0],
-  // Only an exact position tells whether a row goes anywhere. These are in picometers, and follow
-  // the program's rounded numbers.
-  exact_home: [Int; 3] = [0, 0, 0],
-  exact_at: [Int; 3] = [0, 0, 0],
-  exact_row_start: [Int; 3] = [0, 0, 0],
+  home: Point? = none,
+  at: Point = origin,
   has_used_g43: Bool = false,
   is_length_cancelled: Bool = false,
   is_height_lost: Bool = false,
@@ -110,103 +98,62 @@ fn Model.write_settings(edit self, step: Step) {
 
 fn Model.go_straight(edit self, line: Int, move: Move) {
   if move.to.all(to => to is none) { return }
-  start = @at
-  for axis, to in move.to {
-    @at[axis] = F64(to else continue)
-    @write_position(axis, start[axis], @at[axis])
-  }
-
+  var end = copy @at
+  for axis, to in move.to { end[axis] = @write_position(axis, F64(to else continue)) }
   if move.to[2] is not none and @distance is :g90 { @is_height_lost = false }
   if @motion is :g1 { @need_height() }
-  @add_row(line, @motion, walk_through([start, @at]))
+  @go_to(line, @motion, end)
 }
 
 fn Model.go_round(edit self, line: Int, move: Move) {
-  start = @at
-  (right, up, depth) = (@plane.right, @plane.up, @plane.depth)
-  radius = F64(move.radius.0) + F64(move.radius.1) / 100
-  start_angle = 100 * move.start_angle.0 - move.start_angle.1
-  sweep = 100 * move.sweep.0 - move.sweep.1
-  first = (F64(start_angle) / 100).to_radians()
-  rise = if move.to[depth] is some(to) { F64(to) - start[depth] } else { 0.0 }
-
-  // R can't give a full circle, and near a half or a whole one, rounding moves its center too far.
-  uses_r = move.uses_r and 100 <= sweep % 18_000 <= 17_900
-  stray = if uses_r or sweep == 36_000 { 0.0 } else { 0.003 * F64(move.stray else 0) }
-  var center = copy start
-  center[right] -= radius * first.cos()
-  center[up] -= radius * first.sin()
-
-  // The walk stops at each whole degree, and so on each axis.
-  var stops: List<[F64; 3]> = [start]
-  var turned = (if @motion is :g2 { start_angle - 1 } else { -start_angle - 1 }).floor_mod(100) + 1
-  loop {
-    part = min(F64(turned) / F64(sweep), 1)
-    angle = first + @motion.direction * part * (F64(sweep) / 100).to_radians()
-    @at[right] = center[right] + (radius + part * stray) * angle.cos()
-    @at[up] = center[up] + (radius + part * stray) * angle.sin()
-    @at[depth] = start[depth] + part * rise
-    stops.push(@at)
-    if turned >= sweep { break }
-    turned += 100
+  arc = choose_arc(chosen(@at), @plane, @motion, move)
+  end = @write_arc(arc, is_helix: move.to[arc.plane.depth] is not none)
+  @need_height()
+  if arc.rejection(@units, @tolerance.millimeters) is some(reason) {
+    @add_row(line, arc.motion, end, none)
+    @rejected += 1
+    @problems.push("line {line}: {reason}")
+  } else {
+    @add_row(line, arc.motion, end, arc.walk())
+    @add_arc_details(arc)
   }
+}
+
+// Returns the arc's end.
+fn Model.write_arc(edit self, arc: ChosenArc, is_helix: Bool) -> Point {
+  (right, up, depth) = (arc.plane.right, arc.plane.up, arc.plane.depth)
+  to = arc.point_at(1)
+  var end = copy @at
 
   // A full circle names neither end, since rounding one would leave a gap.
-  if sweep < 36_000 {
-    for axis in [right, up] { @write_position(axis, start[axis], @at[axis]) }
+  if arc.sweep < arcs.full_turn {
+    for axis in [right, up] { end[axis] = @write_position(axis, to[axis]) }
   }
 
-  if move.to[depth] is not none { @write_position(depth, start[depth], @at[depth]) }
-  if uses_r {
-    @write('R', if sweep < 18_000 { radius } else { -radius })
+  if is_helix { end[depth] = @write_position(depth, to[depth]) }
+  if arc.uses_r {
+    @write('R', if arc.sweep < arcs.half_turn { arc.radius } else { -arc.radius })
   } else {
-    for axis in [right, up] { @write("IJK"[axis], center[axis] - start[axis]) }
+    for axis in [right, up] { @write("IJK"[axis], arc.center()[axis] - arc.start[axis]) }
   }
 
-  @need_height()
-  if stray.abs() > @tolerance.millimeters { return @reject_radii(line, radius, radius + stray) }
-  (step, step_label) = step_in(@units)
-  if not uses_r
-      and sweep < 18_000
-      and [right, up].all(axis => (@at[axis] - start[axis]).abs() < step) {
-    return @reject(line, messages.may_be_full_circle(step_label))
-  }
+  end
+}
 
-  @add_row(line, @motion, Walk { ..walk_through(stops), stray: stray.abs() })
-  letters =
-    [min(right, up), max(right, up)].map(axis => "{Char("XYZ"[axis])} {@shown.near(center[axis])}")
-  degrees = F64(sweep) / 100
+fn Model.add_arc_details(edit self, arc: ChosenArc) {
+  center = [arc.plane.right, arc.plane.up].sorted()
+    .map(axis => "{Char("XYZ"[axis])} {@shown.near(arc.center()[axis])}")
+  radii = "{@shown.near(arc.radius)} to {@shown.near(arc.radius + arc.stray)}"
+  degrees = F64(arc.sweep) / 100
   @rows.push(
-    "center {letters.join(" ")} radius {@shown.near(radius)} to {@shown.near(radius + stray)}"
-      + " sweep {degrees - 0.005}~{degrees + 0.005} degrees"
+    "center {center.join(" ")} radius {radii} sweep {degrees - 0.005}~{degrees + 0.005} degrees"
   )
 }
 
-fn walk_through(stops: [[F64; 3]]) -> Walk {
-  var walk = Walk { count: 1 }
-  for at, stop in stops {
-    before = stops[max(at - 1, 0)]
-    length = [0, 1, 2].sum(axis => (stop[axis] - before[axis]).powi(2)).sqrt()
-    walk.add(Walk { length, low: stop, high: stop })
-  }
-
-  walk
-}
-
-fn Walk.add(edit self, other: Walk) {
-  @count += other.count
-  @length += other.length
-  @stray = max(@stray, other.stray)
-  for axis in 0..3 {
-    @low[axis] = min(@low[axis], other.low[axis])
-    @high[axis] = max(@high[axis], other.high[axis])
-  }
-}
-
 // `walk` is none for a rejected arc.
-fn Model.add_row(edit self, line: Int, motion: MotionCode, walk: Walk?) {
+fn Model.add_row(edit self, line: Int, motion: MotionCode, end: Point, walk: Walk?) {
   var cells: List<Text> = ["{line} {motion.label} {@plane.label} {@units.label} {@distance.label}"]
-  cells.append(@at.map(position => @shown.near(position)))
+  cells.append(chosen(end).map(position => @shown.near(position)))
   cells.push(walk.map(path => @shown.near(path.length)) else "REJECTED")
   if motion is not :g0 {
     cells.push(@feed.map(feed => (feed / @shown.millimeters).to_fixed(2)) else "unset")
@@ -216,7 +163,8 @@ fn Model.add_row(edit self, line: Int, motion: MotionCode, walk: Walk?) {
     _ = @problems.push_unique("line {line}: {reason}")
   }
 
-  ends_at_start = replace(edit @exact_row_start, @exact_at) == @exact_at
+  start = replace(edit @at, end)
+  ends_at_start = [0, 1, 2].all(axis => start[axis].written == end[axis].written)
   is_circle = motion.direction != 0 and walk is not none
   if @moves_only and ends_at_start and not is_circle { return }
   @rows.push(cells.join(" "))
@@ -232,40 +180,19 @@ fn Model.why_cut_is_unsafe(self) -> Text? {
   if is_still { messages.spindle_stopped } else { none }
 }
 
-// In millimeters, and as a message gives it.
-table step_in(unit: Unit) -> (F64, Str) {
-  :mm   => (0.001, "0.0010 mm")
-  :inch => (0.00254, "0.00010 in")
-}
-
-fn Model.reject_radii(edit self, line: Int, start_radius: F64, end_radius: F64) {
-  lengths = [start_radius, end_radius, @tolerance.millimeters].map(
-    length => "{@units.near(length)} {@units.label}"
-  )
-  @reject(line, messages.radii_differ(lengths[0], lengths[1], lengths[2]))
-}
-
-fn Model.reject(edit self, line: Int, reason: Str) {
-  @add_row(line, @motion, none)
-  @rejected += 1
-  @problems.push("line {line}: {reason}")
-}
-
-fn Model.write_position(edit self, axis: Int, from: F64, to: F64) {
+// Returns the place that the word leads to.
+fn Model.write_position(edit self, axis: Int, to: F64) -> Place {
   if axis == 2 and @distance is :g90 { @need_tool_length() }
-  number = if @distance is :g91 { to - from } else { to }
-  @write("XYZ"[axis], number)
-  @exact_at[axis] = @units.as_written(number) + if @distance is :g91 { @exact_at[axis] } else { 0 }
+  @write_place("XYZ"[axis], to, if @distance is :g91 { @at[axis] } else { zero })
 }
 
-// The picometers that a length comes to, once it's written to eight places in these units.
-fn Unit.as_written(self, millimeters: F64) -> Int {
-  digits = (millimeters / @millimeters).to_fixed(8).replace(".", "")
-  (digits.to_int() else panic("expected digits")) * @eighth_place
+fn Model.write_place(edit self, letter: u8, to: F64, from: Place = zero) -> Place {
+  @write(letter, to - from.chosen)
+  place(to, @units, from)
 }
 
 fn Model.write(edit self, letter: u8, millimeters: F64) {
-  @program += "{Char(letter)}{(millimeters / @units.millimeters).to_fixed(8)} "
+  @program += "{Char(letter)}{@units.number(millimeters)} "
 }
 
 fn Model.arguments(self) -> Text {
@@ -274,7 +201,7 @@ fn Model.arguments(self) -> Text {
 
 fn Model.report(self) -> List<Text> {
   unit = @shown.label
-  start = (@home else [0, 0, 0]).map(position => @shown.near(position))
+  start = chosen(@home else origin).map(position => @shown.near(position))
   var all = copy @rapid
   all.add(@cutting)
   var lines: List<Text> = [
@@ -318,21 +245,11 @@ fn Model.report(self) -> List<Text> {
   lines
 }
 
-fn Unit.near(self, millimeters: F64) -> Text { @range(millimeters, millimeters) }
-
-// Stands for a printed length in this range. The program's numbers and the report's are rounded,
-// and a degree's chord is 13 parts in a million shorter than its arc.
-fn Unit.range(self, low: F64, high: F64) -> Text {
-  error = (0.00015 + 0.000013 * min(low.abs(), high.abs())) / @millimeters + @last_place / 2
-  "{low / @millimeters - error}~{high / @millimeters + error}"
-}
-
 data OpenCycle {
   code: CycleCode,
-  depth: F64?,
-  r_level: F64?,
-  first_height: F64,
-  exact_first_height: Int,
+  depth: Place? = none,
+  r_level: Place? = none,
+  first_height: Place,
 }
 
 // This is exact in both units, and is never a height that another kind of move ends at.
@@ -376,13 +293,9 @@ fn Model.take_cam_step(edit self, line: Int, cam: CamStep) {
     }
   }
 
-  @write_hole(hole)
+  @write_cycle_code(hole)
   @refuse_g43_in_cycle(cam)
-  if hole
-      != Hole { code: none, over: [none, none], depth: none, r_level: none, dwells: hole.dwells } {
-    @drill(line, hole)
-  }
-
+  if hole.has_words() { @write_hole(line, hole) }
   @program += "\n"
 }
 
@@ -419,82 +332,61 @@ fn Model.go_by_home(edit self, line: Int, code: HomeCode, to: [Coordinate?; 3]) 
   home = @home else @at
   var named = copy @at, homed = copy @at
   for axis, position in to {
-    named[axis] = F64(position else continue)
+    target = F64(position else continue)
     homed[axis] = home[axis]
-    if code is :g28 {
-      @write_position(axis, @at[axis], named[axis])
-    } else {
-      @write("XYZ"[axis], named[axis] - home[axis])
-      @exact_at[axis] = @exact_home[axis] + @units.as_written(named[axis] - home[axis])
+    named[axis] = match code {
+      :g28 => @write_position(axis, target)
+      :g53 => @write_place("XYZ"[axis], target, home[axis])
     }
   }
 
   @go_to(line, :g0, named)
-  if code is :g28 {
-    for axis, position in to {
-      if position is not none { @exact_at[axis] = @exact_home[axis] }
-    }
-
-    return @go_to(line, :g0, homed)
+  match code {
+    :g28 => @go_to(line, :g0, homed)
+    :g53 => if @motion is not :g0 or @distance is :g91 { @refuse(messages.from_home_modes) }
   }
-
-  if @motion is not :g0 or @distance is :g91 { @refuse(messages.from_home_modes) }
 }
 
-fn Model.write_hole(edit self, hole: Hole) {
-  if hole.code is some(code) {
-    @program += "{code.name} {if code is :g73 | :g83 { "Q1 " } else { "" }}"
-    if hole.dwells { @program += "P0.5 " }
-    first = OpenCycle {
-      code,
-      depth: none,
-      r_level: none,
-      first_height: @at[2],
-      exact_first_height: @exact_at[2],
-    }
-
-    @cycle = OpenCycle { ..@cycle else first, code }
-  }
-
-  some(cycle) = edit @cycle else return
-  if hole.depth is some(depth) { cycle.depth = height_of(depth) }
-  if hole.r_level is some(level) { cycle.r_level = height_of(level) }
-  for axis, position in hole.over { @write("XY"[axis], F64(position else continue)) }
-  if hole.depth is some(depth) { @write('Z', height_of(depth)) }
-  if hole.r_level is some(level) { @write('R', height_of(level)) }
+fn Model.write_cycle_code(edit self, hole: Hole) {
+  code = hole.code else return
+  @program += "{code.name} "
+  if code is :g73 | :g83 { @program += "Q1 " }
+  if hole.dwells { @program += "P0.5 " }
+  first = OpenCycle { code, first_height: @at[2] }
+  @cycle = OpenCycle { ..@cycle else first, code }
 }
 
-fn Model.drill(edit self, line: Int, hole: Hole) {
-  OpenCycle { code, depth, r_level, first_height, exact_first_height } = @cycle else return
+fn Model.write_hole(edit self, line: Int, hole: Hole) {
+  var cycle = @cycle else return
+  var above = copy @at
+  for axis, to in hole.over {
+    above[axis] = @write_place("XY"[axis], F64(to else continue))
+  }
+
+  if hole.depth is some(depth) { cycle.depth = @write_place('Z', height_of(depth)) }
+  if hole.r_level is some(level) { cycle.r_level = @write_place('R', height_of(level)) }
+  @cycle = cycle
+  @drill(line, cycle, above)
+}
+
+fn Model.drill(edit self, line: Int, cycle: OpenCycle, above: Point) {
   @need_tool_length()
   if @plane is not :g17 or @distance is :g91 { @refuse(messages.hole_modes) }
-  (some(bottom), some(top)) = (depth, r_level) else return @refuse(messages.hole_without_levels)
-  if bottom >= top { @refuse(messages.hole_without_depth) }
-  if @at[2] < top - 0.000001 { @refuse(messages.start_below_r) }
+  bottom = cycle.depth else return @refuse(messages.hole_without_levels)
+  top = cycle.r_level else return @refuse(messages.hole_without_levels)
+  if bottom.chosen >= top.chosen { @refuse(messages.hole_without_depth) }
+  if above[2].chosen < top.chosen - 0.000001 { @refuse(messages.start_below_r) }
 
-  x = hole.over[0].map(position => F64(position)) else @at[0]
-  y = hole.over[1].map(position => F64(position)) else @at[1]
-  for axis, position in hole.over {
-    @exact_at[axis] = @units.as_written(F64(position else continue))
-  }
-
-  @go_to(line, :g0, [x, y, @at[2]])
-  @go_to_level(line, :g0, top)
-  @go_to_level(line, :g1, bottom)
-  if code is :g84 | :g85 { @go_to_level(line, :g1, top) }
-  if @retract is :g99 { return @go_to_level(line, :g0, top) }
-  @exact_at[2] = exact_first_height
-  @go_to(line, :g0, [x, y, first_height])
+  (x, y) = (above[0], above[1])
+  @go_to(line, :g0, above)
+  @go_to(line, :g0, [x, y, top])
+  @go_to(line, :g1, [x, y, bottom])
+  if cycle.code is :g84 | :g85 { @go_to(line, :g1, [x, y, top]) }
+  @go_to(line, :g0, [x, y, if @retract is :g99 { top } else { cycle.first_height }])
 }
 
-fn Model.go_to_level(edit self, line: Int, motion: MotionCode, height: F64) {
-  @exact_at[2] = @units.as_written(height)
-  @go_to(line, motion, [@at[0], @at[1], height])
-}
-
-fn Model.go_to(edit self, line: Int, motion: MotionCode, take end: [F64; 3]) {
-  start = replace(edit @at, end)
-  @add_row(line, motion, walk_through([start, @at]))
+fn Model.go_to(edit self, line: Int, motion: MotionCode, end: Point) {
+  @add_row(line, motion, end, walk_through([chosen(@at), chosen(end)]))
 }
 
 fn expect_agreement(model: Model, arguments: Str) {
@@ -554,11 +446,8 @@ test "a CAM program's report matches the model, as far as its first mistake" (
   var arguments = model.arguments()
   if home is some([x, y, z]) {
     arguments += " --home {x},{y}mm,{(F64(z) / 25.4).to_fixed(8)}in"
-    model.at = [F64(x), F64(y), F64(z)]
+    model.at = [place(F64(x), :mm), place(F64(y), :mm), place(F64(z), :inch)]
     model.home = model.at
-    model.exact_home = [x * 1_000_000_000, y * 1_000_000_000, Unit.inch.as_written(F64(z))]
-    model.exact_at = model.exact_home
-    model.exact_row_start = model.exact_home
   }
 
   for index, step in steps {

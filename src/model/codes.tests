@@ -6,6 +6,18 @@ pub table Unit | label: Str | millimeters: F64 | last_place: F64 | eighth_place:
   inch         | "in"       | 25.4             | 0.00001         | 254
 }
 
+// A length as a program gives it.
+pub fn Unit.number(self, millimeters: F64) -> Text { (millimeters / @millimeters).to_fixed(8) }
+
+pub fn Unit.near(self, millimeters: F64) -> Text { @range(millimeters, millimeters) }
+
+// Stands for a printed length in this range. The program's numbers and the report's are rounded,
+// and a degree's chord is 13 parts in a million shorter than its arc.
+pub fn Unit.range(self, low: F64, high: F64) -> Text {
+  error = (0.00015 + 0.000013 * min(low.abs(), high.abs())) / @millimeters + @last_place / 2
+  "{low / @millimeters - error}~{high / @millimeters + error}"
+}
+
 pub table UnitCode | unit: Unit {
   g21              | :mm
   g20              | :inch

@@ -60,6 +60,11 @@ pub data Hole {
   dwells: Bool,
 }
 
+// A dwell is written only beside a code.
+pub fn Hole.has_words(self) -> Bool {
+  self != Hole { code: none, over: [none, none], depth: none, r_level: none, dwells: @dwells }
+}
+
 // These two overlap a little, so that most holes go down, and a few don't.
 pub type Depth = Int where -9 <= it <= -2
 pub type RLevel = Int where -3 <= it <= 1
