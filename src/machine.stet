@@ -3,7 +3,7 @@
 part machine_arc, machine_drilling, machine_home, machine_spec
 
 import ./arc { Arc, Course, Fault }
-import ./block { Block, Distance, HomeCode, asks_for_move }
+import ./block { Block, Distance, HomeCode, Motion, asks_for_move }
 import ./length { Length, Number, Units, exact_length }
 import ./modes { Drilling, Modes, asks_for_hole, to_length }
 import ./problem { Problem }

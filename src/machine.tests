@@ -1,4 +1,3 @@
-import ./block { Motion }
 import ./helpers { block_of, mm, point }
 import ./modes { Feed }
 

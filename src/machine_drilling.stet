@@ -70,7 +70,7 @@ spec fn is_hole(path: [Segment], start: Point, block: Block, modes: Modes) -> Bo
     )
 }
 
-spec fn goes_to(segment: Segment, motion: block.Motion, height: Length?) -> Bool {
+spec fn goes_to(segment: Segment, motion: Motion, height: Length?) -> Bool {
   is_straight(segment, motion) and height == segment.end.z
 }
 

@@ -53,9 +53,9 @@ pub type SpindleCode = m3 | m4 | m5
 pub type RetractCode = g98 | g99
 pub type CycleCode = g73 | g81 | g82 | g83 | g84 | g85
 
-pub table ToolWords | text: Str    | applies: Bool | cancels: Bool {
-  g43               | "G43 H1 "    | true          | false
-  g43_with_m6       | "G43 H2 M6 " | true          | false
-  m6                | "M6 "        | false         | true
-  g49               | "G49 "       | false         | true
+pub table ToolWords | text: Str   | applies: Bool | cancels: Bool {
+  g43               | "G43 H1"    | true          | false
+  g43_with_m6       | "G43 H2 M6" | true          | false
+  m6                | "M6"        | false         | true
+  g49               | "G49"       | false         | true
 }
