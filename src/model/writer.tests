@@ -127,9 +127,6 @@ fn Model.write_arc(edit self, arc: ChosenArc, is_helix: Bool) -> Point {
   end
 }
 
-// This is exact in both units, and is never a height that another kind of move ends at.
-fn height_of(level: Int) -> F64 { 1.27 * F64(level) + 0.00254 }
-
 fn Model.end_cycle(edit self) {
   if @state.cycle is not none { @program.write("G80") }
   @state.cycle = none
@@ -139,10 +136,9 @@ fn Model.go_by_home(edit self, code: HomeCode, to: [Coordinate?; 3]) {
   if to.all(position => position is none) { return }
   @program.write(code.label)
   if @options.home is none { @refuse(messages.no_home(code.label)) }
-
   if @state.cycle is not none { @refuse(messages.during_cycle(code.label)) }
 
-  home = @options.start()
+  home = if @options.home is none { @state.at } else { @options.start() }
   var named = copy @state.at, homed = copy @state.at
   for axis, position in to {
     target = F64(position else continue)
@@ -187,6 +183,9 @@ fn Model.write_hole(edit self, cam: CamStep, hole: Hole) {
   @state.cycle = cycle
   @drill(cycle, above)
 }
+
+// This is exact in both units, and is never a height that another kind of move ends at.
+fn height_of(level: Int) -> F64 { 1.27 * F64(level) + 0.00254 }
 
 fn Model.drill(edit self, cycle: OpenCycle, above: Point) {
   @need_tool_length()
