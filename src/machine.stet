@@ -64,7 +64,8 @@ pub fn Machine.run(edit self, block: Block) -> List<Segment> {
 
 type Move = by_home(code: HomeCode, home: Point) | hole(Drilling) | by_motion_code
 
-fn Machine.plan_path(self, block: Block, modes: Modes) -> List<Segment> {
+// This is inline so that no line pays to pass its modes and its path through one more call.
+inline fn Machine.plan_path(self, block: Block, modes: Modes) -> List<Segment> {
   move = @move_for(block, modes) else return []
   if modes.tip_problem(block) is some(problem) { fail problem }
   match move {

@@ -42,7 +42,7 @@ pub fn Modes.after(self, block: Block, height: Length) -> Modes {
     },
     spindle: @spindle_after(block),
     speed: block.speed else @speed,
-    tip: @tip.after(block, can_find_height(block, motion, distance, drilling)),
+    tip: @tip.after(block, motion, distance, drilling),
     drilling,
     retract: block.retract else @retract,
   }

@@ -11,14 +11,14 @@ pub type Tip =
   | height_lost       // A length is in force, but the position's Z may be an earlier tool's.
   | length_cancelled  // The height is lost too.
 
-// A line's G49 or M6 counts first, then its G43, and then its move.
-fn Tip.after(self, block: Block, finds_height: Bool) -> Tip {
+// A line's G49 or M6 counts first, then its G43, and then its move, which is made in these modes.
+fn Tip.after(self, block: Block, motion: Motion?, distance: Distance, drilling: Drilling?) -> Tip {
   cancels = block.cancels_length or block.changes_tool
   match self {
     :no_length_yet => if block.applies_length { :known } else { :no_length_yet }
     :known if not cancels => :known
     _ if (cancels or self is :length_cancelled) and not block.applies_length => :length_cancelled
-    else => if finds_height { :known } else { :height_lost }
+    else => if can_find_height(block, motion, distance, drilling) { :known } else { :height_lost }
   }
 }
 
@@ -31,14 +31,19 @@ fn can_find_height(block: Block, motion: Motion?, distance: Distance, drilling: 
 
 // Says why too little is known of the tip for the block's move, if these are its line's modes.
 pub fn Modes.tip_problem(self, block: Block) -> Problem? {
-  needs_length =
-    @drilling is not none or (has_absolute_z(block, @distance) and block.home_code != :from_home)
-  needs_height = goes_by_motion_code(block, @drilling) and @motion is some(:linear | :circular(_))
   match @tip {
-    :length_cancelled if needs_length => :no_tool_length
-    :length_cancelled | :height_lost if needs_height => :lost_height
+    :length_cancelled if @needs_length(block) => :no_tool_length
+    :length_cancelled | :height_lost if @needs_height(block) => :lost_height
     else => none
   }
+}
+
+fn Modes.needs_length(self, block: Block) -> Bool {
+  @drilling is not none or (has_absolute_z(block, @distance) and block.home_code != :from_home)
+}
+
+fn Modes.needs_height(self, block: Block) -> Bool {
+  goes_by_motion_code(block, @drilling) and @motion is some(:linear | :circular(_))
 }
 
 fn goes_by_motion_code(block: Block, drilling: Drilling?) -> Bool {
